@@ -1,0 +1,62 @@
+// reshape [SAMPLES]
+//
+// Shows an outline of a message's fields, and carries sample messages through each change to it.
+import cli
+import io
+import screen_io { ScreenIo }
+import system
+import terminal
+import extra/term_ui as ui
+import ./app { App }
+import ./samples
+import ./value { Group }
+import ./view
+
+// Rearranges a message's fields, and shows which moves would lose information.
+data Options {
+  samples: cli.File?,  // JSON messages, one on each line. Without it, made-up businesses are used
+}
+
+Options is cli.Cli { samples as "SAMPLES" }
+
+type StartFailure { message: Text }
+
+fn load_samples(file: cli.File?) -> List<Group> {
+  path = file?.path() else return samples.built_in()
+  source = io.read(path) catch e { fail StartFailure { message: "can't read the samples: {e}" } }
+  samples.parse(source) catch e {
+    fail StartFailure { message: "can't use {path.display()}: {e.reason}" }
+  }
+}
+
+// How long the program has to finish after a signal such as SIGTERM.
+const time_to_stop = 5s
+
+// Takes over the terminal, runs the view until it ends, and then puts the terminal back.
+fn run_on_screen(edit app: App) -> ui.Ending {
+  (ending, received) = terminal.full_screen(time_to_stop, screen => with ScreenIo = screen.io() {
+    ui.run(edit app, (edit draft, edit provider) => with ui.View = edit provider {
+      view.show(edit draft)
+    })
+  })
+
+  // If a signal stopped the program, it exits by that signal once main has returned.
+  if received is some(signal) { Signals.exit_with_signal(signal) }
+  ending
+}
+
+fn main() -> u8 {
+  options = cli.read<Options>("reshape") catch e { return cli.report(e) }
+  var app = App.new(load_samples(options.samples)) catch e {
+    return io.report(1, "reshape: {system.unquoted_line(e.message)}")
+  }
+
+  ending = run_on_screen(edit app) catch e {
+    return io.report(1, "reshape: can't use the terminal: {e}")
+  }
+
+  match ending {
+    :quit => 0
+    :interrupted => 130  // as a shell reports Ctrl-C
+  }
+}

@@ -1,0 +1,24 @@
+// What a message holds.
+import json
+
+// A field that's missing has no entry in its Group, so it can't be mistaken for any Value. A number
+// is kept as it was written, so that nothing is rounded and 1.0 isn't 1.
+pub type Value = null | bool(Bool) | number(Text) | text(Text) | list(List<Value>) | group(Group)
+
+// A whole message is a Group too. `==` ignores the order of the fields, which is the layout's.
+pub type Group = Map<Text, Value>
+
+// Returns the value as JSON on one line.
+pub fn Value.json(self) -> Text {
+  match self {
+    :null => "null"
+    :bool(is_true) => "{is_true}"
+    :number(digits) => digits
+    :text(text) => json.quote(text)
+    :list(items) => "[" + items.map(item => item.json()).join(",") + "]"
+    :group(group) => {
+      members = group.map((name, value) => "{json.quote(name)}:{value.json()}")
+      "\{" + members.join(",") + "}"
+    }
+  }
+}

@@ -1,0 +1,15 @@
+// A Session runs the view with no terminal.
+import ./samples
+
+// Returns the text on the screen after these keys are typed.
+fn screen_after(keys: Str) -> Text {
+  var app = App.new(samples.built_in()), session = ui.Session.new((80, 24))
+  session.send_keys(keys)
+  frame = session.render((edit provider) => with ui.View = edit provider { show(edit app) })
+  frame.text()
+}
+
+test "n and p step through the samples, and go around" {
+  expect screen_after("n").contains("Kolm Kringlit")
+  expect screen_after("p").contains("Sample 8 of 8")
+}
