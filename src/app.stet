@@ -1,10 +1,26 @@
 // The state of the interface, and what the analyst can do to it. This module knows nothing about
 // the screen.
+import ./layout { Field }
+import ./outline { Row }
 import ./value { Group }
 
-pub type App { pub readonly samples: List<Group>, pub readonly shown_sample: Size = 0 }
+pub type App {
+  pub readonly samples: List<Group>,
+  pub readonly fields: List<Field>,
+  pub readonly rows: List<Row>,
+  pub readonly selected_row: Size = 0,
+  pub readonly shown_sample: Size = 0,
+}
 
-pub fn App.new(take samples: List<Group>) -> App { App { samples } }
+pub fn App.new(take samples: List<Group>) -> App {
+  fields = layout.infer(samples)
+  App { rows: outline.rows(fields, samples), samples, fields }
+}
+
+// This is none only if the layout has no fields.
+pub fn App.row(self) -> read Row? { @rows.get(@selected_row) }
+
+pub fn App.select_row(edit self, row: Size) { @selected_row = row }
 
 // Steps through the samples, and goes around at either end.
 pub fn App.step_sample(edit self, step: Int) {

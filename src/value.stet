@@ -22,3 +22,13 @@ pub fn Value.json(self) -> Text {
     }
   }
 }
+
+// Returns the groups that a value stands for: itself if it's one, or those in its list. Lists
+// inside lists are searched too. Any other item, such as a null, has no fields to move.
+pub fn Value.groups(self) -> List<read Group> {
+  match self {
+    :group(group) => [group]
+    :list(items) => items.flat_map(item => item.groups())
+    else => []
+  }
+}

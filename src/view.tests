@@ -13,3 +13,9 @@ test "n and p step through the samples, and go around" {
   expect screen_after("n").contains("Kolm Kringlit")
   expect screen_after("p").contains("Sample 8 of 8")
 }
+
+test "the outline marks what's optional and what repeats, beside the sample" {
+  screen = screen_after("nn")
+  expect screen.contains("branches[]?        7/8 list []")
+  expect screen.contains("vat_number: missing") and screen.contains("branches: []")
+}

@@ -1,0 +1,72 @@
+// The shape that a set of messages share: which fields there are, in what order, and which of them
+// are groups or repeat.
+import json
+import unicode
+import ./value { Group, Value }
+
+pub data Field {
+  name: Text,
+  list_depth: Size = 0,  // 1 for a field that repeats, and 2 for a list of lists.
+  is_group: Bool = false,
+  fields: List<Field> = [],
+}
+
+// Returns the fields that any of the samples has. Where the samples disagree, a field takes the
+// wider shape, so one that's a list in any sample repeats.
+pub fn infer(samples: [Group]) -> List<Field> {
+  var fields = List<Field>()
+  for sample in samples { add_fields(edit fields, sample) }
+  fields
+}
+
+// A new field goes after the one that it follows in this group.
+fn add_fields(edit fields: List<Field>, group: Group) {
+  var next: Size = 0
+  for name, value in group {
+    at = position(fields, name) else {
+      fields.insert(next, Field { name })
+      next
+    }
+
+    fields[at].widen(value, 0)
+    next = at + 1
+  }
+}
+
+fn Field.widen(edit self, value: Value, depth: Size) {
+  if value is :group(group) {
+    @is_group = true
+    add_fields(edit @fields, group)
+  } else if value is :list(items) {
+    @list_depth = max(@list_depth, depth + 1)
+    for item in items { @widen(item, depth + 1) }
+  }
+}
+
+pub fn position(fields: [Field], name: Str) -> Size? {
+  fields.find_where(field => field.name == name)
+}
+
+pub fn Field.repeats(self) -> Bool { @list_depth > 0 }
+
+// Returns the field's part of a path, such as branches[].
+pub fn Field.label(self) -> Text { spelled(@name) + "[]".repeat(@list_depth) }
+
+// Quotes a name unless it's a plain word, so that a dot or a bracket in it can't pass for part of a
+// path.
+pub fn spelled(name: Str) -> Text {
+  is_word = name.char_list().all(char => unicode.is_letter(char) or char is '0'..='9' | '_' | '-')
+  if is_word and not name.is_empty() { name } else { json.quote(name) }
+}
+
+pub fn join_path(parent: Str, label: Str) -> Text {
+  if parent.is_empty() { label } else { "{parent}.{label}" }
+}
+
+test "a field that only a later sample has goes beside its neighbor" {
+  first: Group = Map.of_pairs([("a", Value.null), ("c", Value.null)])
+  second: Group = Map.of_pairs([("a", Value.null), ("b", Value.list([:list([])]))])
+  expect infer([first, second]).map(field => field.label()) == ["a", "b[][]", "c"]
+}
+
+expect spelled("tänav_2") == "tänav_2" and spelled("a.b") == `"a.b"` and spelled("") == `""`
