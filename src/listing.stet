@@ -40,15 +40,15 @@ fn add_value(
   title = "{indent}{name}"
   match value {
     :group(group) if not group.is_empty() => {
-      found.push(Line { names, title, content: :heading })
+      found.push(Line { names: copy names, title, content: :heading })
       add_group(edit found, group, field.fields, names, "{indent}  ")
     }
     :list(items) if not value.groups().is_empty() => {
-      found.push(Line { names, title, content: :heading })
+      found.push(Line { names: copy names, title, content: :heading })
       for index, item in items {
         add_value(edit found, item, field, names, "{indent}  ", "[{index + 1}]")
       }
     }
-    else => found.push(Line { names, title, content: :value(value.json()) })
+    else => found.push(Line { names: copy names, title, content: :value(value.json()) })
   }
 }

@@ -1,0 +1,87 @@
+// Carries one sample through one move. Converting back is the same code, given the inverse move.
+import ./layout { spelled }
+import ./moves { Change, Move, Transfer }
+import ./problem { Problem }
+import ./value { Group, Value }
+
+// After a failure the sample is only partly converted, so pass a copy.
+pub fn apply(edit sample: Group, move: Move) { apply_within(edit sample, move.within, move.change) }
+
+fn apply_within(edit fields: Group, within: [Text], change: Change) {
+  [name, ..] = within else return apply_here(edit fields, change)
+  edit value = fields.get(name) else return
+  apply_to_groups(edit value, within[1..], change) catch e { fail e.inside(spelled(name)) }
+}
+
+fn apply_to_groups(edit value: Value, within: [Text], change: Change) {
+  match edit value {
+    :group(fields) => apply_within(edit fields, within, change)
+    :list(items) => for index, edit item in items {
+      apply_to_groups(edit item, within, change) catch e { fail e.inside("[{index + 1}]") }
+    }
+    else => {}
+  }
+}
+
+fn apply_here(edit fields: Group, change: Change) {
+  match change {
+    :lift(transfer) => lift(edit fields, transfer)
+    :sink(transfer) => sink(edit fields, transfer)
+  }
+}
+
+fn lift(edit fields: Group, transfer: Transfer) {
+  Transfer { group, inner, outer, is_on_demand } = transfer
+  if fields.has(outer) { fail Problem { cause: :name_taken(outer) } }
+  edit container = fields.get(group) else return
+  values = take_from_each(edit container, inner)
+  if not all_agree(values) { fail Problem { cause: :disagree(group, inner, values) } }
+
+  [some(agreed), ..] = values else return
+  if is_on_demand and container is :group(rest) and rest.is_empty() { fields.swap_remove(group) }
+  fields[outer] = agreed
+}
+
+fn sink(edit fields: Group, transfer: Transfer) {
+  Transfer { group, inner, outer, is_on_demand } = transfer
+  value = fields.swap_remove(outer) else return
+  if is_on_demand and not fields.has(group) { fields[group] = :group(Map()) }
+
+  count = fields.get(group)?.groups().size else 0
+  if count == 0 {
+    fail Problem { cause: :nowhere_to_go(group, outer, fields.get(group)) }
+  }
+
+  var copies = List.filled(count, value)
+  give_to_each(edit fields[group], inner, edit copies)
+}
+
+// An item that lacks the field disagrees with one that has it, even if that one's value is empty.
+fn all_agree(values: [Value?]) -> Bool { values.all(value => value == values[0]) }
+
+// Removes a field from each of the container's groups, and returns what each one had.
+fn take_from_each(edit container: Value, name: Str) -> List<Value?> {
+  var values = List<Value?>()
+  match edit container {
+    :group(fields) => values.push(fields.swap_remove(name))
+    :list(items) => for edit item in items { values.append(take_from_each(edit item, name)) }
+    else => {}
+  }
+
+  values
+}
+
+// Adds a field to each of the container's groups. The last group gets the last of `values`, and so
+// on backward, so there has to be one for each.
+fn give_to_each(edit container: Value, name: Str, edit values: List<Value>) {
+  match edit container {
+    :group(fields) => {
+      if fields.has(name) { fail Problem { cause: :name_taken(name) } }
+      fields[name] = values.pop() else panic("there's a value for each group")
+    }
+    :list(items) => for index in reverse 0..items.size {
+      give_to_each(edit items[index], name, edit values)
+    }
+    else => {}
+  }
+}

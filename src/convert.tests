@@ -1,0 +1,72 @@
+import ./helpers { lift_x, message, sink_x }
+
+fn converted(json: Str, move: Move) -> Group {
+  var sample = message(json)
+  apply(edit sample, move)
+  sample
+}
+
+fn refusal(json: Str, move: Move) -> Text {
+  var sample = message(json)
+  apply(edit sample, move) catch e { return ([e.summary()] + e.details()).join(" ") }
+  "accepted"
+}
+
+test "a field is lifted out of items that agree" {
+  expect converted(`{"g":[{"x":1,"y":2},{"x":1}]}`, lift_x()) == message(`{"x":1,"g":[{"y":2},{}]}`)
+  expect converted(`{"g":[[{"x":1}],null,[{"x":1}]]}`, lift_x())
+    == message(`{"x":1,"g":[[{}],null,[{}]]}`)
+}
+
+test "items that disagree are refused, with every value" {
+  expect refusal(`{"g":[{"x":1},{"x":1},{"x":2}]}`, lift_x())
+    == "the items of g disagree on x [1] 1 [2] 1 [3] 2"
+}
+
+test "no two kinds of nothing agree, in either order" {
+  items = [`{}`, `{"x":null}`, `{"x":""}`, `{"x":[]}`, `{"x":{}}`, `{"x":0}`, `{"x":0.0}`]
+  first = each(0..7)
+  second = each(0..7)
+  outcome = refusal("\{\"g\":[{items[first]},{items[second]}]}", lift_x())
+  expect (outcome == "accepted") == (first == second)
+}
+
+test "a lift leaves a sample alone if there's nothing to lift" {
+  json = each(`{}`, `{"g":null}`, `{"g":""}`, `{"g":[]}`, `{"g":{}}`, `{"g":[{},{}]}`)
+  expect converted(json, lift_x(each(false, true))) == message(json)
+}
+
+test "an empty value is moved like any other" {
+  empty = each("null", `""`, "[]", "\{}")
+  expect converted("\{\"g\":\{\"x\":{empty}}}", lift_x()) == message("\{\"g\":\{},\"x\":{empty}}")
+  expect converted("\{\"g\":\{},\"x\":{empty}}", sink_x()) == message("\{\"g\":\{\"x\":{empty}}}")
+}
+
+test "a sink gives each item a copy" {
+  expect converted(`{"x":1,"g":[{"y":2},{}]}`, sink_x()) == message(`{"g":[{"x":1,"y":2},{"x":1}]}`)
+}
+
+test "a value with nowhere to go isn't dropped" {
+  expect refusal(`{"x":1,"g":[]}`, sink_x()) == "x has nowhere to go, as g is []"
+  expect refusal(`{"x":1}`, sink_x()) == "x has nowhere to go, as g is missing"
+  expect refusal(`{"x":1,"g":null}`, sink_x(true)) == "x has nowhere to go, as g is null"
+}
+
+test "a group that's made on demand comes and goes with its field" {
+  expect converted(`{"x":1}`, sink_x(true)) == message(`{"g":{"x":1}}`)
+  expect converted(`{"g":{"x":1}}`, lift_x(true)) == message(`{"x":1}`)
+  expect converted(`{}`, sink_x(true)) == message(`{}`)
+}
+
+test "a field that's in the way isn't overwritten" {
+  expect refusal(`{"x":1,"g":{"x":2}}`, each(lift_x(), sink_x()))
+    == "there's already a field called x"
+}
+
+test "a move inside a list is made in each item, and a problem says which" {
+  move = Move { ..lift_x(), within: ["a", "b"] }
+  expect converted(`{"a":[{"b":{"g":{"x":1}}},{},{"b":{"g":{"x":2}}}]}`, move)
+    == message(`{"a":[{"b":{"g":{},"x":1}},{},{"b":{"g":{},"x":2}}]}`)
+  expect refusal(`{"a":[{},{"b":{"g":[{"x":1},{}]}}]}`, move)
+    == "the items of a[2].b.g disagree on x [1] 1 [2] missing"
+}

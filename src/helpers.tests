@@ -1,0 +1,19 @@
+// What several modules' tests share.
+import ./moves { Move, Transfer }
+import ./samples
+import ./value { Group }
+
+pub fn message(json: Str) -> Group { samples.parse(json)[0] }
+
+// The field x, into or out of the group g.
+pub fn x_and_g(is_on_demand: Bool = false) -> Transfer {
+  Transfer { group: "g", inner: "x", outer: "x", is_on_demand }
+}
+
+pub fn lift_x(is_on_demand: Bool = false) -> Move {
+  Move { within: [], change: :lift(x_and_g(is_on_demand)) }
+}
+
+pub fn sink_x(is_on_demand: Bool = false) -> Move {
+  Move { within: [], change: :sink(x_and_g(is_on_demand)) }
+}

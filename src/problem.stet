@@ -1,0 +1,41 @@
+// Why a sample can't go through a move.
+import ./layout { join_path, spelled }
+import ./value { Value }
+
+// `place` is the path in the sample to the group where it happened, such as branches[2].
+pub data Problem { cause: Cause, place: Text = "" }
+
+pub type Cause =
+  // What each item has in a field that has to become one value.
+  | disagree(group: Text, field: Text, values: List<Value?>)
+  // `found` is what the sample has in place of the group.
+  | nowhere_to_go(group: Text, field: Text, found: Value?)
+  | name_taken(Text)
+
+// Returns the same problem as it's seen from one level further out.
+pub fn Problem.inside(self, step: Str) -> Problem {
+  is_joined = @place.is_empty() or @place.starts_with("[")
+  Problem { cause: @cause, place: if is_joined { "{step}{@place}" } else { "{step}.{@place}" } }
+}
+
+pub fn Problem.summary(self) -> Text {
+  match @cause {
+    :disagree(group, field, _) => "the items of {@path(group)} disagree on {spelled(field)}"
+    :nowhere_to_go(group, field, found) => {
+      "{spelled(field)} has nowhere to go, as {@path(group)} is {shown(found)}"
+    }
+    :name_taken(name) => "there's already a field called {@path(name)}"
+  }
+}
+
+// Returns a line for each of the values that conflict.
+pub fn Problem.details(self) -> List<Text> {
+  :disagree(_, _, values) = @cause else return []
+  var lines = List<Text>()
+  for index, value in values { lines.push("[{index + 1}] {shown(value)}") }
+  lines
+}
+
+fn Problem.path(self, name: Str) -> Text { join_path(@place, spelled(name)) }
+
+pub fn shown(value: Value?) -> Text { value?.json() else "missing" }
