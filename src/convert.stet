@@ -31,6 +31,18 @@ fn apply_here(edit fields: Group, change: Change) {
 }
 
 fn lift(edit fields: Group, transfer: Transfer) {
+  // No item's value is passed over: each one had just what's now outside, or all of them had
+  // nothing.
+  claim if succeeds and (old fields).get(transfer.group) is some(:list(items)) {
+    every item in items {
+      if item is :group(had) { had.get(transfer.inner) == fields.get(transfer.outer) }
+    }
+  }
+
+  claim if succeeds and (old fields).get(transfer.group) is some(:group(had)) {
+    had.get(transfer.inner) == fields.get(transfer.outer)
+  }
+
   Transfer { group, inner, outer, is_on_demand } = transfer
   if fields.has(outer) { fail Problem { cause: :name_taken(outer) } }
   edit container = fields.get(group) else return
@@ -61,6 +73,15 @@ fn all_agree(values: [Value?]) -> Bool { values.all(value => value == values[0])
 
 // Removes a field from each of the container's groups, and returns what each one had.
 fn take_from_each(edit container: Value, name: Str) -> List<Value?> {
+  claim if old container is :group(had) { result.size == 1 and identical(result[0], had.get(name)) }
+  claim if old container is :list(items) {
+    every item in items {
+      if item is :group(had) {
+        any taken in result { identical(taken, had.get(name)) }
+      }
+    }
+  }
+
   var values = List<Value?>()
   match edit container {
     :group(fields) => values.push(fields.swap_remove(name))
