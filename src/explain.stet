@@ -1,0 +1,47 @@
+// Says in words what happened to a sample.
+import ./layout { join_path, spelled }
+import ./problem { shown }
+import ./round_trip { Outcome }
+import ./value { Group, Value }
+
+pub data Explanation { summary: Text, details: List<Text> = [] }
+
+pub fn outcome(sample: Group, fate: Outcome) -> Explanation {
+  match fate {
+    :exact(_) => Explanation { summary: "Converts back exactly" }
+    :held_back(obstacle) => Explanation {
+      summary: "Held back at move {obstacle.move + 1}: {obstacle.problem.summary()}",
+      details: obstacle.problem.details(),
+    }
+    :lossy(_, :stopped(obstacle)) => Explanation {
+      summary: "Can't be converted back through move {obstacle.move + 1}: {obstacle.problem.summary()}",
+      details: obstacle.problem.details(),
+    }
+    :lossy(_, :arrived(returned)) => {
+      var details = List<Text>()
+      compare_groups(edit details, "", sample, returned)
+      Explanation {
+        summary: "Converts back with {details.size.with_noun("difference", "differences")}",
+        details,
+      }
+    }
+  }
+}
+
+fn compare_groups(edit differences: List<Text>, path: Str, before: Group, after: Group) {
+  for name in before.keys() + after.keys().filter(name => not before.has(name)) {
+    compare(edit differences, join_path(path, spelled(name)), before.get(name), after.get(name))
+  }
+}
+
+fn compare(edit differences: List<Text>, path: Str, before: Value?, after: Value?) {
+  if before is some(:group(was)) and after is some(:group(now)) {
+    compare_groups(edit differences, path, was, now)
+  } else if before is some(:list(was)) and after is some(:list(now)) and was.size == now.size {
+    for index, item in was {
+      compare(edit differences, "{path}[{index + 1}]", item, now[index])
+    }
+  } else if before != after {
+    differences.push("{path} was {shown(before)}, and comes back {shown(after)}")
+  }
+}

@@ -1,0 +1,76 @@
+// Converts a sample, converts it back, and says whether it survived. Every verdict that the program
+// gives comes from `judge`.
+import ./convert
+import ./moves { Move }
+import ./problem { Problem }
+import ./value { Group }
+
+pub type Trip = arrived(Group) | stopped(Obstacle)
+
+// `move` is a position in the list of moves.
+pub data Obstacle { move: Size, problem: Problem }
+
+pub type Outcome =
+  | exact(converted: Group)
+  | lossy(converted: Group, way_back: Trip)
+  | held_back(Obstacle)
+
+pub fn forward(sample: Group, moves: [Move]) -> Trip {
+  var fields = copy sample
+  for index, move in moves {
+    convert.apply(edit fields, move) catch problem {
+      return :stopped(Obstacle { move: index, problem })
+    }
+  }
+
+  :arrived(fields)
+}
+
+// This isn't given the original, so it knows only what the receiver of a message would.
+pub fn backward(converted: Group, moves: [Move]) -> Trip {
+  var fields = copy converted
+  for index, move in reverse moves {
+    convert.apply(edit fields, move.inverse()) catch problem {
+      return :stopped(Obstacle { move: index, problem })
+    }
+  }
+
+  :arrived(fields)
+}
+
+// The comparison has a name so that the claims can refer to it. A proof can't see far into the `==`
+// of Maps that hold Maps.
+fn is_same(returned: Group, original: Group) -> Bool { returned == original }
+
+pub spec fn survives(sample: Group, moves: [Move]) -> Bool {
+  forward(sample, moves) is :arrived(converted)
+    and backward(converted, moves) is :arrived(returned)
+    and is_same(returned, sample)
+}
+
+pub fn judge(sample: Group, moves: [Move]) -> Outcome {
+  claim (result is :exact(_)) == survives(sample, moves)
+
+  // What's shown and written is the very sample that was converted back.
+  claim match forward(sample, moves) {
+    :arrived(converted) =>
+      result is :exact(given) | :lossy(given, _) and identical(given, converted)
+    :stopped(_) => result is :held_back(_)
+  }
+
+  match take forward(sample, moves) {
+    :stopped(obstacle) => :held_back(obstacle)
+    :arrived(converted) => {
+      way_back = backward(converted, moves)
+      if way_back is :arrived(returned) and is_same(returned, sample) { return :exact(converted) }
+      :lossy(converted, way_back)
+    }
+  }
+}
+
+pub fn Outcome.converted(self) -> read Group? {
+  match self {
+    :exact(converted) | :lossy(converted, _) => converted
+    :held_back(_) => none
+  }
+}

@@ -1,0 +1,38 @@
+import ./explain
+import ./helpers { lift_x, message, sink_x }
+
+fn verdict(json: Str, moves: [Move]) -> Text {
+  explanation = explain.outcome(message(json), judge(message(json), moves))
+  ([explanation.summary] + explanation.details).join(" | ")
+}
+
+test "a lift out of items that agree converts back exactly, whatever the order of their fields" {
+  expect verdict(`{"g":[{"x":{"a":1,"b":2},"y":3},{"y":4,"x":{"b":2,"a":1}}]}`, [lift_x()])
+    == "Converts back exactly"
+}
+
+test "an empty group that can't be told from a missing one afterward is a loss" {
+  expect judge(message(`{"x":1}`), [sink_x(true)]) == :exact(message(`{"g":{"x":1}}`))
+  expect verdict(`{"x":1,"g":{}}`, [sink_x(true)])
+    == "Converts back with 1 difference | g was \{}, and comes back missing"
+}
+
+test "moves are taken back in reverse order" {
+  into_h = Move {
+    within: ["g"],
+    change: :sink(moves.Transfer { group: "h", inner: "y", outer: "x" }),
+  }
+
+  expect judge(message(`{"x":1,"g":{"h":[{},{}]}}`), [sink_x(), into_h])
+    == :exact(message(`{"g":{"h":[{"y":1},{"y":1}]}}`))
+}
+
+test "a sample that's held back names the move that stopped it" {
+  expect verdict(`{"g":[{"x":1},{"x":2}]}`, [sink_x(), lift_x()])
+    == "Held back at move 2: the items of g disagree on x | [1] 1 | [2] 2"
+}
+
+test "a sample that can't make the way back isn't exact" {
+  expect verdict(`{"g":[{"x":1},{"x":2}]}`, [sink_x()])
+    .starts_with("Can't be converted back through move 1")
+}
