@@ -12,10 +12,9 @@ pub data Row {
   present: Size,      // How many of them do.
 }
 
-pub fn rows(fields: [Field], samples: [Group]) -> List<Row> {
-  var found = List<Row>(), groups = List<read Group>()
-  for sample in samples { groups.push(sample) }
-  add_rows(edit found, fields, groups, [], "")
+pub fn rows(fields: [Field], samples: [read Group]) -> List<Row> {
+  var found = List<Row>()
+  add_rows(edit found, fields, samples, [], "")
   found
 }
 

@@ -1,8 +1,9 @@
+import ./draft { Draft }
 import ./samples
 
 fn outline_of(source: Str) -> List<Text> {
-  parsed = samples.parse(source)
-  rows(layout.infer(parsed), parsed).map(row => "{row.path}: {row.summary()}")
+  start = Draft.new(samples.parse(source))
+  rows(start.fields, start.converted()).map(row => "{row.path}: {row.summary()}")
 }
 
 test "a field is counted among the groups that could have it" {

@@ -37,8 +37,8 @@ fn outline_row(row: Row) {
 }
 
 fn sample_panel(app: App) {
-  ui.panel("Sample {app.shown_sample + 1} of {app.samples.size}", width: :fill, () => {
-    lines = listing.lines(app.samples[app.shown_sample], app.fields)
+  ui.panel("Sample {app.shown_sample + 1} of {app.draft.samples.size}", width: :fill, () => {
+    lines = listing.lines(app.draft.samples[app.shown_sample], app.draft.fields)
     names = app.row()?.names() else []
     ui.scroll_list("sample", lines.size, takes_focus: false, at => {
       sample_line(lines[at], lines[at].names == names)

@@ -1,0 +1,78 @@
+// The new layout so far: the moves that lead to it, and what they do to each sample.
+import ./layout { Field }
+import ./moves { Move }
+import ./rearrange
+import ./round_trip { Outcome, judge, survives }
+import ./value { Group }
+
+pub type Draft {
+  pub readonly samples: Frozen<List<Group>>,
+  pub readonly original_fields: List<Field>,
+  pub readonly moves: List<Move>,
+  pub readonly fields: List<Field>,
+  pub readonly outcomes: List<Outcome>,
+}
+  // Every sample has an outcome, and it's never that of an earlier list of moves.
+  claim @outcomes.size == @samples.size
+  claim every at in 0..@samples.size {
+    (@outcomes[at] is :exact(_)) == survives(@samples[at], @moves)
+  }
+
+pub fn Draft.new(take samples: List<Group>) -> Draft {
+  fields = layout.infer(samples)
+  outcomes = judge_all(samples, [])
+  Draft { samples: Frozen.of(samples), original_fields: fields, moves: [], fields, outcomes }
+}
+
+// Returns the draft that these moves lead to, in place of this one's. It starts again from the
+// original samples, so nothing that an undone move lost stays lost.
+pub fn Draft.with_moves(self, take new_moves: List<Move>) -> Draft {
+  claim if succeeds {
+    identical(result.samples, @samples) and result.moves == new_moves
+  }
+
+  var fields = @original_fields
+  for move in new_moves { rearrange.apply(edit fields, move) }
+  outcomes = judge_all(@samples, new_moves)
+  Draft { samples: @samples, original_fields: @original_fields, moves: new_moves, fields, outcomes }
+}
+
+fn judge_all(samples: [Group], moves: [Move]) -> List<Outcome> {
+  claim result.size == samples.size
+  claim every at in 0..samples.size { (result[at] is :exact(_)) == survives(samples[at], moves) }
+
+  samples.map(sample => judge(sample, moves))
+}
+
+pub fn Draft.is_lossless(self) -> Bool {
+  claim result == every at in 0..@samples.size { survives(@samples[at], @moves) }
+
+  @outcomes.all(outcome => outcome is :exact(_))
+}
+
+// Returns the samples that aren't held back, in their new shape.
+pub fn Draft.converted(self) -> List<read Group> {
+  @outcomes.filter_map(outcome => outcome.converted())
+}
+
+// Returns the positions of the samples that wouldn't survive one more move. Each is judged as it is
+// now, so a sample that has already lost something counts if it would lose more.
+pub fn Draft.harmed_by(self, move: Move) -> List<Size> {
+  next = [move]
+  var harmed = List<Size>()
+  for at, outcome in @outcomes {
+    if outcome.converted() is some(sample) and judge(sample, next) is not :exact(_) {
+      harmed.push(at)
+    }
+  }
+
+  harmed
+}
+
+pub fn Draft.verdict(self) -> Text {
+  total = @samples.size.with_noun("sample", "samples")
+  if @is_lossless() { return "Lossless on {total}" }
+  held = @outcomes.count(outcome => outcome is :held_back(_))
+  lossy = @outcomes.count(outcome => outcome is :lossy(_, _))
+  "Not lossless: {held} held back and {lossy} with losses, of {total}"
+}

@@ -1,0 +1,41 @@
+import ./helpers { lift_x, sink_x }
+import ./outline
+import ./samples
+
+fn draft_of(json: Str, moves: List<Move> = []) -> Draft {
+  Draft.new(samples.parse(json)).with_moves(moves)
+}
+
+fn Draft.paths(self) -> List<Text> { outline.rows(@fields, @converted()).map(row => row.path) }
+
+test "one sample that doesn't come back is enough to spoil the verdict" {
+  expect draft_of(`[{"g":[{"x":1},{"x":1}]}, {}]`, [lift_x()]).verdict() == "Lossless on 2 samples"
+  expect draft_of(`[{"g":[{"x":1},{"x":1}]}, {"g":[{"x":1},{}]}]`, [lift_x()]).verdict()
+    == "Not lossless: 1 held back and 0 with losses, of 2 samples"
+  expect draft_of(`[{"x":1}, {"x":1,"g":{}}]`, [sink_x(true)]).verdict()
+    == "Not lossless: 0 held back and 1 with losses, of 2 samples"
+}
+
+test "lifting the address exposes every business whose branches disagree" {
+  transfer = moves.Transfer { group: "branches", inner: "address", outer: "address" }
+  expect Draft.new(samples.built_in()).harmed_by(Move { within: [], change: :lift(transfer) })
+    == [1, 5, 6]
+}
+
+test "a field lands beside the place that it left" {
+  expect draft_of(`{"g":[{"x":{"a":1},"y":2}],"z":3}`, [lift_x()]).paths()
+    == ["g[]", "g[].y", "x", "x.a", "z"]
+  expect draft_of(`{"x":1,"g":{"y":2}}`, [sink_x()]).paths() == ["g", "g.x", "g.y"]
+  expect draft_of(`{"g":{"y":2},"x":1}`, [sink_x()]).paths() == ["g", "g.y", "g.x"]
+}
+
+test "a move that doesn't fit the layout is refused, even if no one sample has the clash" {
+  expect draft_of(`[{"x":1}, {"g":{"x":2}}]`, [each(lift_x(), sink_x())]) fails rearrange.Misfit {
+    reason: "there's already a field called x",
+  }
+
+  expect draft_of(`{"x":1,"g":2}`, [sink_x()]) fails rearrange.Misfit { reason: "g isn't a group" }
+  expect draft_of(`{"g":{}}`, [lift_x()]) fails rearrange.Misfit {
+    reason: "there's no field called x",
+  }
+}

@@ -1,0 +1,63 @@
+// Makes a move in the layout, as convert.stet makes it in a sample.
+import ./layout { Field, spelled }
+import ./moves { Change, Move, Transfer }
+
+// Why a move doesn't fit a layout.
+pub data Misfit { reason: Text }
+
+// After a failure the layout is only partly changed, so pass a copy.
+pub fn apply(edit fields: List<Field>, move: Move) {
+  apply_within(edit fields, move.within, move.change)
+}
+
+fn apply_within(edit fields: List<Field>, within: [Text], change: Change) {
+  [name, ..] = within else return apply_here(edit fields, change)
+  at = find_group(fields, name)
+  apply_within(edit fields[at].fields, within[1..], change)
+}
+
+fn apply_here(edit fields: List<Field>, change: Change) {
+  match change {
+    :lift(transfer) => lift(edit fields, transfer)
+    :sink(transfer) => sink(edit fields, transfer)
+  }
+}
+
+// The field goes just below the group that it leaves.
+fn lift(edit fields: List<Field>, transfer: Transfer) {
+  check_free(fields, transfer.outer)
+  group_at = find_group(fields, transfer.group)
+  edit inside = fields[group_at].fields
+  field = inside.remove(find(inside, transfer.inner))
+  fields.insert(group_at + 1, Field { ..field, name: transfer.outer })
+}
+
+// The field goes to the end of the group that's nearer to where it was.
+fn sink(edit fields: List<Field>, transfer: Transfer) {
+  field_at = find(fields, transfer.outer)
+  field = fields.remove(field_at)
+  group_at = find_group(fields, transfer.group)
+  edit inside = fields[group_at].fields
+  check_free(inside, transfer.inner)
+  inside.insert(if field_at <= group_at { 0 } else { inside.size }, Field {
+    ..field,
+    name: transfer.inner,
+  })
+}
+
+fn find(fields: [Field], name: Str) -> Size {
+  layout.position(fields, name)
+    else fail Misfit { reason: "there's no field called {spelled(name)}" }
+}
+
+fn find_group(fields: [Field], name: Str) -> Size {
+  at = find(fields, name)
+  if not fields[at].is_group { fail Misfit { reason: "{spelled(name)} isn't a group" } }
+  at
+}
+
+fn check_free(fields: [Field], name: Str) {
+  if layout.position(fields, name) is not none {
+    fail Misfit { reason: "there's already a field called {spelled(name)}" }
+  }
+}
