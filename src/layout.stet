@@ -47,6 +47,18 @@ pub fn position(fields: [Field], name: Str) -> Size? {
   fields.find_where(field => field.name == name)
 }
 
+// The field has to be there.
+pub fn field_named(fields: [Field], name: Str) -> read Field {
+  fields[position(fields, name) else panic("the name comes from this layout")]
+}
+
+// Returns the fields of the group that these names lead to.
+pub fn fields_within(fields: [Field], within: [Text]) -> [Field] {
+  var found = fields
+  for name in within { found = field_named(found, name).fields }
+  found
+}
+
 pub fn Field.repeats(self) -> Bool { @list_depth > 0 }
 
 // Returns the field's part of a path, such as branches[].

@@ -1,0 +1,80 @@
+// The moves that can be made with one field, each tried on the samples beforehand.
+import ./draft { Draft }
+import ./layout { Field }
+import ./moves { Change, Move, Transfer }
+import ./outline { Row }
+import ./value { Group }
+
+pub table Kind | when_impossible: Str {
+  lift         | "This field isn't in a group."
+  sink         | "There's no group beside this field."
+}
+
+// `harmed` has the positions of the samples that wouldn't survive the move.
+pub data Offer { kind: Kind, title: Text, move: Move, harmed: List<Size> }
+
+pub fn for_row(current: Draft, row: Row) -> List<Offer> {
+  outward(current, row) + inward(current, row)
+}
+
+fn offer(current: Draft, kind: Kind, title: Str, within: [Text], change: Change) -> Offer {
+  move = Move { within, change }
+  Offer { kind, title, move, harmed: current.harmed_by(move) }
+}
+
+fn outward(current: Draft, row: Row) -> List<Offer> {
+  group_name = row.within.last() else return []
+  within = row.within[..row.within.size - 1]
+  beside = layout.fields_within(current.fields, within)
+  group = layout.field_named(beside, group_name)
+  transfer = Transfer {
+    group: group.name,
+    inner: row.name,
+    outer: free_name(beside, row.name, "{group.name}_{row.name}"),
+    is_on_demand: not group.repeats(),
+  }
+
+  [offer(current, :lift, "lift out of {group.label()}", within, :lift(transfer))]
+}
+
+fn inward(current: Draft, row: Row) -> List<Offer> {
+  var found = List<Offer>()
+  for group in layout.fields_within(current.fields, row.within) {
+    if not group.is_group or group.name == row.name { continue }
+    transfer = Transfer {
+      group: group.name,
+      inner: free_name(group.fields, row.name, row.name),
+      outer: row.name,
+      is_on_demand: not group.repeats() and lacks_group(current, row, group.name),
+    }
+
+    found.push(offer(current, :sink, "move into {group.label()}", row.within, :sink(transfer)))
+  }
+
+  found
+}
+
+// Returns whether some sample has the field, and no such group beside it. Only then is the group
+// made on demand, since that costs the difference between a missing group and an empty one.
+fn lacks_group(current: Draft, row: Row, group: Str) -> Bool {
+  current.converted().any(sample => {
+    groups_within(sample, row.within).any(host => host.has(row.name) and not host.has(group))
+  })
+}
+
+fn groups_within(fields: Group, within: [Text]) -> List<read Group> {
+  [name, ..] = within else return [fields]
+  value = fields.get(name) else return []
+  value.groups().flat_map(group => groups_within(group, within[1..]))
+}
+
+// A field keeps its name if that's free where it's going, so that two fields are never merged.
+fn free_name(fields: [Field], name: Str, fallback: Str) -> Text {
+  var candidate = Text(name), number = 1
+  while layout.position(fields, candidate) is not none {
+    candidate = if number == 1 { fallback } else { "{fallback}_{number}" }
+    number += 1
+  }
+
+  candidate
+}
