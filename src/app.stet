@@ -1,25 +1,113 @@
 // The state of the interface, and what the analyst can do to it. This module knows nothing about
 // the screen.
 import ./draft { Draft }
+import ./moves { Move }
+import ./offers { Kind, Offer }
 import ./outline { Row }
-import ./value { Group }
+
+// What has the keyboard.
+pub type Mode =
+  | outline
+  | choosing(Kind)  // Among several moves of one kind.
 
 pub type App {
   pub readonly draft: Frozen<Draft>,  // It's shared, because each event copies the App.
-  pub readonly rows: List<Row>,
+  pub readonly rows: List<Row> = [],
   pub readonly selected_row: Size = 0,
+  pub readonly offers: List<Offer> = [],  // For the selected row.
   pub readonly shown_sample: Size = 0,
+  pub mode: Mode = :outline,
+  pub choice: Size = 0,
+  pub notice: Text = "",  // It's shown until the next key.
+  undone: List<Move> = [],
 }
 
-pub fn App.new(take samples: List<Group>) -> App {
-  start = Draft.new(samples)
-  App { rows: outline.rows(start.fields, start.converted()), draft: Frozen.of(start) }
+pub fn App.new(take start: Draft) -> App {
+  var app = App { draft: Frozen.of(start) }
+  app.refresh([])
+  app
+}
+
+// Brings the rows and the offers up to date with the draft, and selects the field that `names` lead
+// to. If it's gone, the selection stays about where it was.
+fn App.refresh(edit self, names: [Text]) {
+  @rows = outline.rows(@draft.fields, @draft.converted())
+  @selected_row =
+    @rows.find_where(row => row.names() == names) else min(@selected_row, max(@rows.size - 1, 0))
+  @refresh_offers()
+}
+
+fn App.refresh_offers(edit self) {
+  @offers = if @row() is some(row) { offers.for_row(@draft.value, row) } else { [] }
 }
 
 // This is none only if the layout has no fields.
 pub fn App.row(self) -> read Row? { @rows.get(@selected_row) }
 
-pub fn App.select_row(edit self, row: Size) { @selected_row = row }
+pub fn App.select_row(edit self, row: Size) {
+  if row == @selected_row { return }
+  @selected_row = row
+  @refresh_offers()
+}
+
+pub fn App.offers_of(self, kind: Kind) -> List<Offer> {
+  @offers.filter(offer => offer.kind == kind)
+}
+
+// Makes the selected field's move of this kind, or asks which if there are several.
+pub fn App.request(edit self, kind: Kind) {
+  match @offers_of(kind) {
+    [] => @notice = kind.when_impossible
+    [only] => @accept(only)
+    else => (@mode, @choice) = (:choosing(kind), 0)
+  }
+}
+
+// Makes the move, and turns to a sample that it harms.
+pub fn App.accept(edit self, offer: Offer) {
+  @make(offer.move)
+  if offer.harmed.first() is some(first) {
+    if not offer.harmed.has(@shown_sample) { @shown_sample = first }
+    @notice = "That harms {offer.harmed.size.with_noun("sample", "samples")}. Press u to undo it."
+  }
+}
+
+fn App.make(edit self, move: Move) {
+  @set_moves(@draft.moves + [move], move.destination())
+  @undone.clear()
+  @mode = :outline
+}
+
+fn App.set_moves(edit self, take new_moves: List<Move>, selection: [Text]) {
+  next = @draft.with_moves(new_moves) catch e {
+    panic("a move was made for this layout, but {e.reason}")
+  }
+
+  @draft = Frozen.of(next)
+  @refresh(selection)
+}
+
+pub fn App.undo(edit self) {
+  var earlier = @draft.moves
+  move = earlier.pop() else {
+    @notice = "There's nothing to undo."
+    return
+  }
+
+  @set_moves(earlier, move.source())
+  @notice = "Undone: {move.describe()}"
+  @undone.push(move)
+}
+
+pub fn App.redo(edit self) {
+  move = @undone.pop() else {
+    @notice = "There's nothing to redo."
+    return
+  }
+
+  @set_moves(@draft.moves + [move], move.destination())
+  @notice = "Redone: {move.describe()}"
+}
 
 // Steps through the samples, and goes around at either end.
 pub fn App.step_sample(edit self, step: Int) {

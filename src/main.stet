@@ -8,6 +8,7 @@ import system
 import terminal
 import extra/term_ui as ui
 import ./app { App }
+import ./draft { Draft }
 import ./samples
 import ./value { Group }
 import ./view
@@ -47,7 +48,7 @@ fn run_on_screen(edit app: App) -> ui.Ending {
 
 fn main() -> u8 {
   options = cli.read<Options>("reshape") catch e { return cli.report(e) }
-  var app = App.new(load_samples(options.samples)) catch e {
+  var app = App.new(Draft.new(load_samples(options.samples))) catch e {
     return io.report(1, "reshape: {system.unquoted_line(e.message)}")
   }
 

@@ -29,6 +29,9 @@ pub fn Move.inverse(self) -> Move {
   Move { within: @within, change }
 }
 
+// Returns the names that lead to the field before it's moved.
+pub fn Move.source(self) -> List<Text> { @inverse().destination() }
+
 // Returns the names that lead to the field once it has been moved.
 pub fn Move.destination(self) -> List<Text> {
   match @change {

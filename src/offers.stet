@@ -5,9 +5,9 @@ import ./moves { Change, Move, Transfer }
 import ./outline { Row }
 import ./value { Group }
 
-pub table Kind | when_impossible: Str {
-  lift         | "This field isn't in a group."
-  sink         | "There's no group beside this field."
+pub table Kind | verb: Str | when_impossible: Str {
+  lift         | "lift"    | "This field isn't in a group."
+  sink         | "move"    | "There's no group beside this field."
 }
 
 // `harmed` has the positions of the samples that wouldn't survive the move.

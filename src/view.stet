@@ -1,27 +1,69 @@
 // What the screen shows, and what each key does.
 import extra/term_ui as ui
-import extra/tui { Run, Style }
+import extra/tui { Key, Run, Style }
 import ./app { App }
-import ./listing { Line }
+import ./offers { Kind, Offer }
 import ./outline { Row }
+import ./sample_view
+import ./styles
 
-const muted = Style { dim: true }
-const selected = Style { color: :cyan, bold: true }
+table key_for(kind: Kind) -> (Key, Str) {
+  :lift => (:left, "←")
+  :sink => (:right, "→")
+}
 
 pub fn show(edit app: App) {
-  ui.row(height: :fill, () => {
-    outline_panel(edit app)
-    sample_panel(app)
+  // A notice lasts until the next key, which is then handled as usual.
+  ui.intercept_keys(_ => {
+    app.notice.clear()
+    false
   })
 
+  header(app)
+  ui.row(height: :fill, () => {
+    ui.column(width: :fill, () => {
+      outline_panel(edit app)
+      offers_panel(app)
+    })
+
+    sample_view.show(app)
+  })
+
+  footer(app)
+
+  match app.mode {
+    :outline => outline_keys(edit app)
+    :choosing(kind) => choice_dialog(edit app, kind)
+  }
+}
+
+fn outline_keys(edit app: App) {
+  for kind in Kind.all {
+    if ui.is_pressed(key_for(kind).0) { app.request(kind) }
+  }
+
+  if ui.is_pressed(:char('u'), help: "undo") { app.undo() }
+  if ui.is_pressed(:char('y')) { app.redo() }
   if ui.is_pressed(:char('n'), help: "next sample") { app.step_sample(1) }
-  if ui.is_pressed(:char('p'), help: "previous") { app.step_sample(-1) }
+  if ui.is_pressed(:char('p')) { app.step_sample(-1) }
   if ui.is_pressed(:char('q'), help: "quit") { ui.quit() }
-  ui.key_help()
+}
+
+fn header(app: App) {
+  (mark, style) = if app.draft.is_lossless() { ("✓", styles.good) } else { ("✗", styles.bad) }
+  ui.row(gap: 1, () => {
+    ui.label(" {mark} {app.draft.verdict()}", style: Style { ..style, bold: true }, width: :fill)
+    ui.label("{app.draft.moves.size.with_noun("move", "moves")} ", style: styles.muted)
+  })
+}
+
+fn footer(app: App) {
+  if app.notice.is_empty() { return ui.key_help() }
+  ui.label(app.notice, style: Style { bold: true })
 }
 
 fn outline_panel(edit app: App) {
-  ui.panel("Layout", width: :fill, () => {
+  ui.panel("Layout", height: :fill, () => {
     row = ui.list("outline", app.rows.size, app.selected_row, at => outline_row(app.rows[at]))
     app.select_row(row)
   })
@@ -31,28 +73,73 @@ fn outline_row(row: Row) {
   mark = if row.is_optional() { "?" } else { "" }
   title = "{"  ".repeat(row.within.size)}{row.label}{mark}".pad_end(18)
   ui.styled_text(
-    [Run { text: title }, Run { text: " {row.summary()}", style: muted }],
+    [Run { text: title }, Run { text: " {row.summary()}", style: styles.muted }],
     wraps: false,
   )
 }
 
-fn sample_panel(app: App) {
-  ui.panel("Sample {app.shown_sample + 1} of {app.draft.samples.size}", width: :fill, () => {
-    lines = listing.lines(app.draft.samples[app.shown_sample], app.draft.fields)
-    names = app.row()?.names() else []
-    ui.scroll_list("sample", lines.size, takes_focus: false, at => {
-      sample_line(lines[at], lines[at].names == names)
-    })
+// Shows what each key would do to the samples, before it's pressed.
+fn offers_panel(app: App) {
+  ui.panel("If you move {app.row()?.label else "a field"}", height: :fixed(8), () => {
+    for kind in Kind.all {
+      key = key_for(kind).1
+      match app.offers_of(kind) {
+        [] => {}
+        [only] => offer_row(key, only.title, forecast(app, only))
+        several => offer_row(key, "{kind.verb} into…", forecast_of_several(several))
+      }
+    }
   })
 }
 
-fn sample_line(line: Line, is_selected: Bool) {
-  style = if is_selected { selected } else { Style { dim: line.content is :missing } }
-  content = match line.content {
-    :missing => Run { text: " missing", style: Style { dim: true, italic: true } }
-    :heading => Run { text: "" }
-    :value(json) => Run { text: " {json}", style: Style { bold: is_selected } }
+fn offer_row(key: Str, title: Str, result: Run) {
+  ui.row(gap: 1, () => {
+    ui.label(key, style: styles.key)
+    ui.label(title, width: :fill)
+    ui.label(result.text, style: result.style)
+  })
+}
+
+// Once an earlier move has lost something, no later one is called lossless.
+fn forecast(app: App, offer: Offer) -> Run {
+  if not offer.harmed.is_empty() {
+    return Run { text: "✗ harms {offer.harmed.size}", style: styles.bad }
   }
 
-  ui.styled_text([Run { text: "{line.title}:", style }, content], wraps: false)
+  Run {
+    text: if app.draft.is_lossless() { "✓ lossless" } else { "no new harm" },
+    style: styles.good,
+  }
+}
+
+fn forecast_of_several(several: [Offer]) -> Run {
+  safe = several.count(offer => offer.harmed.is_empty())
+  style = if safe == several.size {
+    styles.good
+  } else if safe == 0 {
+    styles.bad
+  } else {
+    styles.lossy
+  }
+
+  Run { text: "{safe} of {several.size} safe", style }
+}
+
+fn choice_dialog(edit app: App, kind: Kind) {
+  choices = app.offers_of(kind)
+  ui.dialog("choice", "Into which group?", () => {
+    app.choice = ui.list(
+      "groups",
+      choices.size,
+      app.choice,
+      height: :fixed(min(choices.size, 12)),
+      at => { offer_row("", choices[at].title, forecast(app, choices[at])) },
+    )
+    if ui.is_pressed(:enter, help: "move") or ui.is_pressed(key_for(kind).0) {
+      app.accept(choices[app.choice])
+    }
+
+    if ui.is_pressed(:escape, help: "cancel") { app.mode = :outline }
+    ui.key_help()
+  })
 }

@@ -1,12 +1,38 @@
 // A Session runs the view with no terminal.
+import ./draft { Draft }
 import ./samples
+import ./value
+
+const down = "\x1b[B"
+const right = "\x1b[C"
+const left = "\x1b[D"
+const escape = "\x1b"
+
+// From the top of the built-in samples' outline.
+const to_email = down.repeat(3)
+const to_address = down.repeat(13)
+
+type Tester { app: App, session: ui.Session }
+
+fn Tester.new(
+  take start: List<value.Group> = samples.built_in(),
+  size: (Int, Int) = (80, 24),
+) -> Tester {
+  Tester { app: App.new(Draft.new(start)), session: ui.Session.new(size) }
+}
 
 // Returns the text on the screen after these keys are typed.
-fn screen_after(keys: Str) -> Text {
-  var app = App.new(samples.built_in()), session = ui.Session.new((80, 24))
-  session.send_keys(keys)
-  frame = session.render((edit provider) => with ui.View = edit provider { show(edit app) })
+fn Tester.press(edit self, keys: Str) -> ignorable Text {
+  @session.send_keys(keys)
+  frame = @session.render((edit provider) => with ui.View = edit provider { show(edit @app) })
   frame.text()
+}
+
+fn Tester.selected_path(self) -> Text { @app.row()?.path else "" }
+
+fn screen_after(keys: Str) -> Text {
+  var tester = Tester()
+  tester.press(keys)
 }
 
 test "n and p step through the samples, and go around" {
@@ -18,4 +44,38 @@ test "the outline marks what's optional and what repeats, beside the sample" {
   screen = screen_after("nn")
   expect screen.contains("branches[]?        7/8 list []")
   expect screen.contains("vat_number: missing") and screen.contains("branches: []")
+}
+
+test "a lift that would harm samples says so before it's made, and can be undone and redone" {
+  var tester = Tester()
+  before = tester.press(to_address)
+  expect before.contains("← lift out of branches[]     ✗ harms 3")
+    and before.contains("✓ Lossless on 8 samples")
+
+  after = tester.press(left)
+  expect after.contains("✗ Not lossless: 3 held back")
+    and after.contains("Sample 2 of 8, held back")
+  expect tester.selected_path() == "address"
+
+  expect tester.press("u").contains("✓ Lossless on 8 samples")
+  expect tester.selected_path() == "branches[].address"
+  expect tester.press("y").contains("3 held back") and tester.press("y").contains("nothing to redo")
+}
+
+test "with several groups beside a field, the analyst chooses one" {
+  var tester = Tester()
+  expect tester.press(to_email + right).contains("Into which group?")
+  expect not tester.press(escape).contains("Into which group?")
+    and tester.app.draft.moves.is_empty()
+  tester.press(right + down + "\r")
+  expect tester.selected_path() == "capital.email"
+}
+
+test "a move that can't be made says why, until the next key" {
+  expect screen_after(left).contains("This field isn't in a group.")
+  expect not screen_after(left + down).contains("This field isn't in a group.")
+}
+
+test "a new move discards what was undone" {
+  expect screen_after(to_address + left + "u" + down + left + "y").contains("nothing to redo")
 }
