@@ -16,6 +16,7 @@ pub type App {
   pub readonly selected_row: Size = 0,
   pub readonly offers: List<Offer> = [],  // For the selected row.
   pub readonly shown_sample: Size = 0,
+  pub shows_original: Bool = false,  // On a screen with no room for both forms of the sample.
   pub mode: Mode = :outline,
   pub choice: Size = 0,
   pub notice: Text = "",  // It's shown until the next key.
@@ -112,4 +113,15 @@ pub fn App.redo(edit self) {
 // Steps through the samples, and goes around at either end.
 pub fn App.step_sample(edit self, step: Int) {
   @shown_sample = (@shown_sample + step).floor_mod(@draft.samples.size)
+}
+
+pub fn App.show_next_harmed(edit self) {
+  count = @draft.samples.size
+  for step in 1..=count {
+    if @draft.outcomes[(@shown_sample + step) % count] is not :exact(_) {
+      return @step_sample(step)
+    }
+  }
+
+  @notice = "Every sample converts back exactly."
 }

@@ -6,6 +6,14 @@ import ./value { Group, Value }
 
 pub data Explanation { summary: Text, details: List<Text> = [] }
 
+pub fn mark(fate: Outcome) -> Str {
+  match fate {
+    :exact(_) => "✓"
+    :lossy(_, _) => "≠"
+    :held_back(_) => "✗"
+  }
+}
+
 pub fn outcome(sample: Group, fate: Outcome) -> Explanation {
   match fate {
     :exact(_) => Explanation { summary: "Converts back exactly" }

@@ -9,6 +9,7 @@ pub data Field {
   list_depth: Size = 0,  // 1 for a field that repeats, and 2 for a list of lists.
   is_group: Bool = false,
   fields: List<Field> = [],
+  origin: List<Text>? = none,  // The names that led to it in the original layout, if it was there.
 }
 
 // Returns the fields that any of the samples has. Where the samples disagree, a field takes the
@@ -16,7 +17,16 @@ pub data Field {
 pub fn infer(samples: [Group]) -> List<Field> {
   var fields = List<Field>()
   for sample in samples { add_fields(edit fields, sample) }
+  record_origins(edit fields, [])
   fields
+}
+
+fn record_origins(edit fields: List<Field>, within: [Text]) {
+  for edit field in fields {
+    names = within + [field.name]
+    record_origins(edit field.fields, names)
+    field.origin = names
+  }
 }
 
 // A new field goes after the one that it follows in this group.

@@ -49,6 +49,6 @@ fn add_value(
         add_value(edit found, item, field, names, "{indent}  ", "[{index + 1}]")
       }
     }
-    else => found.push(Line { names: copy names, title, content: :value(value.json()) })
+    else => found.push(Line { names: copy names, title, content: :value(value.json(", ")) })
   }
 }

@@ -6,7 +6,8 @@ pub data Row {
   within: List<Text>,  // The names of the groups around the field, from the outside in.
   name: Text,
   label: Text,
-  path: Text,         // Such as branches[].address.city.
+  path: Text,  // Such as branches[].address.city.
+  origin: List<Text>?,
   kinds: List<Text>,  // Such as "text" and "null", in the order that the samples show them.
   places: Size,       // How many groups could have the field.
   present: Size,      // How many of them do.
@@ -36,7 +37,17 @@ fn add_rows(
 
     label = field.label()
     path = layout.join_path(parent, label)
-    found.push(Row { within, name: field.name, label, path, kinds, places: groups.size, present })
+    found.push(Row {
+      within,
+      name: field.name,
+      label,
+      path,
+      origin: field.origin,
+      kinds,
+      places: groups.size,
+      present,
+    })
+
     add_rows(edit found, field.fields, inner, within + [field.name], path)
   }
 }

@@ -38,4 +38,4 @@ pub fn Problem.details(self) -> List<Text> {
 
 fn Problem.path(self, name: Str) -> Text { join_path(@place, spelled(name)) }
 
-pub fn shown(value: Value?) -> Text { value?.json() else "missing" }
+pub fn shown(value: Value?) -> Text { value?.json(", ") else "missing" }

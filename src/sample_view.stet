@@ -2,33 +2,73 @@
 import extra/term_ui as ui
 import extra/tui { Run, Style }
 import ./app { App }
+import ./explain
 import ./layout { Field }
 import ./listing { Line }
+import ./round_trip { Outcome }
 import ./styles
 import ./value { Group }
 
+// A panel needs about this many columns to show a sample.
+const panel_columns = 38
+const page_lines = 8
+
+// The columns that a sample takes in the strip, apart from its number.
+const strip_padding = 2
+
 pub fn show(app: App) {
-  number = "Sample {app.shown_sample + 1} of {app.draft.samples.size}"
-  if app.draft.outcomes[app.shown_sample].converted() is some(sample) {
-    message_panel("{number}, converted", sample, app.draft.fields, app.row()?.names())
-  } else {
-    message_panel(
-      "{number}, held back as it was",
-      app.draft.samples[app.shown_sample],
-      app.draft.original_fields,
-      none,
-    )
-  }
+  ui.with_size((columns, _) => {
+    has_room = columns >= 2 * panel_columns
+    converted = app.draft.outcomes[app.shown_sample].converted()
+    title = "Sample {app.shown_sample + 1} of {app.draft.samples.size}"
+    ui.row(height: :fill, () => {
+      if has_room or app.shows_original or converted is none {
+        sample = app.draft.samples[app.shown_sample]
+        message_panel(
+          "original",
+          "{title}, original",
+          sample,
+          app.draft.original_fields,
+          app.row()?.origin,
+        )
+      }
+
+      if converted is some(sample) and (has_room or not app.shows_original) {
+        message_panel(
+          "converted",
+          "{title}, converted",
+          sample,
+          app.draft.fields,
+          app.row()?.names(),
+        )
+      }
+    })
+
+    outcome_panel(app, columns)
+  })
+}
+
+pub fn scroll_pages(pages: Int) {
+  for name in ["original", "converted"] { ui.scroll_by(name, pages * page_lines) }
 }
 
 // `selection` has the names that lead to the field to highlight.
-fn message_panel(title: Str, sample: Group, fields: [Field], selection: List<Text>?) {
+fn message_panel(name: Str, title: Str, sample: Group, fields: [Field], selection: List<Text>?) {
   lines = listing.lines(sample, fields)
   ui.panel(title, width: :fill, height: :fill, () => {
-    ui.scroll_list("sample", lines.size, takes_focus: false, at => {
+    ui.scroll_list(name, lines.size, takes_focus: false, at => {
       message_line(lines[at], lines[at].names == selection)
     })
+
+    if lines.find_where(line => line.names == selection) is some(at) { follow(name, title, at) }
   })
+}
+
+// Brings the selected field into view when it changes, and otherwise leaves the scrolling alone.
+fn follow(name: Str, title: Str, line: Size) {
+  if not ui.after("follow {title} {line}", 0s) { return }
+  (first, end) = ui.visible_items(name)
+  if line < first or line >= end - 2 { ui.scroll_to(name, max(line - 2, 0)) }
 }
 
 fn message_line(line: Line, is_selected: Bool) {
@@ -40,4 +80,38 @@ fn message_line(line: Line, is_selected: Bool) {
   }
 
   ui.styled_text([Run { text: "{line.title}:", style }, content], wraps: false)
+}
+
+fn outcome_panel(app: App, columns: Size) {
+  outcome = app.draft.outcomes[app.shown_sample]
+  explanation = explain.outcome(app.draft.samples[app.shown_sample], outcome)
+  ui.panel("There and back", height: :at_most(13), () => {
+    ui.styled_text(strip(app, max(columns - 2, 0)), wraps: false)
+    ui.text(explanation.summary, style: style_of(outcome))
+    for detail in explanation.details { ui.text(detail) }
+  })
+}
+
+// Returns a mark for each sample, on the page of them that has the shown one.
+fn strip(app: App, columns: Size) -> List<Run> {
+  count = app.draft.samples.size
+  page_size = max(columns / ("{count}".size + strip_padding), 1)
+  first = app.shown_sample / page_size * page_size
+  var runs = List<Run>()
+  for at in first..min(first + page_size, count) {
+    outcome = app.draft.outcomes[at]
+    style = Style { ..style_of(outcome), reverse: at == app.shown_sample }
+    runs.push(Run { text: "{explain.mark(outcome)}{at + 1}", style })
+    runs.push(Run { text: " " })
+  }
+
+  runs
+}
+
+fn style_of(outcome: Outcome) -> Style {
+  match outcome {
+    :exact(_) => styles.good
+    :lossy(_, _) => styles.lossy
+    :held_back(_) => styles.bad
+  }
 }

@@ -8,17 +8,17 @@ pub type Value = null | bool(Bool) | number(Text) | text(Text) | list(List<Value
 // A whole message is a Group too. `==` ignores the order of the fields, which is the layout's.
 pub type Group = Map<Text, Value>
 
-// Returns the value as JSON on one line.
-pub fn Value.json(self) -> Text {
+// Returns the value as JSON on one line. `comma` can add a space, for text that has to wrap.
+pub fn Value.json(self, comma: Str = ",") -> Text {
   match self {
     :null => "null"
     :bool(is_true) => "{is_true}"
     :number(digits) => digits
     :text(text) => json.quote(text)
-    :list(items) => "[" + items.map(item => item.json()).join(",") + "]"
+    :list(items) => "[" + items.map(item => item.json(comma)).join(comma) + "]"
     :group(group) => {
-      members = group.map((name, value) => "{json.quote(name)}:{value.json()}")
-      "\{" + members.join(",") + "}"
+      members = group.map((name, value) => "{json.quote(name)}:{value.json(comma)}")
+      "\{" + members.join(comma) + "}"
     }
   }
 }

@@ -1,11 +1,13 @@
 // What the screen shows, and what each key does.
 import extra/term_ui as ui
-import extra/tui { Key, Run, Style }
+import extra/tui { Event, Key, Run, Style }
 import ./app { App }
 import ./offers { Kind, Offer }
 import ./outline { Row }
 import ./sample_view
 import ./styles
+
+const outline_columns = 40
 
 table key_for(kind: Kind) -> (Key, Str) {
   :lift => (:left, "←")
@@ -13,15 +15,14 @@ table key_for(kind: Kind) -> (Key, Str) {
 }
 
 pub fn show(edit app: App) {
-  // A notice lasts until the next key, which is then handled as usual.
-  ui.intercept_keys(_ => {
+  ui.intercept_keys(event => {
     app.notice.clear()
-    false
+    app.mode is :outline and take_from_list(edit app, event)
   })
 
   header(app)
   ui.row(height: :fill, () => {
-    ui.column(width: :fill, () => {
+    ui.column(width: :fixed(outline_columns), () => {
       outline_panel(edit app)
       offers_panel(app)
     })
@@ -37,6 +38,18 @@ pub fn show(edit app: App) {
   }
 }
 
+// Handles the keys that the outline's list would otherwise take, and returns whether this was one.
+fn take_from_list(edit app: App, event: Event) -> Bool {
+  match event {
+    :key(:tab, :plain) => app.show_next_harmed()
+    :key(:page_up, :plain) => sample_view.scroll_pages(-1)
+    :key(:page_down, :plain) => sample_view.scroll_pages(1)
+    else => return false
+  }
+
+  true
+}
+
 fn outline_keys(edit app: App) {
   for kind in Kind.all {
     if ui.is_pressed(key_for(kind).0) { app.request(kind) }
@@ -46,6 +59,7 @@ fn outline_keys(edit app: App) {
   if ui.is_pressed(:char('y')) { app.redo() }
   if ui.is_pressed(:char('n'), help: "next sample") { app.step_sample(1) }
   if ui.is_pressed(:char('p')) { app.step_sample(-1) }
+  if ui.is_pressed(:char('v')) { app.shows_original = not app.shows_original }
   if ui.is_pressed(:char('q'), help: "quit") { ui.quit() }
 }
 

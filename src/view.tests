@@ -6,6 +6,8 @@ import ./value
 const down = "\x1b[B"
 const right = "\x1b[C"
 const left = "\x1b[D"
+const page_down = "\x1b[6~"
+const home = "\x1b[H"
 const escape = "\x1b"
 
 // From the top of the built-in samples' outline.
@@ -24,6 +26,12 @@ fn Tester.new(
 // Returns the text on the screen after these keys are typed.
 fn Tester.press(edit self, keys: Str) -> ignorable Text {
   @session.send_keys(keys)
+  _ = @render()
+  @session.advance(1s)
+  @render()
+}
+
+fn Tester.render(edit self) -> Text {
   frame = @session.render((edit provider) => with ui.View = edit provider { show(edit @app) })
   frame.text()
 }
@@ -53,8 +61,7 @@ test "a lift that would harm samples says so before it's made, and can be undone
     and before.contains("✓ Lossless on 8 samples")
 
   after = tester.press(left)
-  expect after.contains("✗ Not lossless: 3 held back")
-    and after.contains("Sample 2 of 8, held back")
+  expect after.contains("✗ Not lossless: 3 held back") and after.contains("Sample 2 of 8, original")
   expect tester.selected_path() == "address"
 
   expect tester.press("u").contains("✓ Lossless on 8 samples")
@@ -78,4 +85,29 @@ test "a move that can't be made says why, until the next key" {
 
 test "a new move discards what was undone" {
   expect screen_after(to_address + left + "u" + down + left + "y").contains("nothing to redo")
+}
+
+test "every sample whose branches disagree is marked, and Tab goes from one to the next" {
+  var tester = Tester()
+  screen = tester.press(to_address + left)
+  expect screen.contains("✓1 ✗2 ✓3 ✓4 ✓5 ✗6 ✗7 ✓8")
+  expect screen.contains("Jahu 7") and screen.contains("Kringli 2") and screen.contains("Liiva 1")
+  expect tester.press("\t").contains("[2] missing")
+  expect tester.press("\t").contains("Sample 7 of 8")
+    and tester.press("\t").contains("Sample 2 of 8")
+  expect tester.press("u\t").contains("Every sample converts back exactly.")
+}
+
+test "a wide screen shows both forms of a sample, and v switches between them on a narrow one" {
+  var wide = Tester(size: (130, 40))
+  screen = wide.press("")
+  expect screen.contains("1 of 8, original") and screen.contains("1 of 8, converted")
+  expect not screen_after("").contains("original") and screen_after("v").contains("original")
+}
+
+test "the sample scrolls to the selected field, and by the page" {
+  var tester = Tester(size: (80, 18))
+  expect not tester.press("").contains("Saha tee") and tester.press(to_address).contains("Saha tee")
+  expect tester.press(home).contains("Põhjala")
+  expect tester.press(page_down).contains("Saha tee") and tester.app.selected_row == 0
 }
