@@ -27,6 +27,8 @@ fn apply_here(edit fields: Group, change: Change) {
   match change {
     :lift(transfer) => lift(edit fields, transfer)
     :sink(transfer) => sink(edit fields, transfer)
+    :collect(transfer) => collect(edit fields, transfer)
+    :deal(transfer) => deal(edit fields, transfer)
   }
 }
 
@@ -59,7 +61,7 @@ fn sink(edit fields: Group, transfer: Transfer) {
   value = fields.swap_remove(outer) else return
   if is_on_demand and not fields.has(group) { fields[group] = :group(Map()) }
 
-  count = fields.get(group)?.groups().size else 0
+  count = count_groups(fields, group)
   if count == 0 {
     fail Problem { cause: :nowhere_to_go(group, outer, fields.get(group)) }
   }
@@ -67,6 +69,37 @@ fn sink(edit fields: Group, transfer: Transfer) {
   var copies = List.filled(count, value)
   give_to_each(edit fields[group], inner, edit copies)
 }
+
+// A group with no items gives an empty list. If it has items and none has the field, the list is
+// missing too.
+fn collect(edit fields: Group, transfer: Transfer) {
+  Transfer { group, inner, outer, .. } = transfer
+  if fields.has(outer) { fail Problem { cause: :name_taken(outer) } }
+  edit container = fields.get(group) else return
+  values = take_from_each(edit container, inner)
+  present = values.filter_map(value => value)
+  if present.is_empty() and container is not :list([]) { return }
+  if present.size < values.size { fail Problem { cause: :gaps(group, inner, values) } }
+  fields[outer] = :list(present)
+}
+
+fn deal(edit fields: Group, transfer: Transfer) {
+  Transfer { group, inner, outer, .. } = transfer
+  found = fields.swap_remove(outer) else return
+  count = count_groups(fields, group)
+  if count == 0 and fields.get(group) is not some(:list([])) {
+    fail Problem { cause: :nowhere_to_go(group, outer, fields.get(group)) }
+  }
+
+  if found is :list(items) and items.size == count {
+    var values = copy items
+    return give_to_each(edit fields[group], inner, edit values)
+  }
+
+  fail Problem { cause: :uneven(group, outer, found, count) }
+}
+
+fn count_groups(fields: Group, name: Str) -> Size { fields.get(name)?.groups().size else 0 }
 
 // An item that lacks the field disagrees with one that has it, even if that one's value is empty.
 fn all_agree(values: [Value?]) -> Bool { values.all(value => value == values[0]) }

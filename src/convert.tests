@@ -1,4 +1,4 @@
-import ./helpers { lift_x, message, sink_x }
+import ./helpers { collect_x, deal_x, lift_x, message, sink_x }
 
 fn converted(json: Str, move: Move) -> Group {
   var sample = message(json)
@@ -69,4 +69,28 @@ test "a move inside a list is made in each item, and a problem says which" {
     == message(`{"a":[{"b":{"g":{},"x":1}},{},{"b":{"g":{},"x":2}}]}`)
   expect refusal(`{"a":[{},{"b":{"g":[{"x":1},{}]}}]}`, move)
     == "the items of a[2].b.g disagree on x [1] 1 [2] missing"
+}
+
+test "values that disagree can be collected in a list, and dealt out again in order" {
+  (apart, together) = each(
+    (`{"g":[{"x":1},{"x":null},{"x":[]}]}`, `{"g":[{},{},{}],"x":[1,null,[]]}`),
+    (`{"g":[[{"x":1},{"x":2}],[{"x":3}]]}`, `{"g":[[{},{}],[{}]],"x":[1,2,3]}`),
+    (`{"g":[]}`, `{"g":[],"x":[]}`),
+    (`{"g":[{}]}`, `{"g":[{}]}`),
+    (`{"g":null}`, `{"g":null}`),
+  )
+  expect converted(apart, collect_x()) == message(together)
+  expect converted(together, deal_x()) == message(apart)
+}
+
+test "a collected list doesn't close up around a missing value, or put a null there" {
+  expect refusal(`{"g":[{},{"x":2}]}`, collect_x())
+    == "only some items of g have x [1] missing [2] 2"
+}
+
+test "a list is dealt out only if there's one value for each item" {
+  expect refusal(`{"g":[{}],"x":[1,2]}`, deal_x()) == "g has 1 item, but x is [1, 2]"
+  expect refusal(`{"g":[{}],"x":[]}`, deal_x()) == "g has 1 item, but x is []"
+  expect refusal(`{"g":[{}],"x":null}`, deal_x()) == "g has 1 item, but x is null"
+  expect refusal(`{"x":[]}`, deal_x()) == "x has nowhere to go, as g is missing"
 }

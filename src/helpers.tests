@@ -17,3 +17,7 @@ pub fn lift_x(is_on_demand: Bool = false) -> Move {
 pub fn sink_x(is_on_demand: Bool = false) -> Move {
   Move { within: [], change: :sink(x_and_g(is_on_demand)) }
 }
+
+pub fn collect_x() -> Move { Move { within: [], change: :collect(x_and_g()) } }
+
+pub fn deal_x() -> Move { Move { within: [], change: :deal(x_and_g()) } }

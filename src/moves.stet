@@ -6,8 +6,10 @@ import ./layout { spelled }
 pub data Move { within: List<Text>, change: Change }
 
 pub type Change =
-  | lift(Transfer)  // Out of a group. If that repeats, its items have to agree.
-  | sink(Transfer)  // Into a group. If that repeats, each item gets a copy.
+  | lift(Transfer)     // Out of a group. If that repeats, its items have to agree.
+  | sink(Transfer)     // Into a group. If that repeats, each item gets a copy.
+  | collect(Transfer)  // Out of a repeating group, as a list with a value for each item.
+  | deal(Transfer)     // A list into a repeating group, with one of its values for each item.
 
 // A field that crosses the edge of `group`. It's called `inner` inside, and `outer` beside it.
 pub data Transfer {
@@ -24,6 +26,8 @@ pub fn Move.inverse(self) -> Move {
   change: Change = match @change {
     :lift(transfer) => :sink(transfer)
     :sink(transfer) => :lift(transfer)
+    :collect(transfer) => :deal(transfer)
+    :deal(transfer) => :collect(transfer)
   }
 
   Move { within: @within, change }
@@ -35,8 +39,8 @@ pub fn Move.source(self) -> List<Text> { @inverse().destination() }
 // Returns the names that lead to the field once it has been moved.
 pub fn Move.destination(self) -> List<Text> {
   match @change {
-    :lift(transfer) => @within + [transfer.outer]
-    :sink(transfer) => @within + [transfer.group, transfer.inner]
+    :lift(transfer) | :collect(transfer) => @within + [transfer.outer]
+    :sink(transfer) | :deal(transfer) => @within + [transfer.group, transfer.inner]
   }
 }
 
@@ -44,6 +48,10 @@ pub fn Move.describe(self) -> Text {
   match @change {
     :lift(t) => "Lift {spelled(t.inner)} out of {@path(t.group)}{new_name(t.inner, t.outer)}"
     :sink(t) => "Move {spelled(t.outer)} into {@path(t.group)}{new_name(t.outer, t.inner)}"
+    :collect(t) =>
+      "Collect each {spelled(t.inner)} of {@path(t.group)} in a list{new_name(t.inner, t.outer)}"
+    :deal(t) =>
+      "Deal the list {spelled(t.outer)} out to {@path(t.group)}{new_name(t.outer, t.inner)}"
   }
 }
 

@@ -7,7 +7,9 @@ import ./value { Group }
 
 pub table Kind | verb: Str | when_impossible: Str {
   lift         | "lift"    | "This field isn't in a group."
+  collect      | "collect" | "This field isn't in a repeating group."
   sink         | "move"    | "There's no group beside this field."
+  deal         | "deal"    | "That needs a list, with a repeating group beside it."
 }
 
 // `harmed` has the positions of the samples that wouldn't survive the move.
@@ -34,7 +36,9 @@ fn outward(current: Draft, row: Row) -> List<Offer> {
     is_on_demand: not group.repeats(),
   }
 
-  [offer(current, :lift, "lift out of {group.label()}", within, :lift(transfer))]
+  lift = offer(current, :lift, "lift out of {group.label()}", within, :lift(transfer))
+  if not group.repeats() { return [lift] }
+  [lift, offer(current, :collect, "collect in a list", within, :collect(transfer))]
 }
 
 fn inward(current: Draft, row: Row) -> List<Offer> {
@@ -49,6 +53,9 @@ fn inward(current: Draft, row: Row) -> List<Offer> {
     }
 
     found.push(offer(current, :sink, "move into {group.label()}", row.within, :sink(transfer)))
+    if row.repeats and group.repeats() {
+      found.push(offer(current, :deal, "deal into {group.label()}", row.within, :deal(transfer)))
+    }
   }
 
   found

@@ -7,6 +7,7 @@ pub data Row {
   name: Text,
   label: Text,
   path: Text,  // Such as branches[].address.city.
+  repeats: Bool,
   origin: List<Text>?,
   kinds: List<Text>,  // Such as "text" and "null", in the order that the samples show them.
   places: Size,       // How many groups could have the field.
@@ -42,6 +43,7 @@ fn add_rows(
       name: field.name,
       label,
       path,
+      repeats: field.repeats(),
       origin: field.origin,
       kinds,
       places: groups.size,

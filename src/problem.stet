@@ -10,6 +10,10 @@ pub type Cause =
   | disagree(group: Text, field: Text, values: List<Value?>)
   // `found` is what the sample has in place of the group.
   | nowhere_to_go(group: Text, field: Text, found: Value?)
+  // Only some items have the field, and a list can't say which.
+  | gaps(group: Text, field: Text, values: List<Value?>)
+  // `found` was to be dealt out, and doesn't have one value for each of the group's items.
+  | uneven(group: Text, field: Text, found: Value, items: Size)
   | name_taken(Text)
 
 // Returns the same problem as it's seen from one level further out.
@@ -24,13 +28,17 @@ pub fn Problem.summary(self) -> Text {
     :nowhere_to_go(group, field, found) => {
       "{spelled(field)} has nowhere to go, as {@path(group)} is {shown(found)}"
     }
+    :gaps(group, field, _) => "only some items of {@path(group)} have {spelled(field)}"
+    :uneven(group, field, found, items) => {
+      "{@path(group)} has {items.with_noun("item", "items")}, but {spelled(field)} is {shown(found)}"
+    }
     :name_taken(name) => "there's already a field called {@path(name)}"
   }
 }
 
 // Returns a line for each of the values that conflict.
 pub fn Problem.details(self) -> List<Text> {
-  :disagree(_, _, values) = @cause else return []
+  :disagree(_, _, values) | :gaps(_, _, values) = @cause else return []
   var lines = List<Text>()
   for index, value in values { lines.push("[{index + 1}] {shown(value)}") }
   lines

@@ -20,6 +20,14 @@ fn apply_here(edit fields: List<Field>, change: Change) {
   match change {
     :lift(transfer) => lift(edit fields, transfer)
     :sink(transfer) => sink(edit fields, transfer)
+    :collect(transfer) => {
+      lift(edit fields, transfer)
+      repeat(edit fields, transfer.outer)
+    }
+    :deal(transfer) => {
+      make_single(edit fields, transfer.outer)
+      sink(edit fields, transfer)
+    }
   }
 }
 
@@ -43,6 +51,14 @@ fn sink(edit fields: List<Field>, transfer: Transfer) {
     ..field,
     name: transfer.inner,
   })
+}
+
+fn repeat(edit fields: List<Field>, name: Str) { fields[find(fields, name)].list_depth += 1 }
+
+fn make_single(edit fields: List<Field>, name: Str) {
+  edit field = fields[find(fields, name)]
+  if not field.repeats() { fail Misfit { reason: "{spelled(name)} isn't a list" } }
+  field.list_depth -= 1
 }
 
 fn find(fields: [Field], name: Str) -> Size {

@@ -10,8 +10,10 @@ import ./styles
 const outline_columns = 40
 
 table key_for(kind: Kind) -> (Key, Str) {
-  :lift => (:left, "←")
-  :sink => (:right, "→")
+  :lift    => (:left, "←")
+  :collect => (:char('c'), "c")
+  :sink    => (:right, "→")
+  :deal    => (:char('d'), "d")
 }
 
 pub fn show(edit app: App) {

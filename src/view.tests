@@ -111,3 +111,11 @@ test "the sample scrolls to the selected field, and by the page" {
   expect tester.press(home).contains("Põhjala")
   expect tester.press(page_down).contains("Saha tee") and tester.app.selected_row == 0
 }
+
+test "c keeps every branch's title, where a lift couldn't" {
+  var tester = Tester()
+  screen = tester.press(down.repeat(12) + "c")
+  expect screen.contains("✓ Lossless") and screen.contains(`title: ["Saeveski", "Ladu"]`)
+  expect tester.selected_path() == "title[]"
+  expect tester.press("d").contains("✓ Lossless") and tester.selected_path() == "branches[].title"
+}
