@@ -29,6 +29,9 @@ fn apply_here(edit fields: Group, change: Change) {
     :sink(transfer) => sink(edit fields, transfer)
     :collect(transfer) => collect(edit fields, transfer)
     :deal(transfer) => deal(edit fields, transfer)
+    :repeat(target) => repeat(edit fields, target.field)
+    :make_single(target) => make_single(edit fields, target.field)
+    :delete(target) => fields.swap_remove(target.field)
   }
 }
 
@@ -99,10 +102,30 @@ fn deal(edit fields: Group, transfer: Transfer) {
   fail Problem { cause: :uneven(group, outer, found, count) }
 }
 
+// A missing field stays missing, and doesn't become an empty list.
+fn repeat(edit fields: Group, name: Text) {
+  value = fields.swap_remove(name) else return
+  fields[name] = :list([value])
+}
+
+fn make_single(edit fields: Group, name: Text) {
+  // No item is passed over, and an empty list doesn't become a missing field.
+  claim if succeeds and (old fields).get(name) is some(:list(items)) {
+    items.size > 0 and fields.get(name) is some(kept) and every item in items { item == kept }
+  }
+
+  some(:list(items)) = fields.get(name) else return
+  if items.is_empty() or not all_agree(items) {
+    fail Problem { cause: :not_one_value(name, items.map(item => some(item))) }
+  }
+
+  fields[name] = copy items[0]
+}
+
 fn count_groups(fields: Group, name: Str) -> Size { fields.get(name)?.groups().size else 0 }
 
 // An item that lacks the field disagrees with one that has it, even if that one's value is empty.
-fn all_agree(values: [Value?]) -> Bool { values.all(value => value == values[0]) }
+fn all_agree<T: Equal>(values: [T]) -> Bool { values.all(value => value == values[0]) }
 
 // Removes a field from each of the container's groups, and returns what each one had.
 fn take_from_each(edit container: Value, name: Str) -> List<Value?> {

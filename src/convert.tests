@@ -1,4 +1,4 @@
-import ./helpers { collect_x, deal_x, lift_x, message, sink_x }
+import ./helpers { collect_x, deal_x, lift_x, message, repeat_x, single_x, sink_x }
 
 fn converted(json: Str, move: Move) -> Group {
   var sample = message(json)
@@ -93,4 +93,16 @@ test "a list is dealt out only if there's one value for each item" {
   expect refusal(`{"g":[{}],"x":[]}`, deal_x()) == "g has 1 item, but x is []"
   expect refusal(`{"g":[{}],"x":null}`, deal_x()) == "g has 1 item, but x is null"
   expect refusal(`{"x":[]}`, deal_x()) == "x has nowhere to go, as g is missing"
+}
+
+test "a value becomes a list of one, however empty it is, and a missing one stays missing" {
+  value = each("null", `""`, "[]", "\{}", "1")
+  expect converted("\{\"x\":{value}}", repeat_x()) == message("\{\"x\":[{value}]}")
+  expect converted("\{\"x\":[{value}]}", single_x()) == message("\{\"x\":{value}}")
+  expect converted("\{}", each(repeat_x(), single_x())) == message("\{}")
+}
+
+test "a list doesn't become its first item, and an empty one doesn't go missing" {
+  expect refusal(`{"x":[1,2]}`, single_x()) == "the items of x differ [1] 1 [2] 2"
+  expect refusal(`{"x":[]}`, single_x()) == "x is an empty list, which has no value to keep"
 }

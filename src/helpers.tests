@@ -1,5 +1,5 @@
 // What several modules' tests share.
-import ./moves { Move, Transfer }
+import ./moves { Move, Target, Transfer }
 import ./samples
 import ./value { Group }
 
@@ -21,3 +21,11 @@ pub fn sink_x(is_on_demand: Bool = false) -> Move {
 pub fn collect_x() -> Move { Move { within: [], change: :collect(x_and_g()) } }
 
 pub fn deal_x() -> Move { Move { within: [], change: :deal(x_and_g()) } }
+
+pub fn repeat_x() -> Move { Move { within: [], change: :repeat(Target { field: "x" }) } }
+
+pub fn single_x() -> Move {
+  Move { within: [], change: :make_single(Target { field: "x" }) }
+}
+
+pub fn delete(field: Text) -> Move { Move { within: [], change: :delete(Target { field }) } }

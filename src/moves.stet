@@ -6,10 +6,15 @@ import ./layout { spelled }
 pub data Move { within: List<Text>, change: Change }
 
 pub type Change =
-  | lift(Transfer)     // Out of a group. If that repeats, its items have to agree.
-  | sink(Transfer)     // Into a group. If that repeats, each item gets a copy.
-  | collect(Transfer)  // Out of a repeating group, as a list with a value for each item.
-  | deal(Transfer)     // A list into a repeating group, with one of its values for each item.
+  | lift(Transfer)       // Out of a group. If that repeats, its items have to agree.
+  | sink(Transfer)       // Into a group. If that repeats, each item gets a copy.
+  | collect(Transfer)    // Out of a repeating group, as a list with a value for each item.
+  | deal(Transfer)       // A list into a repeating group, with one of its values for each item.
+  | repeat(Target)       // A value becomes a list of one.
+  | make_single(Target)  // A list becomes the one value that its items agree on.
+  | delete(Target)
+
+pub data Target { field: Text }
 
 // A field that crosses the edge of `group`. It's called `inner` inside, and `outer` beside it.
 pub data Transfer {
@@ -21,26 +26,30 @@ pub data Transfer {
   is_on_demand: Bool = false,
 }
 
-// Returns the move that converts back.
-pub fn Move.inverse(self) -> Move {
+// Returns the move that converts back, or none if the way back leaves a sample as it is.
+pub fn Move.inverse(self) -> Move? {
   change: Change = match @change {
     :lift(transfer) => :sink(transfer)
     :sink(transfer) => :lift(transfer)
     :collect(transfer) => :deal(transfer)
     :deal(transfer) => :collect(transfer)
+    :repeat(target) => :make_single(target)
+    :make_single(target) => :repeat(target)
+    :delete(_) => return none
   }
 
   Move { within: @within, change }
 }
 
 // Returns the names that lead to the field before it's moved.
-pub fn Move.source(self) -> List<Text> { @inverse().destination() }
+pub fn Move.source(self) -> List<Text> { @inverse()?.destination() else @destination() }
 
 // Returns the names that lead to the field once it has been moved.
 pub fn Move.destination(self) -> List<Text> {
   match @change {
     :lift(transfer) | :collect(transfer) => @within + [transfer.outer]
     :sink(transfer) | :deal(transfer) => @within + [transfer.group, transfer.inner]
+    :repeat(target) | :make_single(target) | :delete(target) => @within + [target.field]
   }
 }
 
@@ -52,6 +61,9 @@ pub fn Move.describe(self) -> Text {
       "Collect each {spelled(t.inner)} of {@path(t.group)} in a list{new_name(t.inner, t.outer)}"
     :deal(t) =>
       "Deal the list {spelled(t.outer)} out to {@path(t.group)}{new_name(t.outer, t.inner)}"
+    :repeat(target) => "Make {@path(target.field)} a list"
+    :make_single(target) => "Make {@path(target.field)} a single value"
+    :delete(target) => "Delete {@path(target.field)}"
   }
 }
 

@@ -1,7 +1,7 @@
 // The moves that can be made with one field, each tried on the samples beforehand.
 import ./draft { Draft }
 import ./layout { Field }
-import ./moves { Change, Move, Transfer }
+import ./moves { Change, Move, Target, Transfer }
 import ./outline { Row }
 import ./value { Group }
 
@@ -10,13 +10,15 @@ pub table Kind | verb: Str | when_impossible: Str {
   collect      | "collect" | "This field isn't in a repeating group."
   sink         | "move"    | "There's no group beside this field."
   deal         | "deal"    | "That needs a list, with a repeating group beside it."
+  repetition   | "repeat"  | "There's no field."
+  delete       | "delete"  | "There's no field."
 }
 
 // `harmed` has the positions of the samples that wouldn't survive the move.
 pub data Offer { kind: Kind, title: Text, move: Move, harmed: List<Size> }
 
 pub fn for_row(current: Draft, row: Row) -> List<Offer> {
-  outward(current, row) + inward(current, row)
+  outward(current, row) + inward(current, row) + in_place(current, row)
 }
 
 fn offer(current: Draft, kind: Kind, title: Str, within: [Text], change: Change) -> Offer {
@@ -59,6 +61,17 @@ fn inward(current: Draft, row: Row) -> List<Offer> {
   }
 
   found
+}
+
+fn in_place(current: Draft, row: Row) -> List<Offer> {
+  target = Target { field: row.name }
+  repetition = if row.repeats {
+    offer(current, :repetition, "make it a single value", row.within, :make_single(target))
+  } else {
+    offer(current, :repetition, "make it a list", row.within, :repeat(target))
+  }
+
+  [repetition, offer(current, :delete, "delete it", row.within, :delete(target))]
 }
 
 // Returns whether some sample has the field, and no such group beside it. Only then is the group

@@ -14,6 +14,8 @@ pub type Cause =
   | gaps(group: Text, field: Text, values: List<Value?>)
   // `found` was to be dealt out, and doesn't have one value for each of the group's items.
   | uneven(group: Text, field: Text, found: Value, items: Size)
+  // A list that has to become one value is empty, or its items differ.
+  | not_one_value(field: Text, values: List<Value?>)
   | name_taken(Text)
 
 // Returns the same problem as it's seen from one level further out.
@@ -32,13 +34,15 @@ pub fn Problem.summary(self) -> Text {
     :uneven(group, field, found, items) => {
       "{@path(group)} has {items.with_noun("item", "items")}, but {spelled(field)} is {shown(found)}"
     }
+    :not_one_value(field, []) => "{@path(field)} is an empty list, which has no value to keep"
+    :not_one_value(field, _) => "the items of {@path(field)} differ"
     :name_taken(name) => "there's already a field called {@path(name)}"
   }
 }
 
 // Returns a line for each of the values that conflict.
 pub fn Problem.details(self) -> List<Text> {
-  :disagree(_, _, values) | :gaps(_, _, values) = @cause else return []
+  :disagree(_, _, values) | :gaps(_, _, values) | :not_one_value(_, values) = @cause else return []
   var lines = List<Text>()
   for index, value in values { lines.push("[{index + 1}] {shown(value)}") }
   lines

@@ -28,6 +28,9 @@ fn apply_here(edit fields: List<Field>, change: Change) {
       make_single(edit fields, transfer.outer)
       sink(edit fields, transfer)
     }
+    :repeat(target) => repeat(edit fields, target.field)
+    :make_single(target) => make_single(edit fields, target.field)
+    :delete(target) => _ = fields.remove(find(fields, target.field))
   }
 }
 

@@ -30,7 +30,8 @@ pub fn forward(sample: Group, moves: [Move]) -> Trip {
 pub fn backward(converted: Group, moves: [Move]) -> Trip {
   var fields = copy converted
   for index, move in reverse moves {
-    convert.apply(edit fields, move.inverse()) catch problem {
+    inverse = move.inverse() else continue
+    convert.apply(edit fields, inverse) catch problem {
       return :stopped(Obstacle { move: index, problem })
     }
   }

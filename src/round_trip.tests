@@ -1,5 +1,5 @@
 import ./explain
-import ./helpers { lift_x, message, sink_x }
+import ./helpers { delete, lift_x, message, single_x, sink_x }
 
 fn verdict(json: Str, moves: [Move]) -> Text {
   explanation = explain.outcome(message(json), judge(message(json), moves))
@@ -35,4 +35,21 @@ test "a sample that's held back names the move that stopped it" {
 test "a sample that can't make the way back isn't exact" {
   expect verdict(`{"g":[{"x":1},{"x":2}]}`, [sink_x()])
     .starts_with("Can't be converted back through move 1")
+}
+
+test "deleting even an empty value is a loss, and deleting what's missing isn't" {
+  empty = each("null", `""`, "[]", "\{}")
+  expect verdict("\{\"x\":{empty}}", [delete("x")])
+    .ends_with("x was {empty}, and comes back missing")
+  expect verdict("\{}", [delete("x")]) == "Converts back exactly"
+}
+
+test "a list of equal items can become one value, but its length is lost" {
+  expect verdict(`{"x":[1,1]}`, [single_x()]).ends_with("x was [1, 1], and comes back [1]")
+}
+
+test "a group can be deleted with no loss once its fields are out, unless it repeats" {
+  expect verdict(`{"g":{"x":1}}`, [lift_x(true), delete("g")]) == "Converts back exactly"
+  expect verdict(`{"g":[{"x":1}]}`, [lift_x(), delete("g")])
+    == "Can't be converted back through move 1: x has nowhere to go, as g is missing"
 }

@@ -10,10 +10,12 @@ import ./styles
 const outline_columns = 40
 
 table key_for(kind: Kind) -> (Key, Str) {
-  :lift    => (:left, "←")
-  :collect => (:char('c'), "c")
-  :sink    => (:right, "→")
-  :deal    => (:char('d'), "d")
+  :lift       => (:left, "←")
+  :collect    => (:char('c'), "c")
+  :sink       => (:right, "→")
+  :deal       => (:char('d'), "d")
+  :repetition => (:char('l'), "l")
+  :delete     => (:char('x'), "x")
 }
 
 pub fn show(edit app: App) {

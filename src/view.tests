@@ -119,3 +119,15 @@ test "c keeps every branch's title, where a lift couldn't" {
   expect tester.selected_path() == "title[]"
   expect tester.press("d").contains("✓ Lossless") and tester.selected_path() == "branches[].title"
 }
+
+test "after a loss, no later move is called lossless" {
+  screen = screen_after(to_email + "x")
+  expect screen.contains("✗ Not lossless: 0 held back and 6 with losses")
+  expect screen.contains("no new harm") and not screen.contains("✓ lossless")
+}
+
+test "every field can be deleted, and the keys still work" {
+  var tester = Tester()
+  expect tester.press("x".repeat(9) + left + right + "cdl").contains("8 with losses")
+  expect tester.app.rows.is_empty() and tester.press("u".repeat(8)).contains("✓ Lossless")
+}
