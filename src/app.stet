@@ -1,7 +1,8 @@
 // The state of the interface, and what the analyst can do to it. This module knows nothing about
 // the screen.
 import ./draft { Draft }
-import ./moves { Move }
+import ./layout
+import ./moves { Change, Move, Nesting, Ordering, Renaming }
 import ./offers { Kind, Offer }
 import ./outline { Row }
 
@@ -9,6 +10,9 @@ import ./outline { Row }
 pub type Mode =
   | outline
   | choosing(Kind)  // Among several moves of one kind.
+  | naming(Naming)
+
+pub type Naming = field | new_group
 
 pub type App {
   pub readonly draft: Frozen<Draft>,  // It's shared, because each event copies the App.
@@ -19,6 +23,7 @@ pub type App {
   pub shows_original: Bool = false,  // On a screen with no room for both forms of the sample.
   pub mode: Mode = :outline,
   pub choice: Size = 0,
+  pub typed_name: Text = "",
   pub notice: Text = "",  // It's shown until the next key.
   undone: List<Move> = [],
 }
@@ -71,6 +76,56 @@ pub fn App.accept(edit self, offer: Offer) {
     if not offer.harmed.has(@shown_sample) { @shown_sample = first }
     @notice = "That harms {offer.harmed.size.with_noun("sample", "samples")}. Press u to undo it."
   }
+}
+
+pub fn App.ask_name(edit self, naming: Naming) {
+  row = @row() else return
+  @typed_name = if naming is :field { row.name } else { "" }
+  @mode = :naming(naming)
+}
+
+// Makes the move that the typed name is for. If the name won't do, the question stays open.
+pub fn App.accept_name(edit self, naming: Naming) {
+  row = @row() else panic("a name is asked for only when a field is selected")
+  name = Text(@typed_name.trim())
+  if naming is :field and @typed_name == row.name {
+    @mode = :outline
+  } else if name.is_empty() {
+    @notice = "The name can't be blank."
+  } else if layout.position(layout.fields_within(@draft.fields, row.within), name) is not none {
+    @notice = "There's already a field called {layout.spelled(name)}."
+  } else {
+    change: Change = match naming {
+      :field => :rename(Renaming { from: row.name, to: name })
+      :new_group => :nest(Nesting { field: row.name, group: name })
+    }
+
+    @make(Move { within: row.within, change })
+  }
+}
+
+// Moves the selected field one place up or down in its group. Several steps in a row are one move.
+pub fn App.reorder(edit self, step: Int) {
+  row = @row() else return
+  beside = layout.fields_within(@draft.fields, row.within)
+  to = (layout.position(beside, row.name) else panic("a row comes from the layout")) + step
+  if not 0 <= to < beside.size { return }
+
+  others = beside.map(field => field.name).filter(name => name != row.name)
+  move = Move {
+    within: row.within,
+    change: :reorder(Ordering { field: row.name, before: others.get(to) }),
+  }
+
+  var earlier = @draft.moves
+  if earlier.last() is some(last)
+      and last.change is :reorder(_)
+      and last.destination() == row.names() {
+    _ = earlier.pop()
+  }
+
+  @set_moves(earlier + [move], move.destination())
+  @undone.clear()
 }
 
 fn App.make(edit self, move: Move) {

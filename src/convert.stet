@@ -32,6 +32,9 @@ fn apply_here(edit fields: Group, change: Change) {
     :repeat(target) => repeat(edit fields, target.field)
     :make_single(target) => make_single(edit fields, target.field)
     :delete(target) => fields.swap_remove(target.field)
+    :nest(nesting) => sink(edit fields, nesting.transfer())
+    :rename(renaming) => rename(edit fields, renaming.from, renaming.to)
+    :reorder(_) => {}  // The order of the fields is the layout's.
   }
 }
 
@@ -120,6 +123,11 @@ fn make_single(edit fields: Group, name: Text) {
   }
 
   fields[name] = copy items[0]
+}
+
+fn rename(edit fields: Group, from: Text, to: Text) {
+  if fields.has(to) { fail Problem { cause: :name_taken(to) } }
+  if fields.swap_remove(from) is some(value) { fields[to] = value }
 }
 
 fn count_groups(fields: Group, name: Str) -> Size { fields.get(name)?.groups().size else 0 }

@@ -13,8 +13,14 @@ pub type Change =
   | repeat(Target)       // A value becomes a list of one.
   | make_single(Target)  // A list becomes the one value that its items agree on.
   | delete(Target)
+  | nest(Nesting)  // Into a new group.
+  | rename(Renaming)
+  | reorder(Ordering)
 
 pub data Target { field: Text }
+pub data Nesting { field: Text, group: Text }
+pub data Renaming { from: Text, to: Text }
+pub data Ordering { field: Text, before: Text? }  // With none, the field goes last.
 
 // A field that crosses the edge of `group`. It's called `inner` inside, and `outer` beside it.
 pub data Transfer {
@@ -26,6 +32,11 @@ pub data Transfer {
   is_on_demand: Bool = false,
 }
 
+// The new group is there only in the samples that have the field.
+pub fn Nesting.transfer(self) -> Transfer {
+  Transfer { group: @group, inner: @field, outer: @field, is_on_demand: true }
+}
+
 // Returns the move that converts back, or none if the way back leaves a sample as it is.
 pub fn Move.inverse(self) -> Move? {
   change: Change = match @change {
@@ -35,7 +46,9 @@ pub fn Move.inverse(self) -> Move? {
     :deal(transfer) => :collect(transfer)
     :repeat(target) => :make_single(target)
     :make_single(target) => :repeat(target)
-    :delete(_) => return none
+    :nest(nesting) => :lift(nesting.transfer())
+    :rename(renaming) => :rename(Renaming { from: renaming.to, to: renaming.from })
+    :delete(_) | :reorder(_) => return none
   }
 
   Move { within: @within, change }
@@ -50,6 +63,9 @@ pub fn Move.destination(self) -> List<Text> {
     :lift(transfer) | :collect(transfer) => @within + [transfer.outer]
     :sink(transfer) | :deal(transfer) => @within + [transfer.group, transfer.inner]
     :repeat(target) | :make_single(target) | :delete(target) => @within + [target.field]
+    :nest(nesting) => @within + [nesting.group, nesting.field]
+    :rename(renaming) => @within + [renaming.to]
+    :reorder(ordering) => @within + [ordering.field]
   }
 }
 
@@ -64,6 +80,10 @@ pub fn Move.describe(self) -> Text {
     :repeat(target) => "Make {@path(target.field)} a list"
     :make_single(target) => "Make {@path(target.field)} a single value"
     :delete(target) => "Delete {@path(target.field)}"
+    :nest(nesting) => "Put {@path(nesting.field)} in a new group, {spelled(nesting.group)}"
+    :rename(renaming) => "Rename {@path(renaming.from)} to {spelled(renaming.to)}"
+    :reorder(Ordering { field, before: some(next) }) => "Put {@path(field)} before {spelled(next)}"
+    :reorder(Ordering { field, before: none }) => "Put {@path(field)} last"
   }
 }
 

@@ -31,6 +31,22 @@ fn apply_here(edit fields: List<Field>, change: Change) {
     :repeat(target) => repeat(edit fields, target.field)
     :make_single(target) => make_single(edit fields, target.field)
     :delete(target) => _ = fields.remove(find(fields, target.field))
+    :nest(nesting) => {
+      check_free(fields, nesting.group)
+      fields.insert(find(fields, nesting.field), Field { name: nesting.group, is_group: true })
+      sink(edit fields, nesting.transfer())
+    }
+    :rename(renaming) => {
+      check_free(fields, renaming.to)
+      fields[find(fields, renaming.from)].name = renaming.to
+    }
+    :reorder(ordering) => {
+      field = fields.remove(find(fields, ordering.field))
+      fields.insert(
+        if ordering.before is some(next) { find(fields, next) } else { fields.size },
+        field,
+      )
+    }
   }
 }
 

@@ -1,7 +1,7 @@
 // What the screen shows, and what each key does.
 import extra/term_ui as ui
 import extra/tui { Event, Key, Run, Style }
-import ./app { App }
+import ./app { App, Naming }
 import ./offers { Kind, Offer }
 import ./outline { Row }
 import ./sample_view
@@ -39,6 +39,7 @@ pub fn show(edit app: App) {
   match app.mode {
     :outline => outline_keys(edit app)
     :choosing(kind) => choice_dialog(edit app, kind)
+    :naming(naming) => name_dialog(edit app, naming)
   }
 }
 
@@ -59,6 +60,10 @@ fn outline_keys(edit app: App) {
     if ui.is_pressed(key_for(kind).0) { app.request(kind) }
   }
 
+  if ui.is_pressed(:char('g'), help: "group") { app.ask_name(:new_group) }
+  if ui.is_pressed(:char('r'), help: "rename") { app.ask_name(:field) }
+  if ui.is_pressed(:char('K')) { app.reorder(-1) }
+  if ui.is_pressed(:char('J')) { app.reorder(1) }
   if ui.is_pressed(:char('u'), help: "undo") { app.undo() }
   if ui.is_pressed(:char('y')) { app.redo() }
   if ui.is_pressed(:char('n'), help: "next sample") { app.step_sample(1) }
@@ -157,6 +162,21 @@ fn choice_dialog(edit app: App, kind: Kind) {
       app.accept(choices[app.choice])
     }
 
+    if ui.is_pressed(:escape, help: "cancel") { app.mode = :outline }
+    ui.key_help()
+  })
+}
+
+fn name_dialog(edit app: App, naming: Naming) {
+  path = app.row()?.path else ""
+  title = match naming {
+    :field => "A new name for {path}"
+    :new_group => "A name for the new group around {path}"
+  }
+
+  ui.dialog("name", title, () => {
+    if ui.text_input("name", edit app.typed_name) { app.accept_name(naming) }
+    if not app.notice.is_empty() { ui.text(app.notice, style: styles.bad) }
     if ui.is_pressed(:escape, help: "cancel") { app.mode = :outline }
     ui.key_help()
   })

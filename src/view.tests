@@ -8,6 +8,7 @@ const right = "\x1b[C"
 const left = "\x1b[D"
 const page_down = "\x1b[6~"
 const home = "\x1b[H"
+const erase_line = "\x15"
 const escape = "\x1b"
 
 // From the top of the built-in samples' outline.
@@ -130,4 +131,31 @@ test "every field can be deleted, and the keys still work" {
   var tester = Tester()
   expect tester.press("x".repeat(9) + left + right + "cdl").contains("8 with losses")
   expect tester.app.rows.is_empty() and tester.press("u".repeat(8)).contains("✓ Lossless")
+}
+
+test "a field is renamed and put in a new group, and the samples follow" {
+  var tester = Tester()
+  expect tester.press("r" + erase_line + "ärinimi\r").contains(`ärinimi: "Põhjala Puit OÜ"`)
+  expect tester.press("gfirma\r").contains("✓ Lossless")
+    and tester.selected_path() == "firma.ärinimi"
+  tester.press("uu")
+  expect tester.selected_path() == "name"
+}
+
+test "a name that's blank or taken is refused, and an unchanged one is no move" {
+  var tester = Tester()
+  expect tester.press("g \r").contains("can't be blank")
+  expect tester.press("email\r").contains("There's already a field called email.")
+  tester.press(escape)
+  tester.press("r\r")
+  expect tester.app.mode is :outline and tester.app.draft.moves.is_empty()
+}
+
+test "J and K slide a field within its group, as one move" {
+  var tester = Tester()
+  tester.press("KJJJK")
+  expect tester.app.draft.moves.map(move => move.describe()) == ["Put name before email"]
+  expect tester.app.selected_row == 2 and tester.selected_path() == "name"
+  tester.press("J".repeat(10))
+  expect tester.app.draft.moves.map(move => move.describe()) == ["Put name last"]
 }
