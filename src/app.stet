@@ -2,6 +2,7 @@
 // the screen.
 import ./draft { Draft }
 import ./layout
+import ./mapping
 import ./moves { Change, Move, Nesting, Ordering, Renaming }
 import ./offers { Kind, Offer }
 import ./outline { Row }
@@ -11,6 +12,7 @@ pub type Mode =
   | outline
   | choosing(Kind)  // Among several moves of one kind.
   | naming(Naming)
+  | reading(title: Text, lines: Frozen<List<Text>>)
 
 pub type Naming = field | new_group
 
@@ -179,4 +181,8 @@ pub fn App.show_next_harmed(edit self) {
   }
 
   @notice = "Every sample converts back exactly."
+}
+
+pub fn App.show_mapping(edit self) {
+  @mode = :reading("Field mapping", Frozen.of(mapping.of(@draft.value).report()))
 }

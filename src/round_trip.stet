@@ -69,6 +69,18 @@ pub fn judge(sample: Group, moves: [Move]) -> Outcome {
   }
 }
 
+// Returns the positions of the moves that harm the sample, each judged on what it's given.
+pub fn harmful_moves(sample: Group, moves: [Move]) -> List<Size> {
+  var found = List<Size>(), current = sample
+  for at in 0..moves.size {
+    outcome = judge(current, moves[at..at + 1])
+    if outcome is not :exact(_) { found.push(at) }
+    current = outcome.converted() else break
+  }
+
+  found
+}
+
 pub fn Outcome.converted(self) -> read Group? {
   match self {
     :exact(converted) | :lossy(converted, _) => converted

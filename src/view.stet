@@ -36,10 +36,11 @@ pub fn show(edit app: App) {
 
   footer(app)
 
-  match app.mode {
+  match copy app.mode {
     :outline => outline_keys(edit app)
     :choosing(kind) => choice_dialog(edit app, kind)
     :naming(naming) => name_dialog(edit app, naming)
+    :reading(title, lines) => page_dialog(edit app, title, lines.value)
   }
 }
 
@@ -69,6 +70,7 @@ fn outline_keys(edit app: App) {
   if ui.is_pressed(:char('n'), help: "next sample") { app.step_sample(1) }
   if ui.is_pressed(:char('p')) { app.step_sample(-1) }
   if ui.is_pressed(:char('v')) { app.shows_original = not app.shows_original }
+  if ui.is_pressed(:char('m'), help: "mapping") { app.show_mapping() }
   if ui.is_pressed(:char('q'), help: "quit") { ui.quit() }
 }
 
@@ -178,6 +180,14 @@ fn name_dialog(edit app: App, naming: Naming) {
     if ui.text_input("name", edit app.typed_name) { app.accept_name(naming) }
     if not app.notice.is_empty() { ui.text(app.notice, style: styles.bad) }
     if ui.is_pressed(:escape, help: "cancel") { app.mode = :outline }
+    ui.key_help()
+  })
+}
+
+fn page_dialog(edit app: App, title: Str, lines: [Text]) {
+  ui.dialog("page", title, width: :percent(100), height: :percent(100), () => {
+    ui.scroll_list("lines", lines.size, at => ui.text(lines[at]))
+    if ui.is_pressed(:escape, help: "back") or ui.is_pressed(:char('q')) { app.mode = :outline }
     ui.key_help()
   })
 }

@@ -159,3 +159,10 @@ test "J and K slide a field within its group, as one move" {
   tester.press("J".repeat(10))
   expect tester.app.draft.moves.map(move => move.describe()) == ["Put name last"]
 }
+
+test "m shows the whole mapping, which scrolls" {
+  var tester = Tester()
+  expect tester.press(to_address + left + "m").contains("→  address.street")
+  expect tester.press(page_down.repeat(2)).contains("Sample 7. Held back")
+  expect tester.press("q").contains("Layout") and not tester.session.has_quit()
+}

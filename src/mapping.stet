@@ -1,0 +1,109 @@
+// What the two agencies get: where each field went, the moves that took it there, and each sample
+// that doesn't survive them.
+import unicode
+import ./draft { Draft }
+import ./explain
+import ./moves { Move }
+import ./outline
+import ./round_trip
+
+// Samples are numbered from 1, in the order of their file.
+pub data Mapping {
+  is_lossless: Bool,
+  verdict: Text,
+  fields: List<FieldPair>,
+  steps: List<Step>,
+  converted_samples: List<Int>,
+  harmed_samples: List<Harm>,
+}
+
+// A new group has no `from`, and a deleted field has no `to`.
+pub data FieldPair { from: Text?, to: Text? }
+pub data Step { description: Text, move: Move, harms_samples: List<Int> }
+pub data Harm { sample: Int, is_held_back: Bool, reason: Text, details: List<Text> }
+
+pub fn of(current: Draft) -> Mapping {
+  claim result.is_lossless == current.is_lossless()
+
+  var converted_samples = List<Int>(), harmed_samples = List<Harm>()
+  for at, outcome in current.outcomes {
+    is_held_back = outcome is :held_back(_)
+    if not is_held_back { converted_samples.push(at + 1) }
+    if outcome is not :exact(_) {
+      explanation = explain.outcome(current.samples[at], outcome)
+      harmed_samples.push(Harm {
+        sample: at + 1,
+        is_held_back,
+        reason: explanation.summary,
+        details: explanation.details,
+      })
+    }
+  }
+
+  Mapping {
+    is_lossless: current.is_lossless(),
+    verdict: current.verdict(),
+    fields: field_pairs(current),
+    steps: steps(current),
+    converted_samples,
+    harmed_samples,
+  }
+}
+
+// Lists the new layout's fields in order, and then those that were deleted.
+fn field_pairs(current: Draft) -> List<FieldPair> {
+  old_rows = outline.rows(current.original_fields, [])
+  new_rows = outline.rows(current.fields, [])
+  old_paths = Map.of(old_rows, row => (row.names(), row.path))
+  kept = Set.of(new_rows.filter_map(row => row.origin))
+  new_rows.map(row => FieldPair { from: row.origin.map(names => old_paths[names]), to: row.path })
+    + old_rows
+      .filter(row => not kept.has(row.names()))
+      .map(row => FieldPair { from: row.path, to: none })
+}
+
+fn steps(current: Draft) -> List<Step> {
+  var found =
+    current.moves.map(move => Step { description: move.describe(), move, harms_samples: [] })
+  for at, outcome in current.outcomes {
+    if outcome is :exact(_) { continue }
+    for move in round_trip.harmful_moves(current.samples[at], current.moves) {
+      found[move].harms_samples.push(at + 1)
+    }
+  }
+
+  found
+}
+
+// Returns the mapping as lines for people to read.
+pub fn Mapping.report(self) -> List<Text> {
+  var lines: List<Text> = [@verdict, "", "FIELDS"]
+  width = @fields.map(pair => unicode.display_width(pair.from else "(new)")).max() else 0
+  for pair in @fields {
+    from = pair.from else "(new)"
+    padding = " ".repeat(width - unicode.display_width(from))
+    lines.push(
+      if pair.from == pair.to {
+        "  {from}"
+      } else {
+        "  {from}{padding}  →  {pair.to else "(deleted)"}"
+      }
+    )
+  }
+
+  if not @steps.is_empty() { lines += ["", "MOVES"] }
+  for index, step in @steps {
+    lines.push("  {index + 1}. {step.description}")
+    if not step.harms_samples.is_empty() {
+      lines.push("     Samples harmed: {step.harms_samples.map(number => "{number}").join(", ")}")
+    }
+  }
+
+  if not @harmed_samples.is_empty() { lines += ["", "SAMPLES THAT DON'T CONVERT BACK"] }
+  for harm in @harmed_samples {
+    lines.push("  Sample {harm.sample}. {harm.reason}")
+    for detail in harm.details { lines.push("    {detail}") }
+  }
+
+  lines
+}
