@@ -13,6 +13,7 @@ pub type Mode =
   | choosing(Kind)  // Among several moves of one kind.
   | naming(Naming)
   | reading(title: Text, lines: Frozen<List<Text>>)
+  | confirming_quit
 
 pub type Naming = field | new_group
 
@@ -27,11 +28,12 @@ pub type App {
   pub choice: Size = 0,
   pub typed_name: Text = "",
   pub notice: Text = "",  // It's shown until the next key.
+  written_moves: List<Move>,
   undone: List<Move> = [],
 }
 
 pub fn App.new(take start: Draft) -> App {
-  var app = App { draft: Frozen.of(start) }
+  var app = App { written_moves: start.moves, draft: Frozen.of(start) }
   app.refresh([])
   app
 }
@@ -186,3 +188,7 @@ pub fn App.show_next_harmed(edit self) {
 pub fn App.show_mapping(edit self) {
   @mode = :reading("Field mapping", Frozen.of(mapping.of(@draft.value).report()))
 }
+
+pub fn App.has_unwritten_moves(self) -> Bool { @draft.moves != @written_moves }
+
+pub fn App.mark_written(edit self) { @written_moves = @draft.moves }

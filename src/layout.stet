@@ -69,6 +69,25 @@ pub fn fields_within(fields: [Field], within: [Text]) -> [Field] {
   found
 }
 
+// Returns the value with the fields of its groups in the layout's order.
+pub fn in_order(value: Value, fields: [Field]) -> Value {
+  match value {
+    :list(items) => :list(items.map(item => in_order(item, fields)))
+    :group(group) => {
+      var ordered = Map<Text, Value>()
+      for field in fields {
+        if group.get(field.name) is some(inner) {
+          ordered[field.name] = in_order(inner, field.fields)
+        }
+      }
+
+      if ordered.size != group.size { panic("a sample has a field that its layout lacks") }
+      :group(ordered)
+    }
+    else => value
+  }
+}
+
 pub fn Field.repeats(self) -> Bool { @list_depth > 0 }
 
 // Returns the field's part of a path, such as branches[].

@@ -1,4 +1,4 @@
-// reshape [SAMPLES]
+// reshape [SAMPLES] [--out FOLDER]
 //
 // Shows an outline of a message's fields, and carries sample messages through each change to it.
 import cli
@@ -9,6 +9,7 @@ import terminal
 import extra/term_ui as ui
 import ./app { App }
 import ./draft { Draft }
+import ./output
 import ./samples
 import ./value { Group }
 import ./view
@@ -16,15 +17,26 @@ import ./view
 // Rearranges a message's fields, and shows which moves would lose information.
 data Options {
   samples: cli.File?,  // JSON messages, one on each line. Without it, made-up businesses are used
+  out: cli.File?,      // where to write the mapping and the converted samples (default: reshaped)
 }
 
-Options is cli.Cli { samples as "SAMPLES" }
+Options is cli.Cli { samples as "SAMPLES", out as "-o --out FOLDER" }
 
 type StartFailure { message: Text }
 
-fn load_samples(file: cli.File?) -> List<Group> {
+fn load_samples(file: cli.File?, folder: Path) -> List<Group> {
   path = file?.path() else return samples.built_in()
   source = io.read(path) catch e { fail StartFailure { message: "can't read the samples: {e}" } }
+  is_output = output.would_replace(folder, path) catch e {
+    fail StartFailure { message: "can't use the output folder: {e}" }
+  }
+
+  if is_output {
+    fail StartFailure {
+      message: "writing would replace the samples, so choose another folder with --out",
+    }
+  }
+
   samples.parse(source) catch e {
     fail StartFailure { message: "can't use {path.display()}: {e.reason}" }
   }
@@ -34,10 +46,10 @@ fn load_samples(file: cli.File?) -> List<Group> {
 const time_to_stop = 5s
 
 // Takes over the terminal, runs the view until it ends, and then puts the terminal back.
-fn run_on_screen(edit app: App) -> ui.Ending {
+fn run_on_screen(edit app: App, folder: Path) -> ui.Ending {
   (ending, received) = terminal.full_screen(time_to_stop, screen => with ScreenIo = screen.io() {
-    ui.run(edit app, (edit draft, edit provider) => with ui.View = edit provider {
-      view.show(edit draft)
+    ui.run(edit app, (edit current, edit provider) => with ui.View = edit provider {
+      view.show(edit current, folder)
     })
   })
 
@@ -48,11 +60,12 @@ fn run_on_screen(edit app: App) -> ui.Ending {
 
 fn main() -> u8 {
   options = cli.read<Options>("reshape") catch e { return cli.report(e) }
-  var app = App.new(Draft.new(load_samples(options.samples))) catch e {
+  folder: Path = options.out?.path() else "reshaped"
+  var app = App.new(Draft.new(load_samples(options.samples, folder))) catch e {
     return io.report(1, "reshape: {system.unquoted_line(e.message)}")
   }
 
-  ending = run_on_screen(edit app) catch e {
+  ending = run_on_screen(edit app, folder) catch e {
     return io.report(1, "reshape: can't use the terminal: {e}")
   }
 

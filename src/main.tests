@@ -44,3 +44,19 @@ test "samples that are missing or damaged are reported" {
   Fs.files["samples.jsonl"] = copy "\{}\n3".bytes
   expect main() == 1 and Log.lines.any(line => line.contains("line 2 isn't a JSON object"))
 }
+
+test "samples that a write would replace are refused" {
+  Fs.files["reshaped/converted.jsonl"] = copy "\{}".bytes
+  Env.arguments = ["reshaped/converted.jsonl"]
+  expect main() == 1 and Log.lines.any(line => line.contains("would replace the samples"))
+}
+
+test "w writes to the folder that --out names, and leaves the samples alone" {
+  run_as_written()
+  Fs.files["in.jsonl"] = copy `{"a": 1}`.bytes
+  Env.arguments = ["in.jsonl", "--out", "new/layout"]
+  Stdin.after(1s, "lwq")
+  expect main() == 0
+  expect Fs.files["new/layout/converted.jsonl"] == `{"a":[1]}` + "\n"
+    and Fs.files["in.jsonl"] == `{"a": 1}`
+}

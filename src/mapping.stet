@@ -1,5 +1,6 @@
 // What the two agencies get: where each field went, the moves that took it there, and each sample
 // that doesn't survive them.
+import json { Json }
 import unicode
 import ./draft { Draft }
 import ./explain
@@ -16,6 +17,8 @@ pub data Mapping {
   converted_samples: List<Int>,
   harmed_samples: List<Harm>,
 }
+
+pub Mapping is Json { is_saved = true }
 
 // A new group has no `from`, and a deleted field has no `to`.
 pub data FieldPair { from: Text?, to: Text? }

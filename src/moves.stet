@@ -1,4 +1,5 @@
 // The moves that an analyst can make, as plain data. A mapping is a list of them.
+import json { Json }
 import ./layout { spelled }
 
 // `within` names the groups around the change, from the outside in. If one of them repeats, the
@@ -16,6 +17,8 @@ pub type Change =
   | nest(Nesting)  // Into a new group.
   | rename(Renaming)
   | reorder(Ordering)
+
+pub Change is Json { tag = :member("type") }
 
 pub data Target { field: Text }
 pub data Nesting { field: Text, group: Text }

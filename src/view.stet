@@ -4,6 +4,7 @@ import extra/tui { Event, Key, Run, Style }
 import ./app { App, Naming }
 import ./offers { Kind, Offer }
 import ./outline { Row }
+import ./output
 import ./sample_view
 import ./styles
 
@@ -18,7 +19,8 @@ table key_for(kind: Kind) -> (Key, Str) {
   :delete     => (:char('x'), "x")
 }
 
-pub fn show(edit app: App) {
+// `folder` is where the mapping and the converted samples are written.
+pub fn show(edit app: App, folder: Path) {
   ui.intercept_keys(event => {
     app.notice.clear()
     app.mode is :outline and take_from_list(edit app, event)
@@ -37,10 +39,11 @@ pub fn show(edit app: App) {
   footer(app)
 
   match copy app.mode {
-    :outline => outline_keys(edit app)
+    :outline => outline_keys(edit app, folder)
     :choosing(kind) => choice_dialog(edit app, kind)
     :naming(naming) => name_dialog(edit app, naming)
     :reading(title, lines) => page_dialog(edit app, title, lines.value)
+    :confirming_quit => quit_dialog(edit app, folder)
   }
 }
 
@@ -56,7 +59,7 @@ fn take_from_list(edit app: App, event: Event) -> Bool {
   true
 }
 
-fn outline_keys(edit app: App) {
+fn outline_keys(edit app: App, folder: Path) {
   for kind in Kind.all {
     if ui.is_pressed(key_for(kind).0) { app.request(kind) }
   }
@@ -71,7 +74,26 @@ fn outline_keys(edit app: App) {
   if ui.is_pressed(:char('p')) { app.step_sample(-1) }
   if ui.is_pressed(:char('v')) { app.shows_original = not app.shows_original }
   if ui.is_pressed(:char('m'), help: "mapping") { app.show_mapping() }
-  if ui.is_pressed(:char('q'), help: "quit") { ui.quit() }
+  if ui.is_pressed(:char('w'), help: "write") { _ = write(edit app, folder) }
+  if ui.is_pressed(:char('q'), help: "quit") {
+    if app.has_unwritten_moves() { app.mode = :confirming_quit } else { ui.quit() }
+  }
+
+  if app.has_unwritten_moves() and ui.is_pressed(:char('c'), mods: :ctrl) {
+    app.mode = :confirming_quit
+  }
+}
+
+// Returns whether all of the files were written.
+fn write(edit app: App, folder: Path) -> Bool {
+  output.write(folder, app.draft.value) catch e {
+    app.notice = "Not written: {e}"
+    return false
+  }
+
+  app.mark_written()
+  app.notice = "Written to {folder.display()}. {app.draft.verdict()}."
+  true
 }
 
 fn header(app: App) {
@@ -188,6 +210,16 @@ fn page_dialog(edit app: App, title: Str, lines: [Text]) {
   ui.dialog("page", title, width: :percent(100), height: :percent(100), () => {
     ui.scroll_list("lines", lines.size, at => ui.text(lines[at]))
     if ui.is_pressed(:escape, help: "back") or ui.is_pressed(:char('q')) { app.mode = :outline }
+    ui.key_help()
+  })
+}
+
+fn quit_dialog(edit app: App, folder: Path) {
+  ui.dialog("quit", "Your latest moves aren't written", width: :fixed(60), () => {
+    if ui.is_pressed(:char('w'), help: "write and quit") and write(edit app, folder) { ui.quit() }
+    if ui.is_pressed(:char('d'), help: "discard them") { ui.quit() }
+    if ui.is_pressed(:escape, help: "go back") { app.mode = :outline }
+    if not app.notice.is_empty() { ui.text(app.notice, style: styles.bad) }
     ui.key_help()
   })
 }

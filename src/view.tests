@@ -1,7 +1,10 @@
 // A Session runs the view with no terminal.
+import system { FakeDisk }
 import ./draft { Draft }
 import ./samples
 import ./value
+
+with Fs, Disk, FileInfo, FileControl = FakeDisk.new()
 
 const down = "\x1b[B"
 const right = "\x1b[C"
@@ -33,7 +36,8 @@ fn Tester.press(edit self, keys: Str) -> ignorable Text {
 }
 
 fn Tester.render(edit self) -> Text {
-  frame = @session.render((edit provider) => with ui.View = edit provider { show(edit @app) })
+  frame =
+    @session.render((edit provider) => with ui.View = edit provider { show(edit @app, "out") })
   frame.text()
 }
 
@@ -165,4 +169,22 @@ test "m shows the whole mapping, which scrolls" {
   expect tester.press(to_address + left + "m").contains("→  address.street")
   expect tester.press(page_down.repeat(2)).contains("Sample 7. Held back")
   expect tester.press("q").contains("Layout") and not tester.session.has_quit()
+}
+
+test "quitting asks first if there are moves that aren't written" {
+  var tester = Tester()
+  expect tester.press("l" + each("q", "\x03")).contains("aren't written")
+    and not tester.session.has_quit()
+  tester.press(escape)
+  expect tester.press("w").contains("Written to out. Lossless on 8 samples.")
+  tester.press("q")
+  expect tester.session.has_quit()
+}
+
+test "a write that fails says so, and doesn't quit" {
+  var tester = Tester()
+  Fs.free_bytes = 0
+  expect tester.press("lqw").contains("Not written") and not tester.session.has_quit()
+  tester.press("d")
+  expect tester.session.has_quit()
 }

@@ -1,0 +1,56 @@
+// The folder that the mapping and the converted samples are written to.
+import io
+import json
+import ./draft { Draft }
+import ./layout
+import ./mapping
+import ./value { Value }
+
+pub table File | file_name: Str {
+  mapping      | "mapping.json"
+  report       | "mapping.txt"
+  converted    | "converted.jsonl"
+  held_back    | "held-back.jsonl"
+}
+
+// How long to wait for another run that's writing to the same folder.
+const lock_wait = 5s
+
+pub fn File.path(self, folder: Path) -> Path { "{folder}/{@file_name}" }
+
+// The other files are removed before the mapping is replaced, so a write that's cut short can leave
+// one of them missing, but never one that belongs to another mapping.
+pub fn write(folder: Path, current: Draft) {
+  summary = mapping.of(current)
+  io.make_folders(folder)
+  _lock = io.lock("{folder}/", lock_wait)
+  for file in [File.report, File.converted, File.held_back] { io.remove(file.path(folder)) }
+
+  io.save(File.mapping.path(folder), json.pretty(json.encode(summary)) + "\n")
+  io.save(File.report.path(folder), summary.report().join("\n") + "\n")
+  io.save(File.converted.path(folder), converted_lines(current))
+  io.save(File.held_back.path(folder), held_back_lines(current))
+}
+
+fn converted_lines(current: Draft) -> Text {
+  var text = ""
+  for sample in current.converted() {
+    text.add("{layout.in_order(:group(sample), current.fields).json()}\n")
+  }
+
+  text
+}
+
+fn held_back_lines(current: Draft) -> Text {
+  var text = ""
+  for at, outcome in current.outcomes {
+    if outcome is :held_back(_) { text.add("{Value.group(current.samples[at]).json()}\n") }
+  }
+
+  text
+}
+
+// Returns whether a write to the folder would replace this file.
+pub fn would_replace(folder: Path, path: Path) -> Bool {
+  File.all.any(file => io.is_same_file(file.path(folder), path))
+}

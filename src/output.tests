@@ -1,0 +1,61 @@
+import sim
+import system { FakeDisk }
+import tasks
+import ./helpers { delete, lift_x }
+import ./moves { Move }
+import ./samples
+
+with Fs, Disk, FileInfo, FileControl = FakeDisk.new()
+
+const source =
+  `[{"y":1.0,"g":[{"x":null},{"x":null}]}, {"g":[{"x":1},{"x":2}],"y":""}, {"g":[],"y":[]}]`
+
+fn draft_after(moves: List<Move>) -> Draft { Draft.new(samples.parse(source)).with_moves(moves) }
+
+fn text_of(name: Str) -> Text? { Fs.files.get(name)?.utf8_lossy() }
+
+// Returns whether each file in out/ is the same as its namesake in `folder`.
+fn is_part_of(folder: Str) -> Bool {
+  File.all.all(file => {
+    found = text_of("out/{file.file_name}")
+    found is none or found == text_of("{folder}/{file.file_name}")
+  })
+}
+
+test "each sample is written once, converted in the layout's order or held back as it was" {
+  write("out", draft_after([lift_x()]))
+  expect text_of("out/converted.jsonl")
+    == `{"y":1.0,"g":[{},{}],"x":null}` + "\n" + `{"y":[],"g":[]}` + "\n"
+  expect text_of("out/held-back.jsonl") == `{"g":[{"x":1},{"x":2}],"y":""}` + "\n"
+  written = json.parse(Fs.files["out/mapping.json"])
+  expect not written.at("is_lossless").bool() and written.at("converted_samples").json() == "[1,3]"
+  expect written.at("steps").item(0).at("move").json()
+    == `{"within":[],"change":{"type":"lift","group":"g","inner":"x","outer":"x","is_on_demand":false}}`
+}
+
+test "whenever a write is cut short, the folder has files of one mapping only" {
+  write("old", draft_after([lift_x()]))
+  write("out", draft_after([lift_x()]))
+  write("new", draft_after([delete("y")]))
+  always(
+    () => Fs.files.has("out/mapping.json") and (is_part_of("old") or is_part_of("new")),
+    () => {
+      simulate(() => sim.with_crashes(() => {
+        write("out", draft_after([delete("y")])) catch _ {}
+      }))
+
+      Disk.restart(Sim.below(9))
+    },
+  )
+}
+
+test "two runs that write at once don't mix their files" {
+  drafts = [draft_after([lift_x()]), draft_after([delete("y")])]
+  write("first", drafts[0])
+  write("second", drafts[1])
+  simulate(() => {
+    _ = tasks.map(drafts, current => write("out", current) catch _ {})
+  })
+
+  expect is_part_of("first") or is_part_of("second")
+}
