@@ -42,6 +42,28 @@ fn load_samples(file: cli.File?, folder: Path) -> List<Group> {
   }
 }
 
+// Carries on from the folder's mapping, if it has one. A mapping that can't be used stops the
+// program, since the next write would erase it.
+fn start(options: Options, folder: Path) -> App {
+  fresh = Draft.new(load_samples(options.samples, folder))
+  saved = output.File.mapping.path(folder).display()
+  moves = output.saved_moves(folder) catch e {
+    fail StartFailure { message: "can't read {saved}: {e}" }
+  }
+
+  if moves.is_empty() { return App.new(fresh) }
+
+  resumed = fresh.with_moves(moves) catch e {
+    fail StartFailure {
+      message: "{saved} doesn't fit these samples ({e.reason}), so choose another folder with --out",
+    }
+  }
+
+  var app = App.new(resumed)
+  app.notice = "Carrying on from {moves.size.with_noun("move", "moves")} in {saved}."
+  app
+}
+
 // How long the program has to finish after a signal such as SIGTERM.
 const time_to_stop = 5s
 
@@ -61,7 +83,7 @@ fn run_on_screen(edit app: App, folder: Path) -> ui.Ending {
 fn main() -> u8 {
   options = cli.read<Options>("reshape") catch e { return cli.report(e) }
   folder: Path = options.out?.path() else "reshaped"
-  var app = App.new(Draft.new(load_samples(options.samples, folder))) catch e {
+  var app = start(options, folder) catch e {
     return io.report(1, "reshape: {system.unquoted_line(e.message)}")
   }
 

@@ -60,3 +60,25 @@ test "w writes to the folder that --out names, and leaves the samples alone" {
   expect Fs.files["new/layout/converted.jsonl"] == `{"a":[1]}` + "\n"
     and Fs.files["in.jsonl"] == `{"a": 1}`
 }
+
+test "a second run carries on from the mapping, and judges it on the samples that it's given" {
+  run_as_written()
+  Fs.files["in.jsonl"] = copy `{"a":[1]}`.bytes
+  Env.arguments = ["in.jsonl"]
+  Stdin.after(1s, "lwq")
+  expect main() == 0 and Fs.files["reshaped/mapping.txt"].starts_with("Lossless")
+
+  Fs.files["in.jsonl"] = copy `[{"a":[1]}, {"a":[1,2]}]`.bytes
+  Stdin.after(1s, "wq")
+  expect main() == 0 and Stdout.out.contains("Carrying on from 1 move")
+  expect Fs.files["reshaped/mapping.txt"].starts_with("Not lossless: 1 held back")
+
+  Fs.files["in.jsonl"] = copy `{"b":1}`.bytes
+  expect main() == 1 and Log.lines.any(line => line.contains("there's no field called a"))
+}
+
+test "a mapping that can't be read is left alone" {
+  run_as_written()
+  Fs.files["reshaped/mapping.json"] = copy `{"something":"else"}`.bytes
+  expect main() == 1 and Log.lines.any(line => line.contains("can't read reshaped/mapping.json"))
+}

@@ -4,6 +4,7 @@ import json
 import ./draft { Draft }
 import ./layout
 import ./mapping
+import ./moves { Move }
 import ./value { Value }
 
 pub table File | file_name: Str {
@@ -30,6 +31,12 @@ pub fn write(folder: Path, current: Draft) {
   io.save(File.report.path(folder), summary.report().join("\n") + "\n")
   io.save(File.converted.path(folder), converted_lines(current))
   io.save(File.held_back.path(folder), held_back_lines(current))
+}
+
+// Returns the moves of the mapping that's in the folder, or no moves if it has none yet.
+pub fn saved_moves(folder: Path) -> List<Move> {
+  source = io.read(File.mapping.path(folder)) catch io.Error { reason: :missing, .. } { return [] }
+  json.decode_saved<mapping.Mapping>(source).steps.map(step => step.move)
 }
 
 fn converted_lines(current: Draft) -> Text {

@@ -2,7 +2,6 @@ import sim
 import system { FakeDisk }
 import tasks
 import ./helpers { delete, lift_x }
-import ./moves { Move }
 import ./samples
 
 with Fs, Disk, FileInfo, FileControl = FakeDisk.new()
