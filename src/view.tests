@@ -188,3 +188,23 @@ test "a write that fails says so, and doesn't quit" {
   tester.press("d")
   expect tester.session.has_quit()
 }
+
+test "no keys make the view panic, on a screen of any size" (
+  choices: List<u8>,
+  columns: u8,
+  rows: u8,
+) {
+  var tester = Tester(size: (Int(columns), Int(rows) / 4))
+  _ = tester.render()
+  for choice in choices.first_items(25) {
+    events = tester.session.active_events()
+    if choice % 3 == 0 or events.is_empty() {
+      tester.session.send_keys(down)
+    } else {
+      tester.session.send_event(events[choice / 3 % events.size])
+    }
+
+    _ = tester.render()
+    expect tester.app.rows.is_empty() or tester.app.row() is not none
+  }
+}

@@ -1,0 +1,146 @@
+// Makes random moves on random samples, and looks for the harm that must never happen. These checks
+// don't convert anything back, so they don't share a mistake with the verdict.
+import json
+import random
+import ./layout { Field }
+import ./round_trip
+import ./samples
+import ./value { Group, Value }
+
+// There are few names and values, so that items often agree and samples often nearly match.
+const names = ["a", "b", "c"]
+
+fn any_group(edit rng: random.Rng, depth: Int) -> Group {
+  var group = Map<Text, Value>()
+  for name in names {
+    if rng.below(3) > 0 { group[name] = any_value(edit rng, depth) }
+  }
+
+  group
+}
+
+fn any_value(edit rng: random.Rng, depth: Int) -> Value {
+  match rng.below(if depth == 0 { 5 } else { 11 }) {
+    0 => :null
+    1 => :text("")
+    2 => :list([])
+    3 => :group(Map())
+    4 => :number("{rng.below(2)}")
+    5 | 6 => :group(any_group(edit rng, depth - 1))
+    7 => :list(List.filled(rng.below(3), any_value(edit rng, depth - 1)))
+    8 => :list(List.filled_by(rng.below(3), _ => any_value(edit rng, depth - 1)))
+    else => :list(List.filled_by(rng.below(3), _ => :group(any_group(edit rng, depth - 1))))
+  }
+}
+
+fn make_any_move(edit app: App, edit rng: random.Rng) {
+  if app.rows.is_empty() { return }
+  app.select_row(rng.below(app.rows.size))
+  if rng.below(8) == 0 {
+    return app.reorder(if rng.below(2) == 0 { -1 } else { 1 })
+  }
+
+  if rng.below(6) == 0 {
+    app.typed_name = ["a", "b", "d", "e"][rng.below(4)]
+    return app.accept_name(if rng.below(2) == 0 { :field } else { :new_group })
+  }
+
+  offer = copy app.offers[rng.below(app.offers.size)]
+  before = copy app.draft
+  app.accept(offer)
+
+  // A sample is never harmed without warning.
+  for at, outcome in app.draft.outcomes {
+    if before.outcomes[at] is :exact(_) and not offer.harmed.has(at) { expect outcome is :exact(_) }
+  }
+}
+
+fn after_any_moves(seed: u64, count: Int) -> App {
+  var rng = random.new(seed)
+  depth = 1 + rng.below(3)
+  var app = App.new(Draft.new(List.filled_by(6, _ => any_group(edit rng, depth))))
+  for _ in 0..count { make_any_move(edit app, edit rng) }
+  app
+}
+
+// Adds each null, text and number in the value, with the original field that the layout says it's
+// from.
+fn add_facts(edit facts: Set<Text>, value: Value, field: Field) {
+  match value {
+    :list(items) => for item in items { add_facts(edit facts, item, field) }
+    :group(group) => for name, inner in group {
+      add_facts(edit facts, inner, layout.field_named(field.fields, name))
+    }
+    else => facts.add("{field.origin else []} {value.json()}")
+  }
+}
+
+fn facts_of(sample: Group, fields: List<Field>) -> Set<Text> {
+  var facts = Set<Text>()
+  add_facts(edit facts, :group(sample), Field { name: "", fields })
+  facts
+}
+
+type MoveCount = Int where 1 <= it <= 8
+
+test "no value is dropped, made up or put under the wrong field, unless its field is deleted" (
+  seed: u64,
+  count: MoveCount,
+) {
+  current = after_any_moves(seed, count).draft
+  kept = outline.rows(current.fields, []).filter_map(row => row.origin.map(origin => "{origin} "))
+  for at, outcome in current.outcomes {
+    converted = outcome.converted() else continue
+    before = facts_of(current.samples[at], current.original_fields)
+    after = facts_of(converted, current.fields)
+    expect after
+      == Set.of(before.filter_map(fact => if kept.any(origin => fact.starts_with(origin)) {
+        Text(fact)
+      } else {
+        none
+      }))
+
+    if outcome is :exact(_) { expect after == before }
+  }
+}
+
+test "two samples that differ never become one message with both called exact" (
+  seed: u64,
+  count: MoveCount,
+) {
+  current = after_any_moves(seed, count).draft
+  for first, outcome in current.outcomes {
+    for second, other in current.outcomes {
+      if outcome is :exact(_) and outcome == other {
+        expect current.samples[first] == current.samples[second]
+      }
+    }
+  }
+}
+
+test "what's written reads back the same" (seed: u64, count: MoveCount) {
+  current = after_any_moves(seed, count).draft
+  for sample in current.converted() {
+    expect samples.parse(layout.in_order(:group(sample), current.fields).json()) == [copy sample]
+  }
+
+  written = mapping.of(current.value)
+  expect json.decode_saved<mapping.Mapping>(json.encode(written)) == written
+  expect written.harmed_samples.is_empty() == written.is_lossless
+  for harm in written.harmed_samples {
+    expect written.steps.any(step => step.harms_samples.has(harm.sample))
+  }
+}
+
+test "undoing every move gives back the start, and redoing them the end" (
+  seed: u64,
+  count: MoveCount,
+) {
+  var app = after_any_moves(seed, count)
+  end = copy app.draft
+  for _ in end.moves { app.undo() }
+  expect app.draft.fields == end.original_fields
+  expect app.draft.outcomes == end.samples.map(sample => round_trip.Outcome.exact(sample))
+  for _ in end.moves { app.redo() }
+  expect app.draft.fields == end.fields and app.draft.outcomes == end.outcomes
+}
