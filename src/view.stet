@@ -9,6 +9,7 @@ import ./sample_view
 import ./styles
 
 const outline_columns = 40
+const help: Str = embed "help.txt"
 
 table key_for(kind: Kind) -> (Key, Str) {
   :lift       => (:left, "←")
@@ -64,13 +65,17 @@ fn outline_keys(edit app: App, folder: Path) {
     if ui.is_pressed(key_for(kind).0) { app.request(kind) }
   }
 
+  if ui.is_pressed(:char('?'), help: "help") {
+    app.mode = :reading("Help", Frozen.of(help.lines().map(line => Text(line))))
+  }
+
   if ui.is_pressed(:char('g'), help: "group") { app.ask_name(:new_group) }
   if ui.is_pressed(:char('r'), help: "rename") { app.ask_name(:field) }
   if ui.is_pressed(:char('K')) { app.reorder(-1) }
   if ui.is_pressed(:char('J')) { app.reorder(1) }
   if ui.is_pressed(:char('u'), help: "undo") { app.undo() }
   if ui.is_pressed(:char('y')) { app.redo() }
-  if ui.is_pressed(:char('n'), help: "next sample") { app.step_sample(1) }
+  if ui.is_pressed(:char('n'), help: "sample") { app.step_sample(1) }
   if ui.is_pressed(:char('p')) { app.step_sample(-1) }
   if ui.is_pressed(:char('v')) { app.shows_original = not app.shows_original }
   if ui.is_pressed(:char('m'), help: "mapping") { app.show_mapping() }

@@ -208,3 +208,8 @@ test "no keys make the view panic, on a screen of any size" (
     expect tester.app.rows.is_empty() or tester.app.row() is not none
   }
 }
+
+test "? lists the keys, and the last line has room for quit" {
+  expect screen_after("?").contains("Lift it out of its group")
+  expect screen_after("").lines()[23].contains("quit")
+}
