@@ -1,0 +1,139 @@
+#!/usr/bin/env python3
+"""Plays the other agency. It types moves into the built program, $PROGRAM, on many samples. Then it
+converts the written samples back by itself, going only by mapping.json and README.md's table of
+moves, and checks that the mapping names just the samples that don't come back."""
+import fcntl
+import json
+import os
+import pty
+import random
+import struct
+import subprocess
+import termios
+
+COUNT = int(os.environ.get("SAMPLE_COUNT", 5000))
+DOWN, RIGHT, LEFT, HOME = "\x1b[B", "\x1b[C", "\x1b[D", "\x1b[H"
+
+
+def made_up_business(number, rng):
+    def maybe(name, values):
+        return {name: rng.choice(values)} if rng.random() < 0.9 else {}
+
+    addresses = [{"city": "Võru"}] * 9 + [{"city": "Võru", "unit": ""}, None]
+    branches = [{"title": f"Pood {n}", **maybe("address", addresses)} for n in range(rng.randrange(4))]
+    return {
+        "code": number,
+        **maybe("email", ["a@b.example", "", None]),
+        **maybe("contact", [{"phone": "5550"}, {}]),
+        **maybe("tags", [["a"]] * 9 + [["a", "a"], ["a", "b"], []]),
+        **maybe("branches", [branches]),
+    }
+
+
+def type_into_program(keys):
+    keyboard, terminal = pty.openpty()
+    fcntl.ioctl(terminal, termios.TIOCSWINSZ, struct.pack("4H", 24, 80, 0, 0))
+    command = [os.environ["PROGRAM"], "samples.jsonl", "--out", "out"]
+    program = subprocess.Popen(command, stdin=terminal, stdout=terminal)
+    os.close(terminal)
+    screen = b""
+    while b"Layout" not in screen:
+        screen += os.read(keyboard, 4096)
+
+    os.write(keyboard, keys.encode())
+    try:
+        while os.read(keyboard, 4096):
+            pass
+    except OSError:
+        pass  # On Linux, this is how a read says that the program has closed the terminal.
+    assert program.wait() == 0
+
+
+def groups(value):
+    if isinstance(value, list):
+        return [group for item in value for group in groups(item)]
+    return [value] if isinstance(value, dict) else []
+
+
+def take_back(host, change):
+    kind = change["type"]
+    if kind == "lift" and change["outer"] in host:
+        value = host.pop(change["outer"])
+        if change["is_on_demand"]:
+            host.setdefault(change["group"], {})
+        for item in groups(host[change["group"]]):
+            item[change["inner"]] = json.loads(json.dumps(value))
+    elif kind in ("sink", "nest"):
+        inner = change.get("inner", change.get("field"))
+        values = [item.pop(inner) for item in groups(host.get(change["group"])) if inner in item]
+        if values:
+            host[change.get("outer", inner)] = values[0]
+            if change.get("is_on_demand", True) and host[change["group"]] == {}:
+                del host[change["group"]]
+    elif kind == "collect" and change["outer"] in host:
+        for item, value in zip(groups(host[change["group"]]), host.pop(change["outer"])):
+            item[change["inner"]] = value
+    elif kind == "rename" and change["to"] in host:
+        host[change["from"]] = host.pop(change["to"])
+    elif kind == "make_single" and change["field"] in host:
+        host[change["field"]] = [host[change["field"]]]
+
+
+def convert_back(sample, steps):
+    for step in reversed(steps):
+        hosts = [sample]
+        for name in step["move"]["within"]:
+            hosts = [group for host in hosts for group in groups(host.get(name))]
+        for host in hosts:
+            take_back(host, step["move"]["change"])
+    return sample
+
+
+def read_lines(path):
+    with open(path, encoding="utf-8") as file:
+        return [json.loads(line) for line in file]
+
+
+# The first sample has every field, which fixes the order of the outline's rows.
+rng = random.Random(1)
+branch = {"title": "Pood", "address": {"city": "Võru", "unit": ""}}
+samples = [{"code": 0, "email": "", "contact": {"phone": ""}, "tags": ["a"], "branches": [branch]}]
+samples += [made_up_business(number, rng) for number in range(1, COUNT)]
+with open("samples.jsonl", "w") as file:
+    file.writelines(json.dumps(sample) + "\n" for sample in samples)
+
+type_into_program("".join([
+    DOWN * 7, "r_line\r", LEFT,  # Rename the address, and lift it out of the branches.
+    HOME, DOWN * 6, "c",  # Collect the branches' titles.
+    HOME, DOWN * 4, "l",  # Make the tags a single value.
+    HOME, DOWN, RIGHT, "\r",  # Move the email into the contact.
+    HOME, "gcompany\r",
+    "wq",
+]))
+
+with open("out/mapping.json", encoding="utf-8") as file:
+    mapping = json.load(file)
+kinds = [step["move"]["change"]["type"] for step in mapping["steps"]]
+assert kinds == ["rename", "lift", "collect", "make_single", "sink", "nest"], kinds
+assert {"from": "branches[].address.city", "to": "address_line.city"} in mapping["fields"]
+
+# The lift harms every sample whose branches disagree, and no other.
+disagreeing = [
+    number for number, sample in enumerate(samples, 1)
+    if len({json.dumps(item.get("address", "missing")) for item in sample.get("branches", [])}) > 1
+]
+assert disagreeing and mapping["steps"][1]["harms_samples"] == disagreeing
+
+# Each sample is in one file or the other.
+held = [harm["sample"] for harm in mapping["harmed_samples"] if harm["is_held_back"]]
+assert sorted(held + mapping["converted_samples"]) == list(range(1, COUNT + 1))
+assert read_lines("out/held-back.jsonl") == [samples[number - 1] for number in held]
+
+converted = read_lines("out/converted.jsonl")
+assert len(converted) == len(mapping["converted_samples"])
+lossy = [
+    number for number, sample in zip(mapping["converted_samples"], converted)
+    if convert_back(sample, mapping["steps"]) != samples[number - 1]
+]
+assert 0 < len(lossy) < len(converted) and not mapping["is_lossless"]
+assert lossy == [harm["sample"] for harm in mapping["harmed_samples"] if not harm["is_held_back"]]
