@@ -70,6 +70,8 @@ pub fn Draft.harmed_by(self, move: Move) -> List<Size> {
 }
 
 pub fn Draft.verdict(self) -> Text {
+  claim result.starts_with("Lossless") == @is_lossless()
+
   total = @samples.size.with_noun("sample", "samples")
   if @is_lossless() { return "Lossless on {total}" }
   held = @outcomes.count(outcome => outcome is :held_back(_))

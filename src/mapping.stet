@@ -27,6 +27,7 @@ pub data Harm { sample: Int, is_held_back: Bool, reason: Text, details: List<Tex
 
 pub fn of(current: Draft) -> Mapping {
   claim result.is_lossless == current.is_lossless()
+  claim result.verdict == current.verdict()
 
   var converted_samples = List<Int>(), harmed_samples = List<Harm>()
   for at, outcome in current.outcomes {
