@@ -18,3 +18,24 @@
 4. Every sample is accounted for: it's either converted, or held back with a reason.
 5. The written mapping tells the truth about the samples that are written beside it.
 6. The analyst's samples file is never changed, and undo gives back exactly what was there.
+
+## Other rules that a user would notice
+- A samples file is refused if it repeats a name in an object, has half a surrogate pair, or nests
+  more than 100 levels deep (the JSON reader's limit).
+- A field that's a list in any sample repeats, and one that's an object in any sample is a group.
+- An item that lacks a field disagrees with an item that has it, even as `null` or `""`.
+- A list item that isn't an object, such as a `null`, is left as it is and has no say in a lift.
+- A held-back sample shows the first place where it was stopped. Later moves aren't tried on it, and
+  it isn't in the outline's counts.
+- A forecast judges one move on the samples as they are now. Once something has been lost, a
+  harmless move is marked "no new harm" and never "lossless".
+- A lift out of a group that doesn't repeat is always on demand. A move into one is on demand only if
+  some sample has the field and lacks the group. No move creates an item of a list.
+- A moved field whose name is taken gets another, such as `branches_address` or `address_2`.
+- Making a field a single value leaves a value that isn't a list as it is, which counts as a loss.
+- Several `K` and `J` presses in a row on one field are one move, and one undo.
+- Nothing is written until `w`. `q` and Ctrl-C ask first if there are unwritten moves, but a signal
+  or a closed terminal loses them.
+- The program doesn't start if the samples are one of the files that it would write, or if the
+  folder's mapping can't be read or doesn't fit the samples.
+- A write that's cut short may leave files missing, but never files from two mappings.
