@@ -26,6 +26,28 @@ test "Ctrl-C isn't a success" {
   expect main() == 130
 }
 
+test "Ctrl-C asks about unwritten moves whatever is open, and w then writes just those" {
+  run_as_written()
+  Stdin.after(1s, "l" + each("gabc", "m", "?", "\x1b[C"))
+  Stdin.after(2s, "\x03")
+  Stdin.after(3s, "w")
+  expect main() == 0
+  expect output.saved_moves("reshaped").map(move => move.describe()) == ["Make name a list"]
+}
+
+test "Ctrl-C at the question ends the program, and writes nothing" {
+  run_as_written()
+  Stdin.after(1s, "lm\x03")
+  Stdin.after(2s, "\x03")
+  expect main() == 130 and Stdout.out.contains("aren't written") and not io.exists("reshaped")
+}
+
+test "with nothing unwritten, Ctrl-C ends the program at once" {
+  run_as_written()
+  Stdin.after(1s, each("r", "lwm") + "\x03")
+  expect main() == 130 and not Stdout.out.contains("aren't written")
+}
+
 test "the terminal is put back after SIGTERM" {
   run_as_written()  // If the signal were lost, the program would rightly keep running.
   Signals.after(1s, :term)

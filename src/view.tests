@@ -13,6 +13,7 @@ const page_down = "\x1b[6~"
 const home = "\x1b[H"
 const erase_line = "\x15"
 const escape = "\x1b"
+const ctrl_c = "\x03"
 
 // From the top of the built-in samples' outline.
 const to_email = down.repeat(3)
@@ -173,12 +174,20 @@ test "m shows the whole mapping, which scrolls" {
 
 test "quitting asks first if there are moves that aren't written" {
   var tester = Tester()
-  expect tester.press("l" + each("q", "\x03")).contains("aren't written")
+  expect tester.press("l" + each("q", ctrl_c)).contains("aren't written")
     and not tester.session.has_quit()
   tester.press(escape)
   expect tester.press("w").contains("Written to out. Lossless on 8 samples.")
   tester.press("q")
   expect tester.session.has_quit()
+}
+
+test "Ctrl-C drops a half-typed name and asks, and going back keeps undo and redo" {
+  var tester = Tester()
+  expect tester.press("lxu" + "rabc" + ctrl_c).contains("aren't written")
+  screen = tester.press(escape)
+  expect screen.contains("│name[] ") and screen.contains(" 1 move") and not screen.contains("abc")
+  expect tester.press("y").contains(" 2 moves") and tester.press("uu").contains(" 0 moves")
 }
 
 test "a write that fails says so, and doesn't quit" {
