@@ -1,5 +1,6 @@
 // A Session runs the view with no terminal.
 import system { FakeDisk }
+import extra/tui { Mods }
 import ./draft { Draft }
 import ./samples
 import ./value
@@ -215,6 +216,32 @@ test "no keys make the view panic, on a screen of any size" (
 
     _ = tester.render()
     expect tester.app.rows.is_empty() or tester.app.row() is not none
+  }
+}
+
+// `offered` picks one of the events that the screen listens for, so it reaches every dialog.
+type Input = offered(u8) | stroke(Key, Mods)
+
+test "no key ends the program with moves that the folder lacks, except at the question" (
+  inputs: List<Input>,
+  last_mods: Mods,
+) {
+  var tester = Tester()
+  var screen = tester.press("l")
+  for input in inputs.first_items(12)
+      + [:stroke(:char('c'), last_mods), :stroke(:char('c'), :ctrl)] {
+    events = tester.session.active_events()
+    tester.session.send_event(match input {
+      :offered(choice) => events[choice % events.size]
+      :stroke(key, mods) => :key(key, mods)
+    })
+
+    was_asked = screen.contains("aren't written")
+    screen = tester.render()
+    if tester.session.has_quit() {
+      expect was_asked or output.saved_moves("out") == tester.app.draft.moves
+      return
+    }
   }
 }
 
