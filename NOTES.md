@@ -18,6 +18,7 @@
 4. Every sample is accounted for: it's either converted, or held back with a reason.
 5. The written mapping tells the truth about the samples that are written beside it.
 6. The analyst's samples file is never changed, and undo gives back exactly what was there.
+7. No key ends the program with unwritten moves unless the analyst has been asked first.
 
 ## Other rules that a user would notice
 - A samples file is refused if it repeats a name in an object, has half a surrogate pair, or nests
@@ -36,6 +37,9 @@
 - Several `K` and `J` presses in a row on one field are one move, and one undo.
 - Nothing is written until `w`. `q` and Ctrl-C ask first if there are unwritten moves, but a signal
   or a closed terminal loses them.
+- Ctrl-C asks whatever is open. It drops a half-typed name or an unconfirmed choice, and going back
+  shows the outline. At the question itself, or with nothing unwritten, it ends the program with
+  status 130 and writes nothing.
 - The program doesn't start if the samples are one of the files that it would write, or if the
   folder's mapping can't be read or doesn't fit the samples.
 - A write that's cut short may leave files missing, but never files from two mappings.

@@ -24,7 +24,7 @@ table key_for(kind: Kind) -> (Key, Str) {
 pub fn show(edit app: App, folder: Path) {
   ui.intercept_keys(event => {
     app.notice.clear()
-    app.mode is :outline and take_from_list(edit app, event)
+    take_interrupt(edit app, event) or (app.mode is :outline and take_from_list(edit app, event))
   })
 
   header(app)
@@ -46,6 +46,16 @@ pub fn show(edit app: App, folder: Path) {
     :reading(title, lines) => page_dialog(edit app, title, lines.value)
     :confirming_quit => quit_dialog(edit app, folder)
   }
+}
+
+// Ctrl-C ends the program unless it's taken, and a shortcut wouldn't get it while a dialog is open.
+// Returns whether this was a Ctrl-C that has to ask first.
+fn take_interrupt(edit app: App, event: Event) -> Bool {
+  must_ask = event is :key(:char('c'), :ctrl)
+    and app.mode is not :confirming_quit
+    and app.has_unwritten_moves()
+  if must_ask { app.mode = :confirming_quit }
+  must_ask
 }
 
 // Handles the keys that the outline's list would otherwise take, and returns whether this was one.
@@ -82,10 +92,6 @@ fn outline_keys(edit app: App, folder: Path) {
   if ui.is_pressed(:char('w'), help: "write") { _ = write(edit app, folder) }
   if ui.is_pressed(:char('q'), help: "quit") {
     if app.has_unwritten_moves() { app.mode = :confirming_quit } else { ui.quit() }
-  }
-
-  if app.has_unwritten_moves() and ui.is_pressed(:char('c'), mods: :ctrl) {
-    app.mode = :confirming_quit
   }
 }
 
