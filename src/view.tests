@@ -199,6 +199,14 @@ test "a write that fails says so, and doesn't quit" {
   expect tester.session.has_quit()
 }
 
+test "after a write that fails, the moves that were written before aren't taken to be there" {
+  var tester = Tester()
+  tester.press("lwx")
+  Fs.free_bytes = 0
+  expect tester.press("w").contains("Not written") and not Fs.files.has("out/converted.jsonl")
+  expect tester.press("uq").contains("aren't written") and not tester.session.has_quit()
+}
+
 test "no keys make the view panic, on a screen of any size" (
   choices: List<u8>,
   columns: u8,
