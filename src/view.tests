@@ -1,4 +1,5 @@
 // A Session runs the view with no terminal.
+import io
 import system { FakeDisk }
 import extra/tui { Mods }
 import ./draft { Draft }
@@ -205,6 +206,18 @@ test "after a write that fails, the moves that were written before aren't taken 
   Fs.free_bytes = 0
   expect tester.press("w").contains("Not written") and not Fs.files.has("out/converted.jsonl")
   expect tester.press("uq").contains("aren't written") and not tester.session.has_quit()
+}
+
+test "however a write fails, the program ends unasked only if the folder has all of its moves" {
+  (change, way_back) = each(("x", "u"), ("u", "y"), ("", ""))
+  var tester = Tester(samples.parse(`{"a":1}`))
+  tester.press("lw" + change)
+  _ = simulate(() => tester.press("w"))
+  tester.press(way_back + "q")
+  if tester.session.has_quit() {
+    expect output.saved_moves("out") == tester.app.draft.moves
+    expect output.File.all.all(file => io.exists(file.path("out")))
+  }
 }
 
 test "no keys make the view panic, on a screen of any size" (
