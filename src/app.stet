@@ -27,8 +27,8 @@ pub type App {
   pub mode: Mode = :outline,
   pub choice: Size = 0,
   pub typed_name: Text = "",
-  pub notice: Text = "",  // It's shown until the next key.
-  written_moves: List<Move>,
+  pub notice: Text = "",       // It's shown until the next key.
+  written_moves: List<Move>?,  // This is none if it isn't known what the folder has.
   undone: List<Move> = [],
 }
 
@@ -192,3 +192,8 @@ pub fn App.show_mapping(edit self) {
 pub fn App.has_unwritten_moves(self) -> Bool { @draft.moves != @written_moves }
 
 pub fn App.mark_written(edit self) { @written_moves = @draft.moves }
+
+// A write that fails may have removed or replaced any moves that were written before it.
+pub fn App.mark_write_failed(edit self) {
+  if @written_moves is not some([]) { @written_moves = none }
+}
