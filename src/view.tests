@@ -106,6 +106,99 @@ test "every sample whose branches disagree is marked, and Tab goes from one to t
   expect tester.press("u\t").contains("Every sample converts back exactly.")
 }
 
+const in_voru = `{"address":{"street":"Saha tee 4","city":"Võru"}}`
+const in_tartu = `{"address":{"street":"Jahu 7","city":"Tartu"}}`
+
+fn with_branches(branches: List<Text>) -> List<value.Group> {
+  samples.parse(`{"branches":[` + branches.join(",") + "]}")
+}
+
+fn twelve_branches() -> List<value.Group> {
+  with_branches(List.filled(11, Text(in_voru)) + [Text(in_tartu)])
+}
+
+// Texts are compared without their spaces, so that it doesn't matter where they wrap.
+fn unspaced(text: Str) -> Text { text.replace(" ", "") }
+
+// Returns the rows of "There and back" that are below its strip of marks.
+fn account_rows(screen: Str) -> List<Text> {
+  lines = screen.lines()
+  top = lines.find_where(line => line.contains("╭ There and back")) else panic("it's always shown")
+  lines[top + 2..lines.size - 2].map(line => {
+    chars = line.char_list()
+    Text(chars[outline_columns + 1..chars.size - 1].map(char => "{char}").join("").trim_end())
+  })
+}
+
+fn account_in(screen: Str) -> Text { unspaced(account_rows(screen).join("")) }
+
+fn page_rows(screen: Str) -> List<Text> {
+  lines = screen.lines()
+  lines[1..lines.size - 2].map(line => unspaced(line.replace("│", "").replace("┃", "")))
+}
+
+// Scrolls the open page to its end, a row at a time, and returns all that it showed, unspaced.
+fn Tester.read_page(edit self) -> Text {
+  var rows = page_rows(@render())
+  var text = rows.join("")
+  loop {
+    @session.send_keys(down)
+    next = page_rows(@render())
+    if next == rows { return text }
+    text.add(next[next.size - 1])
+    rows = next
+  }
+}
+
+const offer_of_more = "There's more. Press e to read it all."
+
+test "a long conflict shows the value that differs, and e shows them all" {
+  var tester = Tester(twelve_branches(), each((120, 36), (80, 24)))
+  screen = tester.press(down + left)
+  expect account_in(screen).contains(unspaced(`[1] {"street":"Saha tee 4", "city":"Võru"}`))
+  expect account_in(screen).contains(unspaced(`[12] {"street":"Jahu 7", "city":"Tartu"}`))
+  expect screen.contains(offer_of_more)
+
+  tester.press("e")
+  expect tester.read_page() == unspaced(
+    "Held back at move 1: the items of branches disagree on address"
+      + List.filled_by(11, at => "[{at + 1}]" + `{"street":"Saha tee 4", "city":"Võru"}`).join("")
+      + `[12] {"street":"Jahu 7", "city":"Tartu"}`
+  )
+  expect tester.press(escape).contains(" 1 move") and tester.selected_path() == "address"
+}
+
+test "a long conflict shows the item that lacks the field" {
+  branches = List.filled_by(30, at => Text(if at == 19 { "\{}" } else { `{"city":"Tartu"}` }))
+  var tester = Tester(with_branches(branches))
+  rows = account_rows(tester.press(down + left))
+  expect rows.has(`[1] "Tartu"`) and rows.has("[20] missing")
+}
+
+test "differences that don't fit are counted, and e shows each to its end" {
+  var tester = Tester(twelve_branches())
+  screen = tester.press(down + "x")
+  expect screen.contains("12 differences") and screen.contains(offer_of_more)
+  expect account_in(screen).contains(unspaced("and comes back missing"))
+
+  tester.press("e")
+  page = tester.read_page()
+  expect page.count(unspaced("and comes back missing")) == 12
+  expect page.ends_with(
+    unspaced(`[12].address was {"street":"Jahu 7", "city":"Tartu"}, and comes back missing`)
+  )
+}
+
+test "an account that fits is shown whole, with no word of more" {
+  var tester = Tester(size: (120, 36))
+  expect account_rows(tester.press(to_address + left)) == [
+    "Held back at move 1: the items of branches disagree on address",
+    `[1] {"street":"Jahu 7", "city":"Tartu"}`,
+    `[2] {"street":"Kringli 2", "city":"Tartu"}`,
+    `[3] {"street":"Liiva 1", "city":"Pärnu"}`,
+  ]
+}
+
 test "a wide screen shows both forms of a sample, and v switches between them on a narrow one" {
   var wide = Tester(size: (130, 40))
   screen = wide.press("")
@@ -268,5 +361,6 @@ test "no key ends the program with moves that the folder lacks, except at the qu
 
 test "? lists the keys, and the last line has room for quit" {
   expect screen_after("?").contains("Lift it out of its group")
+  expect screen_after("?").contains("e          Read its whole account")
   expect screen_after("").lines()[23].contains("quit")
 }
