@@ -1,10 +1,13 @@
 // A Session runs the view with no terminal.
 import io
+import random
 import system { FakeDisk }
 import extra/tui { Mods }
 import ./draft { Draft }
+import ./explain
+import ./problem { shown }
 import ./samples
-import ./value
+import ./value { Group, Value }
 
 with Fs, Disk, FileInfo, FileControl = FakeDisk.new()
 
@@ -23,10 +26,7 @@ const to_address = down.repeat(13)
 
 type Tester { app: App, session: ui.Session }
 
-fn Tester.new(
-  take start: List<value.Group> = samples.built_in(),
-  size: (Int, Int) = (80, 24),
-) -> Tester {
+fn Tester.new(take start: List<Group> = samples.built_in(), size: (Int, Int) = (80, 24)) -> Tester {
   Tester { app: App.new(Draft.new(start)), session: ui.Session.new(size) }
 }
 
@@ -109,11 +109,11 @@ test "every sample whose branches disagree is marked, and Tab goes from one to t
 const in_voru = `{"address":{"street":"Saha tee 4","city":"Võru"}}`
 const in_tartu = `{"address":{"street":"Jahu 7","city":"Tartu"}}`
 
-fn with_branches(branches: List<Text>) -> List<value.Group> {
+fn with_branches(branches: List<Text>) -> List<Group> {
   samples.parse(`{"branches":[` + branches.join(",") + "]}")
 }
 
-fn twelve_branches() -> List<value.Group> {
+fn twelve_branches() -> List<Group> {
   with_branches(List.filled(11, Text(in_voru)) + [Text(in_tartu)])
 }
 
@@ -197,6 +197,79 @@ test "an account that fits is shown whole, with no word of more" {
     `[2] {"street":"Kringli 2", "city":"Tartu"}`,
     `[3] {"street":"Liiva 1", "city":"Pärnu"}`,
   ]
+}
+
+// Returns a text that's usually short, but may be taller than the panel or even the screen.
+fn any_text(edit rng: random.Rng) -> Text {
+  count = [1, 1, 1, 1, 1, 4, 12, 250][rng.below(8)]
+  List.filled_by(count, _ => "{rng.below(100_000)}").join([" ", "õ", "字"][rng.below(3)])
+}
+
+// Returns the value of a field in each of a list's items. Most of them agree, though some of those
+// have their own fields in another order.
+fn any_values(edit rng: random.Rng) -> List<Value?> {
+  text = any_text(edit rng)
+  members: List<(Text, Value)> = [("a", :text(text)), ("b", :null)]
+  usual: List<Value?> = [:group(Map.of_pairs(members)), :group(Map.of_pairs(members.reversed()))]
+  count = 2 + rng.below(if text.size > 100 { 2 } else { 14 })
+  var values = List.filled_by(count, _ => usual[rng.below(2)])
+  for _ in 0..=rng.below(3) {
+    odd: List<Value?> = [none, :null, :text(any_text(edit rng))]
+    values[rng.below(values.size)] = odd[rng.below(3)]
+  }
+
+  values
+}
+
+type Columns = Int where 80 <= it <= 160
+type Rows = Int where 24 <= it <= 40
+
+test "any account is whole or says that there's more, shows its conflict, and can be read" (
+  seed: u64,
+  columns: Columns,
+  rows: Rows,
+) {
+  var rng = random.new(seed)
+  name = Text(any_text(edit rng).first_bytes(300))
+  var values = any_values(edit rng), sample = Map<Text, Value>()
+
+  // These lift, collect, delete, make a list single and deal.
+  keys = [down + left, down + "c", down + "x", "l", "d"][rng.below(5)]
+  if keys.starts_with(down) {
+    sample["g"] = :list(values.map(found => {
+      var item = Map<Text, Value>()
+      if found is some(value) { item[name] = value }
+      Value.group(item)
+    }))
+  } else {
+    values.retain(found => found is not none)
+    sample[name] = :list(values.filter_map(found => found))
+    sample["g"] = :list([:group(Map())])
+  }
+
+  var tester = Tester([sample], (columns, rows))
+  screen = tester.press(keys)
+  before = copy tester.app.draft
+  account = explain.outcome(before.samples[0], before.outcomes[0])
+  lines = [account.summary] + account.details
+  if lines.sum(line => tui.wrap([Run { text: line }], columns - outline_columns - 2).size) <= 10 {
+    expect account_in(screen) == unspaced(lines.join(""))
+  } else {
+    expect account_rows(screen).has(offer_of_more)
+  }
+
+  if before.outcomes[0] is :held_back(_) and keys != "d" and not values.is_empty() {
+    differing = values.find_where(value => value != values[0])
+    gap = if keys.ends_with("c") { values.find(none) } else { none }
+    for at in [some(0), differing, gap].filter_map(found => found) {
+      expect account_in(screen).contains("[{at + 1}]" + unspaced(shown(values[at])).first_bytes(6))
+    }
+  }
+
+  tester.press("e")
+  expect tester.read_page() == unspaced(lines.join(""))
+  tester.press(escape)
+  expect tester.app.mode is :outline and tester.app.draft.moves == before.moves
 }
 
 test "a wide screen shows both forms of a sample, and v switches between them on a narrow one" {
