@@ -19,6 +19,8 @@
 5. The written mapping tells the truth about the samples that are written beside it.
 6. The analyst's samples file is never changed, and undo gives back exactly what was there.
 7. No key ends the program with unwritten moves unless the analyst has been asked first.
+8. On a terminal of 80 by 24 or more, every conflicting value and every difference of the shown
+   sample can be read in full, and none is left out of view without the analyst being told.
 
 ## Other rules that a user would notice
 - A samples file is refused if it repeats a name in an object, has half a surrogate pair, or nests
@@ -28,6 +30,9 @@
 - A list item that isn't an object, such as a `null`, is left as it is and has no say in a lift.
 - A held-back sample shows the first place where it was stopped. Later moves aren't tried on it, and
   it isn't in the outline's counts.
+- An account that doesn't fit its panel keeps at least the start of its summary and of its first
+  difference, or of its first value and the first that differs from that. If `c` was stopped, it
+  keeps the first missing value too. Others follow in order, for as long as they fit whole.
 - A forecast judges one move on the samples as they are now. Once something has been lost, a
   harmless move is marked "no new harm" and never "lossless".
 - A lift out of a group that doesn't repeat is always on demand. A move into one is on demand only if

@@ -1,6 +1,7 @@
 // The state of the interface, and what the analyst can do to it. This module knows nothing about
 // the screen.
 import ./draft { Draft }
+import ./explain { Explanation }
 import ./layout
 import ./mapping
 import ./moves { Change, Move, Nesting, Ordering, Renaming }
@@ -183,6 +184,11 @@ pub fn App.show_next_harmed(edit self) {
   }
 
   @notice = "Every sample converts back exactly."
+}
+
+// Says what happened to the shown sample.
+pub fn App.account(self) -> Explanation {
+  explain.outcome(@draft.samples[@shown_sample], @draft.outcomes[@shown_sample])
 }
 
 pub fn App.show_mapping(edit self) {

@@ -4,7 +4,16 @@ import ./problem { shown }
 import ./round_trip { Outcome }
 import ./value { Group, Value }
 
-pub data Explanation { summary: Text, details: List<Text> = [] }
+pub data Explanation {
+  summary: Text,
+  details: List<Text> = [],
+  evidence: List<Size> = [],  // The positions of the details to show, if there's no room for all.
+}
+
+pub fn Explanation.lines(self) -> List<Text> { [@summary] + @details }
+
+// Returns the positions in `lines` of the summary and the evidence.
+pub fn Explanation.essential_lines(self) -> List<Size> { [0] + @evidence.map(at => at + 1) }
 
 pub fn mark(fate: Outcome) -> Str {
   match fate {
@@ -20,10 +29,12 @@ pub fn outcome(sample: Group, fate: Outcome) -> Explanation {
     :held_back(obstacle) => Explanation {
       summary: "Held back at move {obstacle.move + 1}: {obstacle.problem.summary()}",
       details: obstacle.problem.details(),
+      evidence: obstacle.problem.evidence(),
     }
     :lossy(_, :stopped(obstacle)) => Explanation {
       summary: "Can't be converted back through move {obstacle.move + 1}: {obstacle.problem.summary()}",
       details: obstacle.problem.details(),
+      evidence: obstacle.problem.evidence(),
     }
     :lossy(_, :arrived(returned)) => {
       var details = List<Text>()
@@ -31,6 +42,7 @@ pub fn outcome(sample: Group, fate: Outcome) -> Explanation {
       Explanation {
         summary: "Converts back with {details.size.with_noun("difference", "differences")}",
         details,
+        evidence: [0],
       }
     }
   }

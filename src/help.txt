@@ -18,6 +18,7 @@ MOVING THE SELECTED FIELD
 THE SAMPLES
   n p        Show the next or the previous sample.
   Tab        Show the next sample that doesn't convert back.
+  e          Read its whole account, with every value or difference.
   v          Switch between its converted form and its original.
   PgUp PgDn  Scroll it.
 

@@ -42,10 +42,25 @@ pub fn Problem.summary(self) -> Text {
 
 // Returns a line for each of the values that conflict.
 pub fn Problem.details(self) -> List<Text> {
-  :disagree(_, _, values) | :gaps(_, _, values) | :not_one_value(_, values) = @cause else return []
   var lines = List<Text>()
-  for index, value in values { lines.push("[{index + 1}] {shown(value)}") }
+  for index, value in @values() { lines.push("[{index + 1}] {shown(value)}") }
   lines
+}
+
+// Returns the positions of the few details that show the conflict: the first value, and the first
+// that differs from it. A list can hold values that differ, so for gaps there's the first gap too.
+pub fn Problem.evidence(self) -> List<Size> {
+  values = @values()
+  first = values.first() else return []
+  var found: List<Size> = [0]
+  if values.find_where(value => value != first) is some(at) { found.push(at) }
+  if @cause is :gaps(_, _, _) and values.find(none) is some(at) { found.push_unique(at) }
+  found
+}
+
+fn Problem.values(self) -> [Value?] {
+  :disagree(_, _, values) | :gaps(_, _, values) | :not_one_value(_, values) = @cause else return []
+  values
 }
 
 fn Problem.path(self, name: Str) -> Text { join_path(@place, spelled(name)) }

@@ -2,6 +2,7 @@
 import extra/term_ui as ui
 import extra/tui { Run, Style }
 import ./app { App }
+import ./excerpt
 import ./explain
 import ./layout { Field }
 import ./listing { Line }
@@ -16,8 +17,14 @@ const page_lines = 8
 // The columns that a sample takes in the strip, apart from its number.
 const strip_padding = 2
 
+// The most rows that "There and back" takes, and how many of those are its border and the strip.
+const outcome_rows = 13
+const outcome_frame_rows = 3
+
+const offer_of_more = "There's more. Press e to read it all."
+
 pub fn show(app: App) {
-  ui.with_size((columns, _) => {
+  ui.with_size((columns, rows) => {
     has_room = columns >= 2 * panel_columns
     converted = app.draft.outcomes[app.shown_sample].converted()
     title = "Sample {app.shown_sample + 1} of {app.draft.samples.size}"
@@ -44,7 +51,7 @@ pub fn show(app: App) {
       }
     })
 
-    outcome_panel(app, columns)
+    outcome_panel(app, columns, rows)
   })
 }
 
@@ -82,13 +89,28 @@ fn message_line(line: Line, is_selected: Bool) {
   ui.styled_text([Run { text: "{line.title}:", style }, content], wraps: false)
 }
 
-fn outcome_panel(app: App, columns: Size) {
-  outcome = app.draft.outcomes[app.shown_sample]
-  explanation = explain.outcome(app.draft.samples[app.shown_sample], outcome)
-  ui.panel("There and back", height: :at_most(13), () => {
-    ui.styled_text(strip(app, max(columns - 2, 0)), wraps: false)
-    ui.text(explanation.summary, style: style_of(outcome))
-    for detail in explanation.details { ui.text(detail) }
+fn outcome_panel(app: App, columns: Size, rows: Size) {
+  account = app.account()
+  lines = account.lines()
+  summary_style = style_of(app.draft.outcomes[app.shown_sample])
+  width = max(columns - 2, 0)
+  room = max(min(rows, outcome_rows) - outcome_frame_rows, 0)
+  ui.panel("There and back", height: :at_most(outcome_rows), () => {
+    ui.styled_text(strip(app, width), wraps: false)
+    if excerpt.fits(lines, width, room) {
+      ui.text(account.summary, style: summary_style)
+      for detail in account.details { ui.text(detail) }
+      return
+    }
+
+    excerpt_rows = max(room - excerpt.height(offer_of_more, width), 0)
+    for at, share in excerpt.share_rows(lines, account.essential_lines(), width, excerpt_rows) {
+      if share == 0 { continue }
+      style = if at == 0 { summary_style } else { Style {} }
+      ui.column(height: :fixed(share), () => ui.text(lines[at], style))
+    }
+
+    ui.text(offer_of_more, style: styles.key)
   })
 }
 

@@ -79,6 +79,11 @@ fn outline_keys(edit app: App, folder: Path) {
     app.mode = :reading("Help", Frozen.of(help.lines().map(line => Text(line))))
   }
 
+  if ui.is_pressed(:char('e')) {
+    title = "Sample {app.shown_sample + 1}, there and back (↑ ↓ PgUp PgDn scroll)"
+    app.mode = :reading(title, Frozen.of(app.account().lines()))
+  }
+
   if ui.is_pressed(:char('g'), help: "group") { app.ask_name(:new_group) }
   if ui.is_pressed(:char('r'), help: "rename") { app.ask_name(:field) }
   if ui.is_pressed(:char('K')) { app.reorder(-1) }

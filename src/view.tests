@@ -266,7 +266,8 @@ test "any account is whole or says that there's more, shows its conflict, and ca
     }
   }
 
-  tester.press("e")
+  page = tester.press("e")
+  expect page.contains("┃") or page_rows(page).join("") == unspaced(lines.join(""))
   expect tester.read_page() == unspaced(lines.join(""))
   tester.press(escape)
   expect tester.app.mode is :outline and tester.app.draft.moves == before.moves
@@ -433,7 +434,8 @@ test "no key ends the program with moves that the folder lacks, except at the qu
 }
 
 test "? lists the keys, and the last line has room for quit" {
-  expect screen_after("?").contains("Lift it out of its group")
-  expect screen_after("?").contains("e          Read its whole account")
+  var tester = Tester()
+  expect tester.press("?").contains("Lift it out of its group")
+  expect tester.read_page().contains(unspaced("e  Read its whole account"))
   expect screen_after("").lines()[23].contains("quit")
 }
