@@ -91,10 +91,11 @@ fn message_line(line: Line, is_selected: Bool) {
 
 fn outcome_panel(app: App, columns: Size, rows: Size) {
   account = app.account()
-  lines = account.lines()
   summary_style = style_of(app.draft.outcomes[app.shown_sample])
   width = max(columns - 2, 0)
   room = max(min(rows, outcome_rows) - outcome_frame_rows, 0)
+  whole_lines = account.lines()
+  lines = whole_lines.map(line => excerpt.start_of(line, width, room))
   ui.panel("There and back", height: :at_most(outcome_rows), () => {
     ui.styled_text(strip(app, width), wraps: false)
     if excerpt.fits(lines, width, room) {
