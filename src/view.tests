@@ -125,8 +125,8 @@ fn account_rows(screen: Str) -> List<Text> {
   lines = screen.lines()
   top = lines.find_where(line => line.contains("╭ There and back")) else panic("it's always shown")
   lines[top + 2..lines.size - 2].map(line => {
-    chars = line.char_list()
-    Text(chars[outline_columns + 1..chars.size - 1].map(char => "{char}").join("").trim_end())
+    cells = line.split_text("│").list()
+    Text(cells[cells.size - 2].trim_end())
   })
 }
 
