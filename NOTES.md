@@ -9,6 +9,9 @@
   from the samples, so "optional" means that some sample lacks the field.
 - **May a move that loses information be made?** Yes, since the spec asks to reveal such moves and
   not to forbid them. The screen and the written mapping name every sample that it harms.
+- **Which number does a conflicting value get?** Here: its place among the list's objects, both on
+  the screen and in the written mapping. So after a `null` item, or in a list of lists, it isn't the
+  number that the sample's own panel gives that item.
 
 ## Rules that must always hold
 1. A change is called lossless only if converting back reproduces every sample exactly. Converting
