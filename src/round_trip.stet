@@ -3,6 +3,7 @@
 import ./convert
 import ./moves { Move }
 import ./problem { Problem }
+import ./sameness { is_same_message, same_message }
 import ./value { Group }
 
 pub type Trip = arrived(Group) | stopped(Obstacle)
@@ -39,14 +40,10 @@ pub fn backward(converted: Group, moves: [Move]) -> Trip {
   :arrived(fields)
 }
 
-// The comparison has a name so that the claims can refer to it. A proof can't see far into the `==`
-// of Maps that hold Maps.
-fn is_same(returned: Group, original: Group) -> Bool { returned == original }
-
 pub spec fn survives(sample: Group, moves: [Move]) -> Bool {
   forward(sample, moves) is :arrived(converted)
     and backward(converted, moves) is :arrived(returned)
-    and is_same(returned, sample)
+    and same_message(returned, sample)
 }
 
 pub fn judge(sample: Group, moves: [Move]) -> Outcome {
@@ -63,7 +60,10 @@ pub fn judge(sample: Group, moves: [Move]) -> Outcome {
     :stopped(obstacle) => :held_back(obstacle)
     :arrived(converted) => {
       way_back = backward(converted, moves)
-      if way_back is :arrived(returned) and is_same(returned, sample) { return :exact(converted) }
+      if way_back is :arrived(returned) and is_same_message(returned, sample) {
+        return :exact(converted)
+      }
+
       :lossy(converted, way_back)
     }
   }

@@ -1,0 +1,86 @@
+// What "exactly" means. The spec functions say it for claims, and the code below them is proved to
+// agree. They share nothing, so that one slip can't change both.
+import ./value { Group, Value }
+
+// The same fields in any order, the same items in the same order, and the same characters.
+pub spec fn same_value(a: Value, b: Value) -> Bool {
+  match a {
+    :null => b is :null
+    :bool(is_true) => b is :bool(other) and other == is_true
+    :number(digits) => b is :number(other) and other == digits
+    :text(text) => b is :text(other) and other == text
+    :list(items) => b is :list(others)
+      and others.size == items.size
+      and every at in 0..items.size { same_value(items[at], others[at]) }
+    :group(fields) => b is :group(others)
+      and every name, _ in others { fields.has(name) }
+      and every name, value in fields {
+        others.get(name) is some(other) and same_value(value, other)
+      }
+  }
+}
+
+pub spec fn same_message(a: Group, b: Group) -> Bool { same_value(:group(a), :group(b)) }
+
+// This gives the same answers as `==`, which a proof can't follow into Maps that hold Maps.
+pub fn is_same(a: Value, b: Value) -> Bool {
+  claim result == same_value(a, b)
+
+  match a {
+    :null => b is :null
+    :bool(is_true) => b is :bool(other) and other == is_true
+    :number(digits) => b is :number(other) and other == digits
+    :text(text) => b is :text(other) and other == text
+    :list(items) => b is :list(others) and is_same_list(items, others)
+    :group(fields) => b is :group(others) and is_same_message(fields, others)
+  }
+}
+
+fn is_same_list(items: [Value], others: [Value]) -> Bool {
+  claim result
+    == (others.size == items.size
+      and every at in 0..items.size { same_value(items[at], others[at]) })
+
+  if items.size != others.size { return false }
+  for at, item in items {
+    invariant every i in 0..at { same_value(items[i], others[i]) }
+
+    if not is_same(item, others[at]) { return false }
+  }
+
+  true
+}
+
+pub fn is_same_message(fields: Group, others: Group) -> Bool {
+  claim result == same_message(fields, others)
+
+  proof sizes_tell(fields, others)
+  if fields.size != others.size { return false }
+  for name, value in fields {
+    invariant every done, had in fields {
+      _rest.has(done) or (others.get(done) is some(found) and same_value(had, found))
+    }
+
+    other = others.get(name) else return false
+    if not is_same(value, other) { return false }
+  }
+
+  prove has_names_of(others, fields)
+  true
+}
+
+spec fn has_names_of(whole: Group, part: Group) -> Bool {
+  every name, _ in part { whole.has(name) }
+}
+
+// If one group has all of another's names, it has no others just when they're the same size.
+proof fn sizes_tell(fields: Group, others: Group) {
+  claim if has_names_of(others, fields) {
+    (fields.size == others.size) == has_names_of(fields, others)
+  }
+
+  if has_names_of(others, fields) {
+    pigeonhole(fields.keys(), name => name, others.keys())
+    if has_names_of(fields, others) { pigeonhole(others.keys(), name => name, fields.keys()) }
+  }
+}
