@@ -2,6 +2,8 @@
 import ./layout { spelled }
 import ./moves { Change, Move, Transfer }
 import ./problem { Problem }
+import ./rules { are_missing, column, keeps_items }
+import ./sameness { is_same, is_same_field, same_field, same_value }
 import ./value { Group, Value }
 
 // After a failure the sample is only partly converted, so pass a copy.
@@ -39,16 +41,15 @@ fn apply_here(edit fields: Group, change: Change) {
 }
 
 fn lift(edit fields: Group, transfer: Transfer) {
-  // No item's value is passed over: each one had just what's now outside, or all of them had
-  // nothing.
-  claim if succeeds and (old fields).get(transfer.group) is some(:list(items)) {
-    every item in items {
-      if item is :group(had) { had.get(transfer.inner) == fields.get(transfer.outer) }
-    }
-  }
+  claim succeeds == rules.can_lift(old fields, transfer)
+  claim if succeeds { rules.is_lifted(old fields, fields, transfer) }
 
-  claim if succeeds and (old fields).get(transfer.group) is some(:group(had)) {
-    had.get(transfer.inner) == fields.get(transfer.outer)
+  // No item's value is passed over, however deep the lists go: each one had just what's now
+  // outside, or all of them had nothing.
+  claim if succeeds {
+    every had in rules.inner_values(old fields, transfer) {
+      same_field(had, fields.get(transfer.outer))
+    }
   }
 
   Transfer { group, inner, outer, is_on_demand } = transfer
@@ -114,11 +115,13 @@ fn repeat(edit fields: Group, name: Text) {
 fn make_single(edit fields: Group, name: Text) {
   // No item is passed over, and an empty list doesn't become a missing field.
   claim if succeeds and (old fields).get(name) is some(:list(items)) {
-    items.size > 0 and fields.get(name) is some(kept) and every item in items { item == kept }
+    items.size > 0
+      and fields.get(name) is some(kept)
+      and every item in items { same_value(item, kept) }
   }
 
   some(:list(items)) = fields.get(name) else return
-  if items.is_empty() or not all_agree(items) {
+  if items.is_empty() or not items.all(item => is_same(item, items[0])) {
     fail Problem { cause: :not_one_value(name, items.map(item => some(item))) }
   }
 
@@ -133,23 +136,35 @@ fn rename(edit fields: Group, from: Text, to: Text) {
 fn count_groups(fields: Group, name: Str) -> Size { fields.get(name)?.groups().size else 0 }
 
 // An item that lacks the field disagrees with one that has it, even if that one's value is empty.
-fn all_agree<T: Equal>(values: [T]) -> Bool { values.all(value => value == values[0]) }
+fn all_agree(values: [Value?]) -> Bool {
+  claim result == rules.agree(values)
+
+  values.all(value => is_same_field(value, values[0]))
+}
 
 // Removes a field from each of the container's groups, and returns what each one had.
 fn take_from_each(edit container: Value, name: Str) -> List<Value?> {
-  claim if old container is :group(had) { result.size == 1 and identical(result[0], had.get(name)) }
-  claim if old container is :list(items) {
-    every item in items {
-      if item is :group(had) {
-        any taken in result { identical(taken, had.get(name)) }
-      }
-    }
-  }
+  claim identical(result, column(old container, name))
+  claim are_missing(column(container, name))
+  claim keeps_items(old container, container, name)
 
   var values = List<Value?>()
   match edit container {
     :group(fields) => values.push(fields.swap_remove(name))
-    :list(items) => for edit item in items { values.append(take_from_each(edit item, name)) }
+    :list(items) => {
+      spec was = items
+      for at, edit item in items {
+        invariant items.size == was.size
+        invariant identical(values, was[..at].flat_map(each_item => column(each_item, name)))
+        invariant every i in 0..at {
+          keeps_items(was[i], items[i], name) and are_missing(column(items[i], name))
+        }
+
+        invariant every i in at..was.size { identical(items[i], was[i]) }
+
+        values.append(take_from_each(edit item, name))
+      }
+    }
     else => {}
   }
 

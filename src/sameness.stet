@@ -22,6 +22,18 @@ pub spec fn same_value(a: Value, b: Value) -> Bool {
 
 pub spec fn same_message(a: Group, b: Group) -> Bool { same_value(:group(a), :group(b)) }
 
+// A missing field is the same only as another that's missing.
+pub spec fn same_field(a: Value?, b: Value?) -> Bool {
+  if a is some(value) { b is some(other) and same_value(value, other) } else { b is none }
+}
+
+pub fn is_same_field(a: Value?, b: Value?) -> Bool {
+  claim result == same_field(a, b)
+
+  if a is some(value) and b is some(other) { return is_same(value, other) }
+  a is none and b is none
+}
+
 // This gives the same answers as `==`, which a proof can't follow into Maps that hold Maps.
 pub fn is_same(a: Value, b: Value) -> Bool {
   claim result == same_value(a, b)
