@@ -64,6 +64,9 @@ fn lift(edit fields: Group, transfer: Transfer) {
 }
 
 fn sink(edit fields: Group, transfer: Transfer) {
+  claim succeeds == rules.can_sink(old fields, transfer)
+  claim if succeeds { rules.is_sunk(old fields, fields, transfer) }
+
   Transfer { group, inner, outer, is_on_demand } = transfer
   value = fields.swap_remove(outer) else return
   if is_on_demand and not fields.has(group) { fields[group] = :group(Map()) }
@@ -80,6 +83,9 @@ fn sink(edit fields: Group, transfer: Transfer) {
 // A group with no items gives an empty list. If it has items and none has the field, the list is
 // missing too.
 fn collect(edit fields: Group, transfer: Transfer) {
+  claim succeeds == rules.can_collect(old fields, transfer)
+  claim if succeeds { rules.is_collected(old fields, fields, transfer) }
+
   Transfer { group, inner, outer, .. } = transfer
   if fields.has(outer) { fail Problem { cause: :name_taken(outer) } }
   edit container = fields.get(group) else return
@@ -91,6 +97,9 @@ fn collect(edit fields: Group, transfer: Transfer) {
 }
 
 fn deal(edit fields: Group, transfer: Transfer) {
+  claim succeeds == rules.can_deal(old fields, transfer)
+  claim if succeeds { rules.is_dealt(old fields, fields, transfer) }
+
   Transfer { group, inner, outer, .. } = transfer
   found = fields.swap_remove(outer) else return
   count = count_groups(fields, group)
@@ -174,14 +183,42 @@ fn take_from_each(edit container: Value, name: Str) -> List<Value?> {
 // Adds a field to each of the container's groups. The last group gets the last of `values`, and so
 // on backward, so there has to be one for each.
 fn give_to_each(edit container: Value, name: Str, edit values: List<Value>) {
+  claim succeeds == are_missing(column(old container, name))
+  claim if succeeds { keeps_items(old container, container, name) }
+  claim if succeeds {
+    values.size == old values.size - column(old container, name).size
+  }
+
+  claim if succeeds {
+    identical(as_column(old values), as_column(values) + column(container, name))
+  }
+
   match edit container {
     :group(fields) => {
       if fields.has(name) { fail Problem { cause: :name_taken(name) } }
       fields[name] = values.pop() else panic("there's a value for each group")
     }
-    :list(items) => for index in reverse 0..items.size {
-      give_to_each(edit items[index], name, edit values)
+    :list(items) => {
+      spec was = items
+      for index in reverse 0..items.size {
+        invariant items.size == was.size
+        invariant every i in 0..index { identical(items[i], was[i]) }
+        invariant every i in index..was.size {
+          keeps_items(was[i], items[i], name) and are_missing(column(was[i], name))
+        }
+
+        invariant values.size
+          == old values.size - was[index..].flat_map(item => column(item, name)).size
+        invariant identical(
+          as_column(old values),
+          as_column(values) + items[index..].flat_map(item => column(item, name)),
+        )
+
+        give_to_each(edit items[index], name, edit values)
+      }
     }
     else => {}
   }
 }
+
+spec fn as_column(values: [Value]) -> [Value?] { values.map(value => some(value)) }

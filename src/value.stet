@@ -1,5 +1,6 @@
 // What a message holds.
 import json
+import ./rules
 
 // A field that's missing has no entry in its Group, so it can't be mistaken for any Value. A number
 // is kept as it was written, so that nothing is rounded and 1.0 isn't 1.
@@ -26,9 +27,22 @@ pub fn Value.json(self, comma: Str = ",") -> Text {
 // Returns the groups that a value stands for: itself if it's one, or those in its list. Lists
 // inside lists are searched too. Any other item, such as a null, has no fields to move.
 pub fn Value.groups(self) -> List<read Group> {
+  claim every name: Text { result.size == rules.column(self, name).size }
+
   match self {
     :group(group) => [group]
-    :list(items) => items.flat_map(item => item.groups())
+    :list(items) => {
+      var found = List<read Group>()
+      for at, item in items {
+        invariant every name: Text {
+          found.size == items[..at].flat_map(done => rules.column(done, name)).size
+        }
+
+        found.append(item.groups())
+      }
+
+      found
+    }
     else => []
   }
 }
