@@ -2,30 +2,60 @@
 import ./layout { spelled }
 import ./moves { Change, Move, Transfer }
 import ./problem { Problem }
-import ./rules { are_missing, column, keeps_items }
+import ./rules { are_missing, can_move, column, is_moved, keeps_items }
 import ./sameness { is_same, is_same_field, same_field, same_value }
 import ./value { Group, Value }
 
 // After a failure the sample is only partly converted, so pass a copy.
-pub fn apply(edit sample: Group, move: Move) { apply_within(edit sample, move.within, move.change) }
+pub fn apply(edit sample: Group, move: Move) {
+  claim succeeds == can_move(:group(old sample), move.within, move.change)
+  claim if succeeds {
+    is_moved(:group(old sample), :group(sample), move.within, move.change)
+  }
+
+  apply_within(edit sample, move.within, move.change)
+}
 
 fn apply_within(edit fields: Group, within: [Text], change: Change) {
+  claim succeeds == can_move(:group(old fields), within, change)
+  claim if succeeds { is_moved(:group(old fields), :group(fields), within, change) }
+
   [name, ..] = within else return apply_here(edit fields, change)
   edit value = fields.get(name) else return
   apply_to_groups(edit value, within[1..], change) catch e { fail e.inside(spelled(name)) }
+  prove rules.keeps_others(old fields, fields, [within[0]])
+  prove (old fields).get(name) is some(inner)
+    and fields.get(name) is some(moved)
+    and is_moved(inner, moved, within[1..], change)
 }
 
 fn apply_to_groups(edit value: Value, within: [Text], change: Change) {
+  claim succeeds == can_move(old value, within, change)
+  claim if succeeds { is_moved(old value, value, within, change) }
+
   match edit value {
     :group(fields) => apply_within(edit fields, within, change)
-    :list(items) => for index, edit item in items {
-      apply_to_groups(edit item, within, change) catch e { fail e.inside("[{index + 1}]") }
+    :list(items) => {
+      spec was = items
+      for index, edit item in items {
+        invariant items.size == was.size
+        invariant every i in 0..index {
+          can_move(was[i], within, change) and is_moved(was[i], items[i], within, change)
+        }
+
+        invariant every i in index..was.size { identical(items[i], was[i]) }
+
+        apply_to_groups(edit item, within, change) catch e { fail e.inside("[{index + 1}]") }
+      }
     }
     else => {}
   }
 }
 
 fn apply_here(edit fields: Group, change: Change) {
+  claim succeeds == rules.can_change(old fields, change)
+  claim if succeeds { rules.is_changed(old fields, fields, change) }
+
   match change {
     :lift(transfer) => lift(edit fields, transfer)
     :sink(transfer) => sink(edit fields, transfer)
@@ -117,11 +147,16 @@ fn deal(edit fields: Group, transfer: Transfer) {
 
 // A missing field stays missing, and doesn't become an empty list.
 fn repeat(edit fields: Group, name: Text) {
+  claim rules.is_repeated(old fields, fields, name)
+
   value = fields.swap_remove(name) else return
   fields[name] = :list([value])
 }
 
 fn make_single(edit fields: Group, name: Text) {
+  claim succeeds == rules.can_make_single(old fields, name)
+  claim if succeeds { rules.is_made_single(old fields, fields, name) }
+
   // No item is passed over, and an empty list doesn't become a missing field.
   claim if succeeds and (old fields).get(name) is some(:list(items)) {
     items.size > 0
@@ -138,6 +173,9 @@ fn make_single(edit fields: Group, name: Text) {
 }
 
 fn rename(edit fields: Group, from: Text, to: Text) {
+  claim succeeds == not (old fields).has(to)
+  claim if succeeds { rules.is_renamed(old fields, fields, from, to) }
+
   if fields.has(to) { fail Problem { cause: :name_taken(to) } }
   if fields.swap_remove(from) is some(value) { fields[to] = value }
 }

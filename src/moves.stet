@@ -37,6 +37,9 @@ pub data Transfer {
 
 // The new group is there only in the samples that have the field.
 pub fn Nesting.transfer(self) -> Transfer {
+  claim result.group == @group and result.is_on_demand
+  claim result.inner == @field and result.outer == @field
+
   Transfer { group: @group, inner: @field, outer: @field, is_on_demand: true }
 }
 

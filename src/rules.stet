@@ -1,9 +1,69 @@
 // What each move does to a sample, for claims. Each has two rules: one says when it goes through,
 // and the other says all that's true of the sample afterward. convert.stet is proved to follow
 // them.
-import ./moves { Transfer }
-import ./sameness { same_field }
+import ./moves { Change, Transfer }
+import ./sameness { same_field, same_value }
 import ./value { Group, Value }
+
+// A move goes through if it does in each group that `within` leads to.
+pub spec fn can_move(value: Value, within: [Text], change: Change) -> Bool {
+  match value {
+    :group(fields) if within.size == 0 => can_change(fields, change)
+    :group(fields) => if fields.get(within[0]) is some(inner) {
+      can_move(inner, within[1..], change)
+    } else {
+      true
+    }
+    :list(items) => every item in items { can_move(item, within, change) }
+    else => true
+  }
+}
+
+// The change is made in each group that `within` leads to, and all else is just as it was.
+pub spec fn is_moved(before: Value, after: Value, within: [Text], change: Change) -> Bool {
+  match before {
+    :group(was) => {
+      :group(now) = after else return false
+      if within.size == 0 { return is_changed(was, now, change) }
+      inner = was.get(within[0]) else return keeps_others(was, now, [])
+      now.get(within[0]) is some(moved)
+        and is_moved(inner, moved, within[1..], change)
+        and keeps_others(was, now, [within[0]])
+    }
+    :list(was) => after is :list(now)
+      and now.size == was.size
+      and every at in 0..was.size { is_moved(was[at], now[at], within, change) }
+    else => identical(after, before)
+  }
+}
+
+pub spec fn can_change(fields: Group, change: Change) -> Bool {
+  match change {
+    :lift(transfer) => can_lift(fields, transfer)
+    :sink(transfer) => can_sink(fields, transfer)
+    :collect(transfer) => can_collect(fields, transfer)
+    :deal(transfer) => can_deal(fields, transfer)
+    :make_single(target) => can_make_single(fields, target.field)
+    :nest(nesting) => can_sink(fields, nesting.transfer())
+    :rename(renaming) => not fields.has(renaming.to)
+    :repeat(_) | :delete(_) | :reorder(_) => true
+  }
+}
+
+pub spec fn is_changed(before: Group, after: Group, change: Change) -> Bool {
+  match change {
+    :lift(transfer) => is_lifted(before, after, transfer)
+    :sink(transfer) => is_sunk(before, after, transfer)
+    :collect(transfer) => is_collected(before, after, transfer)
+    :deal(transfer) => is_dealt(before, after, transfer)
+    :repeat(target) => is_repeated(before, after, target.field)
+    :make_single(target) => is_made_single(before, after, target.field)
+    :delete(target) => not after.has(target.field) and keeps_others(before, after, [target.field])
+    :nest(nesting) => is_sunk(before, after, nesting.transfer())
+    :rename(renaming) => is_renamed(before, after, renaming.from, renaming.to)
+    :reorder(_) => keeps_others(before, after, [])
+  }
+}
 
 // No item's value is passed over: they all have the same one, or none of them has any.
 pub spec fn can_lift(fields: Group, transfer: Transfer) -> Bool {
@@ -76,6 +136,30 @@ pub spec fn is_dealt(before: Group, after: Group, transfer: Transfer) -> Bool {
     and keeps_group(group_beside(before, transfer), after.get(transfer.group), transfer.inner)
     and has_left(after, transfer)
     and keeps_others(before, after, [transfer.group, transfer.outer])
+}
+
+pub spec fn is_repeated(before: Group, after: Group, name: Text) -> Bool {
+  (if before.has(name) {
+    is_list_of(after.get(name), [before.get(name)])
+  } else {
+    not after.has(name)
+  }) and keeps_others(before, after, [name])
+}
+
+pub spec fn can_make_single(fields: Group, name: Text) -> Bool {
+  some(:list(items)) = fields.get(name) else return true
+  items.size > 0 and every item in items { same_value(item, items[0]) }
+}
+
+pub spec fn is_made_single(before: Group, after: Group, name: Text) -> Bool {
+  some(:list(items)) = before.get(name) else return keeps_others(before, after, [])
+  identical(after.get(name), items.first()) and keeps_others(before, after, [name])
+}
+
+pub spec fn is_renamed(before: Group, after: Group, from: Text, to: Text) -> Bool {
+  identical(after.get(to), before.get(from))
+    and not after.has(from)
+    and keeps_others(before, after, [from, to])
 }
 
 // A field is never moved into itself.
