@@ -96,3 +96,53 @@ proof fn sizes_tell(fields: Group, others: Group) {
     if has_names_of(fields, others) { pigeonhole(others.keys(), name => name, fields.keys()) }
   }
 }
+
+pub proof fn is_reflexive(a: Value) {
+  claim same_value(a, a)
+
+  if a is :list(items) {
+    prove every item in items { same_value(item, item) } by { is_reflexive(item) }
+  }
+
+  if a is :group(fields) {
+    prove every _, value in fields { same_value(value, value) } by { is_reflexive(value) }
+  }
+}
+
+pub proof fn is_symmetric(a: Value, b: Value) {
+  require same_value(a, b)
+  claim same_value(b, a)
+
+  if a is :list(items) and b is :list(others) {
+    prove every at in 0..items.size { same_value(others[at], items[at]) } by {
+      is_symmetric(items[at], others[at])
+    }
+  }
+
+  if a is :group(fields) and b is :group(others) {
+    prove every name, value in fields { same_value(others[name], value) } by {
+      is_symmetric(value, others[name])
+    }
+  }
+}
+
+pub proof fn is_transitive(a: Value, b: Value, c: Value) {
+  require same_value(a, b), same_value(b, c)
+  claim same_value(a, c)
+
+  if a is :list(first) and b is :list(second) and c is :list(third) {
+    prove every at in 0..first.size { same_value(first[at], third[at]) } by {
+      is_transitive(first[at], second[at], third[at])
+    }
+  }
+
+  if a is :group(first) and b is :group(second) and c is :group(third) {
+    prove every name, value in first { same_value(value, third[name]) } by {
+      is_transitive(value, second[name], third[name])
+    }
+  }
+}
+
+pub proof fn goes_by_field(a: Group, b: Group) {
+  claim same_message(a, b) == every name: Text { same_field(a.get(name), b.get(name)) }
+}
