@@ -2,7 +2,8 @@
 import ./layout { Field }
 import ./moves { Move }
 import ./rearrange
-import ./round_trip { Outcome, judge, survives }
+import ./round_trip { Outcome, is_outcome_of, judge }
+import ./route { survives }
 import ./value { Group }
 
 pub type Draft {
@@ -17,8 +18,11 @@ pub type Draft {
   claim every at in 0..@samples.size {
     (@outcomes[at] is :exact(_)) == survives(@samples[at], @moves)
   }
+  claim every at in 0..@samples.size { is_outcome_of(@outcomes[at], @samples[at], @moves) }
 
 pub fn Draft.new(take samples: List<Group>) -> Draft {
+  claim identical(result.samples.value, samples) and result.moves.is_empty()
+
   fields = layout.infer(samples)
   outcomes = judge_all(samples, [])
   Draft { samples: Frozen.of(samples), original_fields: fields, moves: [], fields, outcomes }
@@ -40,6 +44,7 @@ pub fn Draft.with_moves(self, take new_moves: List<Move>) -> Draft {
 fn judge_all(samples: [Group], moves: [Move]) -> List<Outcome> {
   claim result.size == samples.size
   claim every at in 0..samples.size { (result[at] is :exact(_)) == survives(samples[at], moves) }
+  claim every at in 0..samples.size { is_outcome_of(result[at], samples[at], moves) }
 
   samples.map(sample => judge(sample, moves))
 }

@@ -3,6 +3,7 @@
 import ./convert
 import ./moves { Move }
 import ./problem { Problem }
+import ./route { leads_to, survives }
 import ./sameness { is_same_message, same_message }
 import ./value { Group }
 
@@ -17,37 +18,75 @@ pub type Outcome =
   | held_back(Obstacle)
 
 pub fn forward(sample: Group, moves: [Move]) -> Trip {
+  claim every end: Group { arrives_at(result, end) == leads_to(sample, moves, end) }
+
   var fields = copy sample
   for index, move in moves {
+    invariant every end: Group {
+      leads_to(fields, moves[index..], end) == leads_to(sample, moves, end)
+    }
+
+    spec before = fields
     convert.apply(edit fields, move) catch problem {
+      proof route.dead_end(before, moves[index..])
       return :stopped(Obstacle { move: index, problem })
     }
+
+    proof route.one_step(before, fields, moves[index..])
   }
 
+  proof route.no_moves(fields)
   :arrived(fields)
 }
 
 // This isn't given the original, so it knows only what the receiver of a message would.
 pub fn backward(converted: Group, moves: [Move]) -> Trip {
-  var fields = copy converted
-  for index, move in reverse moves {
-    inverse = move.inverse() else continue
-    convert.apply(edit fields, inverse) catch problem {
-      return :stopped(Obstacle { move: index, problem })
-    }
+  claim every end: Group {
+    arrives_at(result, end) == leads_to(converted, route.way_back(moves), end)
   }
 
+  var fields = copy converted
+  for index, move in reverse moves {
+    invariant every end: Group {
+      leads_to(fields, route.way_back(moves[..index]), end)
+        == leads_to(converted, route.way_back(moves), end)
+    }
+
+    inverse = move.inverse() else continue
+    spec before = fields
+    spec rest = route.way_back(moves[..index + 1])
+    prove identical(rest, [inverse] + route.way_back(moves[..index]))
+    convert.apply(edit fields, inverse) catch problem {
+      proof route.dead_end(before, rest)
+      return :stopped(Obstacle { move: index, problem })
+    }
+
+    proof route.one_step(before, fields, rest)
+    prove identical(rest[1..], route.way_back(moves[..index]))
+  }
+
+  proof route.no_moves(fields)
   :arrived(fields)
 }
 
-pub spec fn survives(sample: Group, moves: [Move]) -> Bool {
-  forward(sample, moves) is :arrived(converted)
-    and backward(converted, moves) is :arrived(returned)
-    and same_message(returned, sample)
+pub spec fn arrives_at(trip: Trip, end: Group) -> Bool {
+  trip is :arrived(fields) and same_message(fields, end)
+}
+
+// What's shown and written is what the moves make of the sample, and it's held back only if they
+// can't be made.
+pub spec fn is_outcome_of(outcome: Outcome, sample: Group, moves: [Move]) -> Bool {
+  match outcome {
+    :exact(converted) =>
+      leads_to(sample, moves, converted) and leads_to(converted, route.way_back(moves), sample)
+    :lossy(converted, _) => leads_to(sample, moves, converted) and not survives(sample, moves)
+    :held_back(_) => every converted: Group { not leads_to(sample, moves, converted) }
+  }
 }
 
 pub fn judge(sample: Group, moves: [Move]) -> Outcome {
   claim (result is :exact(_)) == survives(sample, moves)
+  claim is_outcome_of(result, sample, moves)
 
   // What's shown and written is the very sample that was converted back.
   claim match forward(sample, moves) {
@@ -59,6 +98,16 @@ pub fn judge(sample: Group, moves: [Move]) -> Outcome {
   match take forward(sample, moves) {
     :stopped(obstacle) => :held_back(obstacle)
     :arrived(converted) => {
+      proof sameness.is_reflexive(:group(converted))
+      prove leads_to(sample, moves, converted)
+      prove every other: Group {
+        if same_message(converted, other) and leads_to(other, route.way_back(moves), sample) {
+          leads_to(converted, route.way_back(moves), sample)
+        }
+      } by {
+        route.starts_in_any_order(converted, other, route.way_back(moves), sample)
+      }
+
       way_back = backward(converted, moves)
       if way_back is :arrived(returned) and is_same_message(returned, sample) {
         return :exact(converted)
