@@ -32,6 +32,8 @@ pub type App {
   written_moves: List<Move>?,  // This is none if it isn't known what the folder has.
   undone: List<Move> = [],
 }
+  // No forecast is left over from an earlier draft.
+  claim offers.are_for(@draft.value, @offers)
 
 pub fn App.new(take start: Draft) -> App {
   var app = App { written_moves: start.moves, draft: Frozen.of(start) }
@@ -144,7 +146,7 @@ fn App.set_moves(edit self, take new_moves: List<Move>, selection: [Text]) {
     panic("a move was made for this layout, but {e.reason}")
   }
 
-  @draft = Frozen.of(next)
+  (@draft, @offers) = (Frozen.of(next), [])
   @refresh(selection)
 }
 

@@ -63,15 +63,45 @@ pub fn Draft.converted(self) -> List<read Group> {
 // Returns the positions of the samples that wouldn't survive one more move. Each is judged as it is
 // now, so a sample that has already lost something counts if it would lose more.
 pub fn Draft.harmed_by(self, move: Move) -> List<Size> {
+  claim @is_forecast(move, result)
+
   next = [move]
   var harmed = List<Size>()
   for at, outcome in @outcomes {
+    invariant every done in harmed { done < at }
+    invariant every done in 0..at { harmed.has(done) == @would_harm(move, done) }
+
     if outcome.converted() is some(sample) and judge(sample, next) is not :exact(_) {
       harmed.push(at)
     }
   }
 
   harmed
+}
+
+// `harmed` has each sample that the move would harm, and no other.
+pub spec fn Draft.is_forecast(self, move: Move, harmed: [Size]) -> Bool {
+  every at in harmed { at < @outcomes.size }
+    and every at in 0..@outcomes.size { harmed.has(at) == @would_harm(move, at) }
+}
+
+pub spec fn Draft.would_harm(self, move: Move, at: Int) -> Bool {
+  @outcomes.get(at) is some(:exact(now)) | some(:lossy(now, _)) and not survives(now, [move])
+}
+
+// No sample is harmed without warning: one that's exact now, and isn't in the forecast, is still
+// exact after the move.
+pub proof fn forecast_comes_true(current: Draft, move: Move, harmed: [Size]) {
+  require current.is_forecast(move, harmed)
+  claim every at in 0..current.samples.size {
+    if current.outcomes[at] is :exact(_) and not harmed.has(at) {
+      survives(current.samples[at], current.moves + [move])
+    }
+  } by {
+    if current.outcomes[at] is :exact(now) {
+      route.survives_one_more(current.samples[at], current.moves, now, move)
+    }
+  }
 }
 
 pub fn Draft.verdict(self) -> Text {

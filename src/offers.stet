@@ -17,7 +17,13 @@ pub table Kind | verb: Str | when_impossible: Str {
 // `harmed` has the positions of the samples that wouldn't survive the move.
 pub data Offer { kind: Kind, title: Text, move: Move, harmed: List<Size> }
 
+pub spec fn are_for(current: Draft, offered: [Offer]) -> Bool {
+  every found in offered { current.is_forecast(found.move, found.harmed) }
+}
+
 pub fn for_row(current: Draft, row: Row) -> List<Offer> {
+  claim are_for(current, result)
+
   outward(current, row) + inward(current, row) + in_place(current, row)
 }
 
@@ -27,6 +33,8 @@ fn offer(current: Draft, kind: Kind, title: Str, within: [Text], change: Change)
 }
 
 fn outward(current: Draft, row: Row) -> List<Offer> {
+  claim are_for(current, result)
+
   group_name = row.within.last() else return []
   within = row.within[..row.within.size - 1]
   beside = layout.fields_within(current.fields, within)
@@ -44,8 +52,12 @@ fn outward(current: Draft, row: Row) -> List<Offer> {
 }
 
 fn inward(current: Draft, row: Row) -> List<Offer> {
+  claim are_for(current, result)
+
   var found = List<Offer>()
   for group in layout.fields_within(current.fields, row.within) {
+    invariant are_for(current, found)
+
     if not group.is_group or group.name == row.name { continue }
     transfer = Transfer {
       group: group.name,
@@ -64,6 +76,8 @@ fn inward(current: Draft, row: Row) -> List<Offer> {
 }
 
 fn in_place(current: Draft, row: Row) -> List<Offer> {
+  claim are_for(current, result)
+
   target = Target { field: row.name }
   repetition = if row.repeats {
     offer(current, :repetition, "make it a single value", row.within, :make_single(target))

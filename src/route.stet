@@ -40,6 +40,46 @@ pub spec fn way_back(moves: [Move]) -> [Move] {
   if last.inverse() is some(inverse) { [inverse] + earlier } else { earlier }
 }
 
+// A forecast tries only the new move, on the sample as it is now. That's enough.
+pub proof fn survives_one_more(sample: Group, moves: [Move], now: Group, move: Move) {
+  require leads_to(sample, moves, now), leads_to(now, way_back(moves), sample)
+  require survives(now, [move])
+  claim survives(sample, moves + [move])
+
+  prove identical((moves + [move])[..moves.size], moves)
+  prove identical(way_back(moves + [move]), way_back([move]) + way_back(moves))
+  prove every next: Group {
+    if leads_to(now, [move], next) and leads_to(next, way_back([move]), now) {
+      survives(sample, moves + [move])
+    }
+  } by {
+    joins(sample, moves, now, [move], next)
+    joins(next, way_back([move]), now, way_back(moves), sample)
+  }
+}
+
+proof fn joins(start: Group, first: [Move], middle: Group, second: [Move], end: Group) {
+  require leads_to(start, first, middle), leads_to(middle, second, end)
+  decreases first.size
+  claim leads_to(start, first + second, end)
+
+  if first.size == 0 {
+    starts_in_any_order(start, middle, second, end)
+    return
+  }
+
+  prove identical((first + second)[1..], first[1..] + second)
+  prove every route: Route {
+    if follows(start, first, route.steps, middle) { leads_to(start, first + second, end) }
+  } by {
+    (before, after) = route.steps[0]
+    by_way_of(after, first[1..], route.steps[1..], middle)
+    joins(after, first[1..], middle, second, end)
+    step_toward(before, after, first + second, end)
+    starts_in_any_order(start, before, first + second, end)
+  }
+}
+
 // Once the first move is made, the rest lead just where all of them did.
 pub proof fn one_step(start: Group, next: Group, moves: [Move]) {
   require moves.size > 0, is_step(start, moves[0], next)

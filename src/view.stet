@@ -2,9 +2,11 @@
 import extra/term_ui as ui
 import extra/tui { Event, Key, Run, Style }
 import ./app { App, Naming }
+import ./draft
 import ./offers { Kind, Offer }
 import ./outline { Row }
 import ./output
+import ./route { survives }
 import ./sample_view
 import ./styles
 
@@ -166,7 +168,19 @@ fn offer_row(key: Str, title: Str, result: Run) {
 
 // Once an earlier move has lost something, no later one is called lossless.
 fn forecast(app: App, offer: Offer) -> Run {
+  proved require app.draft.is_forecast(offer.move, offer.harmed)
+  claim result.text.contains("lossless")
+    == (app.draft.is_lossless()
+      and every at in 0..app.draft.samples.size { not app.draft.would_harm(offer.move, at) })
+
+  // If it says so, the verdict will too, once the move is made.
+  claim if result.text.contains("lossless") {
+    every sample in app.draft.samples.value { survives(sample, app.draft.moves + [offer.move]) }
+  }
+
+  proof draft.forecast_comes_true(app.draft.value, offer.move, offer.harmed)
   if not offer.harmed.is_empty() {
+    prove offer.harmed.has(offer.harmed[0]) and app.draft.would_harm(offer.move, offer.harmed[0])
     return Run { text: "✗ harms {offer.harmed.size}", style: styles.bad }
   }
 
@@ -191,13 +205,14 @@ fn forecast_of_several(several: [Offer]) -> Run {
 
 fn choice_dialog(edit app: App, kind: Kind) {
   choices = app.offers_of(kind)
+  forecasts = choices.map(choice => forecast(app, choice))
   ui.dialog("choice", "Into which group?", () => {
     app.choice = ui.list(
       "groups",
       choices.size,
       app.choice,
       height: :fixed(min(choices.size, 12)),
-      at => { offer_row("", choices[at].title, forecast(app, choices[at])) },
+      at => { offer_row("", choices[at].title, forecasts[at]) },
     )
     if ui.is_pressed(:enter, help: "move") or ui.is_pressed(key_for(kind).0) {
       app.accept(choices[app.choice])

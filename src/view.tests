@@ -86,6 +86,17 @@ test "with several groups beside a field, the analyst chooses one" {
   expect tester.selected_path() == "capital.email"
 }
 
+test "each group to choose from has its own forecast, which comes true" {
+  (keys, group, said, verdict) = each(
+    ("", "a[]", "✓ lossless", "✓ Lossless"),
+    (down, "b[]", "✗ harms 1", "✗ Not lossless: 1 held back"),
+  )
+  var tester = Tester(samples.parse(`{"x":1,"a":[{}],"b":[{}]}` + "\n" + `{"x":1,"a":[{}],"b":[]}`))
+  rows = tester.press(right).lines().map(row => Text(row))
+  expect rows.any(row => row.contains("move into {group}") and row.contains(said))
+  expect tester.press(keys + "\r").contains(verdict)
+}
+
 test "a move that can't be made says why, until the next key" {
   expect screen_after(left).contains("This field isn't in a group.")
   expect not screen_after(left + down).contains("This field isn't in a group.")
