@@ -2,6 +2,7 @@
 // are groups or repeat.
 import json
 import unicode
+import ./sameness { same_value }
 import ./value { Group, Value }
 
 pub data Field {
@@ -71,17 +72,24 @@ pub fn fields_within(fields: [Field], within: [Text]) -> [Field] {
 
 // Returns the value with the fields of its groups in the layout's order.
 pub fn in_order(value: Value, fields: [Field]) -> Value {
+  claim same_value(result, value)
+
   match value {
     :list(items) => :list(items.map(item => in_order(item, fields)))
     :group(group) => {
       var ordered = Map<Text, Value>()
       for field in fields {
+        invariant every name, kept in ordered {
+          group.get(name) is some(had) and same_value(kept, had)
+        }
+
         if group.get(field.name) is some(inner) {
           ordered[field.name] = in_order(inner, field.fields)
         }
       }
 
       if ordered.size != group.size { panic("a sample has a field that its layout lacks") }
+      proof sameness.sizes_tell(ordered, group)
       :group(ordered)
     }
     else => value

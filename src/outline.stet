@@ -1,4 +1,5 @@
 // The layout as a list of rows, with what the samples hold in each field.
+import ./blanks { tells_blanks_apart }
 import ./layout { Field }
 import ./value { Group, Value }
 
@@ -56,6 +57,8 @@ fn add_rows(
 
 // Each kind of empty has its own name.
 fn kind_of(value: Value) -> Str {
+  claim tells_blanks_apart(result, value)
+
   match value {
     :null => "null"
     :bool(_) => "yes/no"

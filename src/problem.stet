@@ -1,4 +1,5 @@
 // Why a sample can't go through a move.
+import ./blanks { tells_blanks_apart }
 import ./layout { join_path, spelled }
 import ./value { Value }
 
@@ -65,4 +66,8 @@ fn Problem.values(self) -> [Value?] {
 
 fn Problem.path(self, name: Str) -> Text { join_path(@place, spelled(name)) }
 
-pub fn shown(value: Value?) -> Text { value?.json(", ") else "missing" }
+pub fn shown(value: Value?) -> Text {
+  claim tells_blanks_apart(result, value)
+
+  value?.json(", ") else "missing"
+}

@@ -1,5 +1,6 @@
 // Converts a sample, converts it back, and says whether it survived. Every verdict that the program
 // gives comes from `judge`.
+import ./blanks
 import ./convert
 import ./moves { Move }
 import ./problem { Problem }
@@ -88,6 +89,13 @@ pub fn judge(sample: Group, moves: [Move]) -> Outcome {
   claim (result is :exact(_)) == survives(sample, moves)
   claim is_outcome_of(result, sample, moves)
 
+  // A sample isn't exact if, anywhere in it, one kind of blank comes back as another, or as a
+  // value.
+  claim if result is :exact(converted) {
+    backward(converted, moves) is :arrived(returned)
+      and blanks.same_blanks(:group(returned), :group(sample))
+  }
+
   // What's shown and written is the very sample that was converted back.
   claim match forward(sample, moves) {
     :arrived(converted) =>
@@ -110,6 +118,7 @@ pub fn judge(sample: Group, moves: [Move]) -> Outcome {
 
       way_back = backward(converted, moves)
       if way_back is :arrived(returned) and is_same_message(returned, sample) {
+        proof blanks.sameness_keeps_blanks(:group(returned), :group(sample))
         return :exact(converted)
       }
 

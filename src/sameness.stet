@@ -81,12 +81,12 @@ pub fn is_same_message(fields: Group, others: Group) -> Bool {
   true
 }
 
-spec fn has_names_of(whole: Group, part: Group) -> Bool {
+pub spec fn has_names_of(whole: Group, part: Group) -> Bool {
   every name, _ in part { whole.has(name) }
 }
 
 // If one group has all of another's names, it has no others just when they're the same size.
-proof fn sizes_tell(fields: Group, others: Group) {
+pub proof fn sizes_tell(fields: Group, others: Group) {
   claim if has_names_of(others, fields) {
     (fields.size == others.size) == has_names_of(fields, others)
   }

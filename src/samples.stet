@@ -1,6 +1,7 @@
 // Reads sample messages. Input that a JSON reader would usually repair is refused, since a repair
 // would lose information before the first move.
 import json
+import ./blanks { Blank, blank_of }
 import ./value { Group, Value }
 
 pub data BadSamples { reason: Text }
@@ -64,14 +65,61 @@ fn parse_value(text: Str, first_line: Int) -> Value {
 }
 
 fn to_value(node: json.Node) -> Value {
+  proved require node.is_parsed() and node.is_in_fully_parsed_doc()
+  claim blank_of(result) == blank_in(node.value())
+
   match node.value() {
     :null => :null
     :bool(is_true) => :bool(is_true)
     :number(digits) => :number(digits)
     :text(text) => :text(text)
-    :list(items) => :list(items.map(item => to_value(item)))
-    :object(members) =>
-      :group(Map.of_pairs(members.map(member => (Text(member.name), to_value(member.value)))))
+    :list(items) => :list(to_list(items))
+    :object(members) => :group(to_group(members))
     :missing | :raw => panic("a parsed document has only whole values")
+  }
+}
+
+fn to_list(items: json.Items) -> List<Value> {
+  proved require items.is_parsed() and items.is_in_fully_parsed_doc()
+  claim result.size == items.remaining_offsets().size
+
+  var values = List<Value>(), rest = copy items
+  while rest.next() is some(item) {
+    invariant rest.is_parsed() and rest.is_in_fully_parsed_doc()
+    invariant values.size + rest.remaining_offsets().size == items.remaining_offsets().size
+
+    values.push(to_value(item))
+  }
+
+  values
+}
+
+fn to_group(members: json.Members) -> Group {
+  proved require members.is_parsed() and members.is_in_fully_parsed_doc()
+  claim result.is_empty() == (members.remaining_offsets().size == 0)
+
+  var fields = Map<Text, Value>(), rest = copy members
+  while rest.next() is some(member) {
+    invariant rest.is_parsed() and rest.is_in_fully_parsed_doc()
+    invariant if fields.is_empty() {
+      rest.remaining_offsets().size == members.remaining_offsets().size
+    } else {
+      members.remaining_offsets().size > 0
+    }
+
+    fields[member.name] = to_value(member.value)
+  }
+
+  fields
+}
+
+// Returns the blank that the JSON reader found, if it found one.
+spec fn blank_in(found: json.Value) -> Blank? {
+  match found {
+    :null => :null
+    :text(text) if text.size == 0 => :empty_text
+    :list(items) if items.remaining_offsets().size == 0 => :empty_list
+    :object(members) if members.remaining_offsets().size == 0 => :empty_group
+    else => none
   }
 }

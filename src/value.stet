@@ -1,16 +1,22 @@
 // What a message holds.
 import json
+import ./blanks { tells_blanks_apart }
 import ./rules
 
 // A field that's missing has no entry in its Group, so it can't be mistaken for any Value. A number
 // is kept as it was written, so that nothing is rounded and 1.0 isn't 1.
-pub type Value = null | bool(Bool) | number(Text) | text(Text) | list(List<Value>) | group(Group)
+pub type Value = null | bool(Bool) | number(Numeral) | text(Text) | list(List<Value>) | group(Group)
+
+pub type Numeral = Text where it.size > 0 and it[0] is '-' | '0'..='9'
 
 // A whole message is a Group too. `==` ignores the order of the fields, which is the layout's.
 pub type Group = Map<Text, Value>
 
 // Returns the value as JSON on one line. `comma` can add a space, for text that has to wrap.
 pub fn Value.json(self, comma: Str = ",") -> Text {
+  claim tells_blanks_apart(result, self)
+  claim result.size > 0
+
   match self {
     :null => "null"
     :bool(is_true) => "{is_true}"
