@@ -14,6 +14,9 @@ import ./samples
 import ./value { Group }
 import ./view
 
+// Only output.write changes files, and load_samples refuses samples that it would replace.
+claim never uses files except [files.read, output.write]
+
 // Rearranges a message's fields, and shows which moves would lose information.
 data Options {
   samples: cli.File?,  // JSON messages, one on each line. Without it, made-up businesses are used
@@ -25,6 +28,10 @@ Options is cli.Cli { samples as "SAMPLES", out as "-o --out FOLDER" }
 type StartFailure { message: Text }
 
 fn load_samples(file: cli.File?, folder: Path) -> List<Group> {
+  claim if succeeds and file is some(named) {
+    any output.would_replace(out, path) returned false { out == folder and path == named.path() }
+  }
+
   path = file?.path() else return samples.built_in()
   source = io.read(path) catch e { fail StartFailure { message: "can't read the samples: {e}" } }
   is_output = output.would_replace(folder, path) catch e {

@@ -6,7 +6,7 @@ import ./draft { Draft }
 import ./explain
 import ./moves { Move }
 import ./outline
-import ./round_trip
+import ./round_trip { Outcome }
 
 // Samples are numbered from 1, in the order of their file.
 pub data Mapping {
@@ -28,9 +28,12 @@ pub data Harm { sample: Int, is_held_back: Bool, reason: Text, details: List<Tex
 pub fn of(current: Draft) -> Mapping {
   claim result.is_lossless == current.is_lossless()
   claim result.verdict == current.verdict()
+  claim accounts_for(current.outcomes, result.converted_samples, result.harmed_samples)
 
   var converted_samples = List<Int>(), harmed_samples = List<Harm>()
   for at, outcome in current.outcomes {
+    invariant accounts_for(current.outcomes[..at], converted_samples, harmed_samples)
+
     is_held_back = outcome is :held_back(_)
     if not is_held_back { converted_samples.push(at + 1) }
     if outcome is not :exact(_) {
@@ -52,6 +55,18 @@ pub fn of(current: Draft) -> Mapping {
     converted_samples,
     harmed_samples,
   }
+}
+
+// Each sample is listed as converted or as held back, and never as both. It's listed as harmed just
+// when it isn't exact.
+pub spec fn accounts_for(outcomes: [Outcome], converted: [Int], harmed: [Harm]) -> Bool {
+  numbers = range_list(1, outcomes.size + 1)
+  converted == numbers.filter(number => outcomes.get(number - 1) is not some(:held_back(_)))
+    and harmed.map(harm => harm.sample)
+      == numbers.filter(number => outcomes.get(number - 1) is not some(:exact(_)))
+    and every harm in harmed {
+      harm.is_held_back == (outcomes.get(harm.sample - 1) is some(:held_back(_)))
+    }
 }
 
 // Lists the new layout's fields in order, and then those that were deleted.
