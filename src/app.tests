@@ -1,8 +1,12 @@
-// Makes random moves on random samples, and looks for the harm that must never happen. These checks
-// don't convert anything back, so they don't share a mistake with the verdict.
+// Makes random moves on random samples, and looks for the harm that must never happen. Most of
+// these checks don't convert anything back, so they don't share a mistake with the verdict.
+import io
 import json
 import random
+import system { FakeDisk }
+import ./helpers
 import ./layout { Field }
+import ./output
 import ./round_trip
 import ./samples
 import ./value { Group, Value }
@@ -130,6 +134,32 @@ test "what's written reads back the same" (seed: u64, count: MoveCount) {
   for harm in written.harmed_samples {
     expect written.steps.any(step => step.harms_samples.has(harm.sample))
   }
+}
+
+test "the written mapping tells the truth about the files beside it" (seed: u64, count: MoveCount)
+    with Fs, Disk, FileInfo, FileControl = FakeDisk.new() {
+  current = after_any_moves(seed, count).draft
+  output.write("out", current.value)
+  written = json.decode_saved<mapping.Mapping>(Fs.files["out/mapping.json"])
+  written_moves = written.steps.map(step => step.move)
+  expect written_moves == current.moves
+
+  held = written.harmed_samples.filter(harm => harm.is_held_back).map(harm => harm.sample)
+  expect (held + written.converted_samples).sorted() == [1, 2, 3, 4, 5, 6]
+  expect samples_in("out/held-back.jsonl") == held.map(number => copy current.samples[number - 1])
+
+  converted = samples_in("out/converted.jsonl")
+  expect converted.size == written.converted_samples.size
+  for line, number in written.converted_samples {
+    expect current.outcomes[number - 1].converted() is some(shown) and converted[line] == shown
+    comes_back =
+      round_trip.backward(converted[line], written_moves) == :arrived(current.samples[number - 1])
+    expect comes_back == written.harmed_samples.all(harm => harm.sample != number)
+  }
+}
+
+fn samples_in(path: Path) -> List<Group> {
+  io.read_text(path).lines().map(line => helpers.message(line))
 }
 
 test "undoing every move gives back the start, and redoing them the end" (

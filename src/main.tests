@@ -68,8 +68,9 @@ test "samples that are missing or damaged are reported" {
 }
 
 test "samples that a write would replace are refused" {
-  Fs.files["reshaped/converted.jsonl"] = copy "\{}".bytes
-  Env.arguments = ["reshaped/converted.jsonl"]
+  path = "reshaped/" + each("converted.jsonl", "held-back.jsonl", "mapping.json", "mapping.txt")
+  Fs.files[path] = copy "\{}".bytes
+  Env.arguments = [path]
   expect main() == 1 and Log.lines.any(line => line.contains("would replace the samples"))
 }
 

@@ -37,6 +37,17 @@ test "any text survives being written and read" (name: Text, text: Text) {
   expect parse(Value.group(sample).json()) == [sample]
 }
 
+test "true and false are read and written as themselves" {
+  line = `{"a":true,"b":false}`
+  sample: Group = Map.of_pairs([("a", Value.bool(true)), ("b", Value.bool(false))])
+  expect parse(line) == [sample] and Value.group(sample).json() == line
+}
+
+test "any JSON from another writer is written again just as it was" (sample: json.Sample) {
+  line = "\{\"a\":{sample.tree().json()}}"
+  expect Value.group(parse(line)[0]).json() == line
+}
+
 test "no input makes the reader panic" (source: List<u8>) { _ = reason_for(source) }
 
 expect built_in().size == 8
