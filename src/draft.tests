@@ -1,4 +1,4 @@
-import ./helpers { lift_x, sink_x }
+import ./helpers { lift_x, nest_x, rename_x, single_x, sink_x }
 import ./outline
 import ./samples
 
@@ -38,4 +38,12 @@ test "a move that doesn't fit the layout is refused, even if no one sample has t
   expect draft_of(`{"g":{}}`, [lift_x()]) fails rearrange.Misfit {
     reason: "there's no field called x",
   }
+}
+
+test "a saved move can't merge two fields of new samples, or make single what isn't a list" {
+  expect draft_of(`[{"x":1}, {"g":{}}]`, [each(rename_x(), nest_x())]) fails rearrange.Misfit {
+    reason: "there's already a field called g",
+  }
+
+  expect draft_of(`{"x":1}`, [single_x()]) fails rearrange.Misfit { reason: "x isn't a list" }
 }

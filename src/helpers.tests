@@ -1,5 +1,5 @@
 // What several modules' tests share.
-import ./moves { Move, Target, Transfer }
+import ./moves { Move, Nesting, Renaming, Target, Transfer }
 import ./samples
 import ./value { Group }
 
@@ -26,6 +26,14 @@ pub fn repeat_x() -> Move { Move { within: [], change: :repeat(Target { field: "
 
 pub fn single_x() -> Move {
   Move { within: [], change: :make_single(Target { field: "x" }) }
+}
+
+pub fn nest_x() -> Move {
+  Move { within: [], change: :nest(Nesting { field: "x", group: "g" }) }
+}
+
+pub fn rename_x() -> Move {
+  Move { within: [], change: :rename(Renaming { from: "x", to: "g" }) }
 }
 
 pub fn delete(field: Text) -> Move { Move { within: [], change: :delete(Target { field }) } }

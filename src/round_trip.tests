@@ -1,5 +1,7 @@
 import ./explain
-import ./helpers { delete, lift_x, message, single_x, sink_x }
+import ./helpers {
+  collect_x, deal_x, delete, lift_x, message, nest_x, rename_x, repeat_x, single_x, sink_x,
+}
 
 fn verdict(json: Str, moves: [Move]) -> Text {
   explanation = explain.outcome(message(json), judge(message(json), moves))
@@ -9,6 +11,29 @@ fn verdict(json: Str, moves: [Move]) -> Text {
 test "a lift out of items that agree converts back exactly, whatever the order of their fields" {
   expect verdict(`{"g":[{"x":{"a":1,"b":2},"y":3},{"y":4,"x":{"b":2,"a":1}}]}`, [lift_x()])
     == "Converts back exactly"
+}
+
+test "each kind of move has a way back, at any depth and for any value" {
+  (move, before, after) = each(
+    (lift_x(), `{"g":[[{"x":V}],[{"x":V}]]}`, `{"g":[[{}],[{}]],"x":V}`),
+    (sink_x(), `{"g":[[{}],[{}]],"x":V}`, `{"g":[[{"x":V}],[{"x":V}]]}`),
+    (collect_x(), `{"g":[{"x":V},{"x":2}]}`, `{"g":[{},{}],"x":[V,2]}`),
+    (deal_x(), `{"g":[{},{}],"x":[V,2]}`, `{"g":[{"x":V},{"x":2}]}`),
+    (repeat_x(), `{"x":V}`, `{"x":[V]}`),
+    (single_x(), `{"x":[V]}`, `{"x":V}`),
+    (nest_x(), `{"x":V}`, `{"g":{"x":V}}`),
+    (rename_x(), `{"x":V}`, `{"g":V}`),
+  )
+  value = each("null", `""`, "[]", "\{}", "1")
+  around = `{"a":[[{"b":{"c":[null,HERE]}}]]}`
+  sample = message(around.replace("HERE", before).replace("V", value))
+  converted = message(around.replace("HERE", after).replace("V", value))
+  expect judge(sample, [Move { ..move, within: ["a", "b", "c"] }]) == :exact(converted)
+}
+
+test "a field that comes back where there was none is a difference too" {
+  expect verdict(`{"g":{"x":1}}`, [sink_x()])
+    == "Converts back with 2 differences | g.x was 1, and comes back missing | x was missing, and comes back 1"
 }
 
 test "an empty group that can't be told from a missing one afterward is a loss" {

@@ -92,6 +92,7 @@ test "each group to choose from has its own forecast, which comes true" {
     (down, "b[]", "✗ harms 1", "✗ Not lossless: 1 held back"),
   )
   var tester = Tester(samples.parse(`{"x":1,"a":[{}],"b":[{}]}` + "\n" + `{"x":1,"a":[{}],"b":[]}`))
+  expect tester.press("").contains("1 of 2 safe")
   rows = tester.press(right).lines().map(row => Text(row))
   expect rows.any(row => row.contains("move into {group}") and row.contains(said))
   expect tester.press(keys + "\r").contains(verdict)
@@ -306,6 +307,11 @@ test "c keeps every branch's title, where a lift couldn't" {
   expect tester.press("d").contains("✓ Lossless") and tester.selected_path() == "branches[].title"
 }
 
+test "an exact sample, a lossy one and one that's held back each have their own mark" {
+  var tester = Tester(samples.parse(`[{"x":[1]}, {"x":[1,1]}, {"x":[1,2]}]`))
+  expect tester.press("l").contains("✓1 ≠2 ✗3")
+}
+
 test "after a loss, no later move is called lossless" {
   screen = screen_after(to_email + "x")
   expect screen.contains("✗ Not lossless: 0 held back and 6 with losses")
@@ -343,6 +349,15 @@ test "J and K slide a field within its group, as one move" {
   expect tester.app.selected_row == 2 and tester.selected_path() == "name"
   tester.press("J".repeat(10))
   expect tester.app.draft.moves.map(move => move.describe()) == ["Put name last"]
+}
+
+test "slides of two fields are two moves, and a slide discards what was undone" {
+  var tester = Tester(samples.parse(`{"a":1,"b":2,"c":3}`))
+  tester.press("J" + down + "K")
+  expect tester.app.rows.map(row => row.name) == ["b", "c", "a"]
+  tester.press("u")
+  expect tester.app.rows.map(row => row.name) == ["b", "a", "c"]
+  expect tester.press(home + "Jy").contains("nothing to redo")
 }
 
 test "m shows the whole mapping, which scrolls" {
