@@ -65,6 +65,4 @@ proof fn same_blank_at(a: Value?, b: Value?, path: [PathStep]) {
   if path.size > 0 {
     same_blank_at(step_into(a, path[0]), step_into(b, path[0]), path[1..])
   }
-
-  if a is some(:group(fields)) and b is some(:group(others)) { sameness.sizes_tell(fields, others) }
 }

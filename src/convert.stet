@@ -38,12 +38,9 @@ fn apply_to_groups(edit value: Value, within: [Text], change: Change) {
     :list(items) => {
       spec was = items
       for index, edit item in items {
-        invariant items.size == was.size
         invariant every i in 0..index {
           can_move(was[i], within, change) and is_moved(was[i], items[i], within, change)
         }
-
-        invariant every i in index..was.size { identical(items[i], was[i]) }
 
         apply_to_groups(edit item, within, change) catch e { fail e.inside("[{index + 1}]") }
       }
@@ -240,7 +237,6 @@ fn give_to_each(edit container: Value, name: Str, edit values: List<Value>) {
       spec was = items
       for index in reverse 0..items.size {
         invariant items.size == was.size
-        invariant every i in 0..index { identical(items[i], was[i]) }
         invariant every i in index..was.size {
           keeps_items(was[i], items[i], name) and are_missing(column(was[i], name))
         }

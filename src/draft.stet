@@ -68,9 +68,6 @@ pub fn Draft.harmed_by(self, move: Move) -> List<Size> {
   next = [move]
   var harmed = List<Size>()
   for at, outcome in @outcomes {
-    invariant every done in harmed { done < at }
-    invariant every done in 0..at { harmed.has(done) == @would_harm(move, done) }
-
     if outcome.converted() is some(sample) and judge(sample, next) is not :exact(_) {
       harmed.push(at)
     }

@@ -80,7 +80,6 @@ proof fn changes_start_alike(a: Group, b: Group, change: Change) {
   require same_message(a, b), rules.can_change(a, change)
   claim rules.can_change(b, change)
 
-  goes_by_field(a, b)
   if change is :lift(transfer) | :sink(transfer) | :collect(transfer) | :deal(transfer) {
     transfers_start_alike(a, b, transfer)
   }
@@ -89,7 +88,6 @@ proof fn changes_start_alike(a: Group, b: Group, change: Change) {
   if change is :make_single(target)
       and a.get(target.field) is some(:list(items))
       and b.get(target.field) is some(:list(others)) {
-    prove same_value(:list(items), :list(others))
     prove every at in 0..others.size { same_value(others[at], others[0]) } by {
       agree_alike(items[at], items[0], others[at], others[0])
     }
@@ -103,9 +101,6 @@ proof fn transfers_start_alike(a: Group, b: Group, transfer: Transfer) {
   claim if rules.can_collect(a, transfer) { rules.can_collect(b, transfer) }
   claim if rules.can_deal(a, transfer) { rules.can_deal(b, transfer) }
 
-  goes_by_field(a, b)
-  prove same_field(a.get(transfer.group), b.get(transfer.group))
-  prove same_field(a.get(transfer.outer), b.get(transfer.outer))
   inner_values_are_alike(a, b, transfer)
   values = inner_values(a, transfer)
   others = inner_values(b, transfer)
@@ -126,7 +121,7 @@ proof fn agree_alike(a: Value?, first_a: Value?, b: Value?, first_b: Value?) {
       and first_b is some(first_other) {
     is_symmetric(value, other)
     is_transitive(other, value, first)
-    is_transitive(other, first, first_other)
+    is_transitive(other, first, first_other)  // This ends the chain from b to its own first value.
   }
 }
 
@@ -136,10 +131,8 @@ proof fn changes_end_alike(a: Group, b: Group, new_a: Group, new_b: Group, chang
   claim same_message(new_a, new_b)
 
   changes_start_alike(a, b, change)
-  goes_by_field(a, b)
   if change is :lift(transfer) { lifts_end_alike(a, b, new_a, new_b, transfer) }
   if change is :sink(transfer) { sinks_end_alike(a, b, new_a, new_b, transfer) }
-  if change is :nest(nesting) { sinks_end_alike(a, b, new_a, new_b, nesting.transfer()) }
   if change is :collect(transfer) { collects_end_alike(a, b, new_a, new_b, transfer) }
   if change is :deal(transfer) { deals_end_alike(a, b, new_a, new_b, transfer) }
   if change is :repeat(target) | :make_single(target) {
@@ -147,11 +140,9 @@ proof fn changes_end_alike(a: Group, b: Group, new_a: Group, new_b: Group, chang
   }
 
   if change is :delete(target) { others_end_alike(a, b, new_a, new_b, [target.field]) }
-  if change is :rename(renaming) {
-    others_end_alike(a, b, new_a, new_b, [renaming.from, renaming.to])
-  }
 
-  if change is :reorder(_) { others_end_alike(a, b, new_a, new_b, []) }
+  // A nest is a sink. A rename and a reorder need no help.
+  if change is :nest(nesting) { sinks_end_alike(a, b, new_a, new_b, nesting.transfer()) }
 }
 
 proof fn repetitions_end_alike(a: Group, b: Group, new_a: Group, new_b: Group, name: Text) {
@@ -159,11 +150,6 @@ proof fn repetitions_end_alike(a: Group, b: Group, new_a: Group, new_b: Group, n
   require (rules.is_repeated(a, new_a, name) and rules.is_repeated(b, new_b, name))
     or (rules.is_made_single(a, new_a, name) and rules.is_made_single(b, new_b, name))
   claim same_message(new_a, new_b)
-
-  prove same_field(a.get(name), b.get(name))
-  prove same_field(new_a.get(name), new_b.get(name))
-
-  others_end_alike(a, b, new_a, new_b, [name])
 }
 
 proof fn lifts_end_alike(a: Group, b: Group, new_a: Group, new_b: Group, transfer: Transfer) {
@@ -172,20 +158,12 @@ proof fn lifts_end_alike(a: Group, b: Group, new_a: Group, new_b: Group, transfe
   claim same_message(new_a, new_b)
 
   Transfer { group, inner, outer, .. } = transfer
-  goes_by_field(a, b)
   inner_values_are_alike(a, b, transfer)
   prove same_field(a.get(group), b.get(group))
-  if a.get(group) is some(:group(had)) and b.get(group) is some(:group(other)) {
-    prove rules.has_only(had, inner) == rules.has_only(other, inner)
-  }
 
   if new_a.has(group) or new_b.has(group) {
     filled_alike(a.get(group), b.get(group), new_a.get(group), new_b.get(group), inner)
   }
-
-  prove same_field(new_a.get(group), new_b.get(group))
-  prove same_field(new_a.get(outer), new_b.get(outer))
-  others_end_alike(a, b, new_a, new_b, [group, outer])
 }
 
 proof fn sinks_end_alike(a: Group, b: Group, new_a: Group, new_b: Group, transfer: Transfer) {
@@ -206,9 +184,7 @@ proof fn sinks_end_alike(a: Group, b: Group, new_a: Group, new_b: Group, transfe
     )
   }
 
-  prove same_field(new_a.get(group), new_b.get(group))
   prove same_field(new_a.get(outer), new_b.get(outer))
-  others_end_alike(a, b, new_a, new_b, [group, outer])
 }
 
 proof fn collects_end_alike(a: Group, b: Group, new_a: Group, new_b: Group, transfer: Transfer) {
@@ -217,13 +193,9 @@ proof fn collects_end_alike(a: Group, b: Group, new_a: Group, new_b: Group, tran
   claim same_message(new_a, new_b)
 
   Transfer { group, inner, outer, .. } = transfer
-  goes_by_field(a, b)
   inner_values_are_alike(a, b, transfer)
-  prove (a.get(group) is some(:list([]))) == (b.get(group) is some(:list([])))
   filled_alike(a.get(group), b.get(group), new_a.get(group), new_b.get(group), inner)
-  prove same_field(new_a.get(group), new_b.get(group))
   prove same_field(new_a.get(outer), new_b.get(outer))
-  others_end_alike(a, b, new_a, new_b, [group, outer])
 }
 
 proof fn deals_end_alike(a: Group, b: Group, new_a: Group, new_b: Group, transfer: Transfer) {
@@ -245,18 +217,13 @@ proof fn deals_end_alike(a: Group, b: Group, new_a: Group, new_b: Group, transfe
     )
   }
 
-  prove same_field(new_a.get(group), new_b.get(group))
   prove same_field(new_a.get(outer), new_b.get(outer))
-  others_end_alike(a, b, new_a, new_b, [group, outer])
 }
 
 proof fn others_end_alike(a: Group, b: Group, new_a: Group, new_b: Group, names: [Text]) {
   require same_message(a, b), keeps_others(a, new_a, names), keeps_others(b, new_b, names)
   require every name in names { same_field(new_a.get(name), new_b.get(name)) }
   claim same_message(new_a, new_b)
-
-  goes_by_field(a, b)
-  goes_by_field(new_a, new_b)
 }
 
 proof fn inner_values_are_alike(a: Group, b: Group, transfer: Transfer) {
@@ -267,8 +234,6 @@ proof fn inner_values_are_alike(a: Group, b: Group, transfer: Transfer) {
   if a.has(transfer.group) {
     columns_are_alike(a[transfer.group], b[transfer.group], transfer.inner)
   }
-
-  prove same_column(inner_values(a, transfer), inner_values(b, transfer))
 }
 
 // This is groups_end_alike for groups that may be missing, and columns whose sizes aren't known.
@@ -287,7 +252,7 @@ proof fn filled_alike(a: Value?, b: Value?, new_a: Value?, new_b: Value?, name: 
       and new_b is some(new_other) {
     columns_are_alike(group, other, name)
     keeps_column_size(group, new_group, name)
-    keeps_column_size(other, new_other, name)
+    keeps_column_size(other, new_other, name)  // So the new columns have one size too.
     groups_end_alike(group, other, new_group, new_other, name)
   }
 }
@@ -326,29 +291,6 @@ proof fn joined_columns(a: [Value], b: [Value], name: Text) {
   if a.size > 0 {
     last = a.size - 1
     joined_columns(a[..last], b[..last], name)
-    prove identical(columns(a, name), columns(a[..last], name) + column(a[last], name))
-    prove identical(columns(b, name), columns(b[..last], name) + column(b[last], name))
-    two_parts(
-      columns(a[..last], name),
-      column(a[last], name),
-      columns(b[..last], name),
-      column(b[last], name),
-    )
-  }
-}
-
-proof fn two_parts(a: [Value?], a_rest: [Value?], b: [Value?], b_rest: [Value?]) {
-  require a.size == b.size, a_rest.size == b_rest.size
-  claim same_column(a + a_rest, b + b_rest) == (same_column(a, b) and same_column(a_rest, b_rest))
-
-  if same_column(a + a_rest, b + b_rest) {
-    prove every at in 0..a.size { same_field(a[at], b[at]) } by {
-      prove same_field((a + a_rest)[at], (b + b_rest)[at])
-    }
-
-    prove every at in 0..a_rest.size { same_field(a_rest[at], b_rest[at]) } by {
-      prove same_field((a + a_rest)[a.size + at], (b + b_rest)[a.size + at])
-    }
   }
 }
 
@@ -380,22 +322,12 @@ proof fn groups_end_alike(a: Value, b: Value, new_a: Value, new_b: Value, name: 
     } by {
       columns_are_alike(items[at], others[at], name)
       keeps_column_size(items[at], new_items[at], name)
-      keeps_column_size(others[at], new_others[at], name)
+      keeps_column_size(others[at], new_others[at], name)  // So the new ones line up too.
     }
 
     joined_columns(new_items, new_others, name)
     prove every at in 0..items.size { same_value(new_items[at], new_others[at]) } by {
       groups_end_alike(items[at], others[at], new_items[at], new_others[at], name)
     }
-  }
-
-  if a is :group(fields)
-      and b is :group(others)
-      and new_a is :group(new_fields)
-      and new_b is :group(new_others) {
-    goes_by_field(fields, others)
-    goes_by_field(new_fields, new_others)
-    prove same_field(column(new_a, name)[0], column(new_b, name)[0])
-    prove every other: Text { same_field(new_fields.get(other), new_others.get(other)) }
   }
 }

@@ -79,10 +79,6 @@ pub fn in_order(value: Value, fields: [Field]) -> Value {
     :group(group) => {
       var ordered = Map<Text, Value>()
       for field in fields {
-        invariant every name, kept in ordered {
-          group.get(name) is some(had) and same_value(kept, had)
-        }
-
         if group.get(field.name) is some(inner) {
           ordered[field.name] = in_order(inner, field.fields)
         }

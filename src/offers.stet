@@ -56,8 +56,6 @@ fn inward(current: Draft, row: Row) -> List<Offer> {
 
   var found = List<Offer>()
   for group in layout.fields_within(current.fields, row.within) {
-    invariant are_for(current, found)
-
     if not group.is_group or group.name == row.name { continue }
     transfer = Transfer {
       group: group.name,

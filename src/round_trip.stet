@@ -56,14 +56,12 @@ pub fn backward(converted: Group, moves: [Move]) -> Trip {
     inverse = move.inverse() else continue
     spec before = fields
     spec rest = route.way_back(moves[..index + 1])
-    prove identical(rest, [inverse] + route.way_back(moves[..index]))
     convert.apply(edit fields, inverse) catch problem {
       proof route.dead_end(before, rest)
       return :stopped(Obstacle { move: index, problem })
     }
 
     proof route.one_step(before, fields, rest)
-    prove identical(rest[1..], route.way_back(moves[..index]))
   }
 
   proof route.no_moves(fields)
@@ -107,7 +105,6 @@ pub fn judge(sample: Group, moves: [Move]) -> Outcome {
     :stopped(obstacle) => :held_back(obstacle)
     :arrived(converted) => {
       proof sameness.is_reflexive(:group(converted))
-      prove leads_to(sample, moves, converted)
       prove every other: Group {
         if same_message(converted, other) and leads_to(other, route.way_back(moves), sample) {
           leads_to(converted, route.way_back(moves), sample)

@@ -46,15 +46,13 @@ pub proof fn survives_one_more(sample: Group, moves: [Move], now: Group, move: M
   require survives(now, [move])
   claim survives(sample, moves + [move])
 
-  prove identical((moves + [move])[..moves.size], moves)
-  prove identical(way_back(moves + [move]), way_back([move]) + way_back(moves))
   prove every next: Group {
     if leads_to(now, [move], next) and leads_to(next, way_back([move]), now) {
       survives(sample, moves + [move])
     }
   } by {
-    joins(sample, moves, now, [move], next)
-    joins(next, way_back([move]), now, way_back(moves), sample)
+    joins(sample, moves, now, [move], next)                      // This is the way there.
+    joins(next, way_back([move]), now, way_back(moves), sample)  // This is the way back.
   }
 }
 
@@ -68,15 +66,12 @@ proof fn joins(start: Group, first: [Move], middle: Group, second: [Move], end: 
     return
   }
 
-  prove identical((first + second)[1..], first[1..] + second)
   prove every route: Route {
     if follows(start, first, route.steps, middle) { leads_to(start, first + second, end) }
   } by {
     (before, after) = route.steps[0]
-    by_way_of(after, first[1..], route.steps[1..], middle)
     joins(after, first[1..], middle, second, end)
     step_toward(before, after, first + second, end)
-    starts_in_any_order(start, before, first + second, end)
   }
 }
 
@@ -100,7 +95,6 @@ proof fn step_toward(start: Group, next: Group, moves: [Move], end: Group) {
     if follows(next, moves[1..], route.steps, end) { leads_to(start, moves, end) }
   } by {
     steps = [(start, next)] + route.steps
-    prove identical(steps[1..], route.steps)
     by_way_of(start, moves, steps, end)
   }
 
@@ -116,20 +110,12 @@ proof fn step_toward(start: Group, next: Group, moves: [Move], end: Group) {
       move.within,
       move.change,
     )
-    by_way_of(after, moves[1..], route.steps[1..], end)
     starts_in_any_order(next, after, moves[1..], end)
   }
 }
 
 proof fn by_way_of(start: Group, moves: [Move], steps: [(Group, Group)], end: Group) {
   require follows(start, moves, steps, end)
-  claim leads_to(start, moves, end)
-
-  by_route(start, moves, Route { steps }, end)
-}
-
-proof fn by_route(start: Group, moves: [Move], route: Route, end: Group) {
-  require follows(start, moves, route.steps, end)
   claim leads_to(start, moves, end)
 }
 

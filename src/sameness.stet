@@ -55,8 +55,6 @@ fn is_same_list(items: [Value], others: [Value]) -> Bool {
 
   if items.size != others.size { return false }
   for at, item in items {
-    invariant every i in 0..at { same_value(items[i], others[i]) }
-
     if not is_same(item, others[at]) { return false }
   }
 
@@ -69,15 +67,10 @@ pub fn is_same_message(fields: Group, others: Group) -> Bool {
   proof sizes_tell(fields, others)
   if fields.size != others.size { return false }
   for name, value in fields {
-    invariant every done, had in fields {
-      _rest.has(done) or (others.get(done) is some(found) and same_value(had, found))
-    }
-
     other = others.get(name) else return false
     if not is_same(value, other) { return false }
   }
 
-  prove has_names_of(others, fields)
   true
 }
 

@@ -86,7 +86,6 @@ fn to_list(items: json.Items) -> List<Value> {
   var values = List<Value>(), rest = copy items
   while rest.next() is some(item) {
     invariant rest.is_parsed() and rest.is_in_fully_parsed_doc()
-    invariant values.size + rest.remaining_offsets().size == items.remaining_offsets().size
 
     values.push(to_value(item))
   }
