@@ -76,9 +76,10 @@ pub fn Draft.harmed_by(self, move: Move) -> List<Size> {
   harmed
 }
 
-// `harmed` has each sample that the move would harm, and no other.
+// `harmed` has each sample that the move would harm, once and in order, and no other.
 pub spec fn Draft.is_forecast(self, move: Move, harmed: [Size]) -> Bool {
   every at in harmed { at < @outcomes.size }
+    and every i in 1..harmed.size { harmed[i - 1] < harmed[i] }
     and every at in 0..@outcomes.size { harmed.has(at) == @would_harm(move, at) }
 }
 

@@ -173,7 +173,9 @@ fn forecast(app: App, offer: Offer) -> Run {
     == (app.draft.is_lossless()
       and every at in 0..app.draft.samples.size { not app.draft.would_harm(offer.move, at) })
 
-  // If it says so, the verdict will too, once the move is made.
+  claim if offer.harmed.size > 0 { result.text == "✗ harms {offer.harmed.size}" }
+
+  // If it says "lossless", the verdict will too, once the move is made.
   claim if result.text.contains("lossless") {
     every sample in app.draft.samples.value { survives(sample, app.draft.moves + [offer.move]) }
   }
