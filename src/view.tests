@@ -401,6 +401,13 @@ test "after a write that fails, the moves that were written before aren't taken 
   expect tester.press("uq").contains("aren't written") and not tester.session.has_quit()
 }
 
+test "a first write that fails late leaves its mapping, so undoing its move doesn't settle it" {
+  var tester = Tester(samples.parse(`{"a":1,"b":"` + "b".repeat(20_000) + `"}`))
+  Fs.free_bytes = 10_000  // There's room for the mapping, and not for the converted sample.
+  expect tester.press("xw").contains("Not written") and output.saved_moves("out").size == 1
+  expect tester.press("uq").contains("aren't written") and not tester.session.has_quit()
+}
+
 test "however a write fails, the program ends unasked only if the folder has all of its moves" {
   (change, way_back) = each(("x", "u"), ("u", "y"), ("", ""))
   var tester = Tester(samples.parse(`{"a":1}`))
