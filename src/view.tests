@@ -409,9 +409,16 @@ test "a first write that fails late leaves its mapping, so undoing its move does
 }
 
 test "however a write fails, the program ends unasked only if the folder has all of its moves" {
-  (change, way_back) = each(("x", "u"), ("u", "y"), ("", ""))
+  (start, change, way_back) = each(
+    ("lw", "x", "u"),
+    ("lw", "u", "y"),
+    ("lw", "", ""),
+    ("w", "x", "u"),
+    ("w", "", ""),
+    ("", "x", "u"),
+  )
   var tester = Tester(samples.parse(`{"a":1}`))
-  tester.press("lw" + change)
+  tester.press(start + change)
   _ = simulate(() => tester.press("w"))
   tester.press(way_back + "q")
   if tester.session.has_quit() {
