@@ -50,5 +50,5 @@
   status 130 and writes nothing.
 - The program doesn't start if the samples are one of the files that it would write, or if the
   folder's mapping can't be read or doesn't fit the samples.
-- A write that's cut short may leave files missing, but never files from two mappings. So after a
-  write fails, the moves that were written before it count as unwritten too.
+- A write that's cut short may leave files missing, but never files from two mappings. So once a
+  write has failed, quitting asks first until one succeeds, whatever is undone meanwhile.

@@ -201,7 +201,5 @@ pub fn App.has_unwritten_moves(self) -> Bool { @draft.moves != @written_moves }
 
 pub fn App.mark_written(edit self) { @written_moves = @draft.moves }
 
-// A write that fails may have removed or replaced any moves that were written before it.
-pub fn App.mark_write_failed(edit self) {
-  if @written_moves is not some([]) { @written_moves = none }
-}
+// A write that fails may have removed or replaced any of the folder's files.
+pub fn App.mark_write_failed(edit self) { @written_moves = none }
