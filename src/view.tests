@@ -427,6 +427,14 @@ test "however a write fails, the program ends unasked only if the folder has all
   }
 }
 
+test "a write doesn't erase the moves that another run wrote after this one started" {
+  var first = Tester(), second = Tester()
+  expect first.press("lw").contains("Written")
+  expect second.press("xw").contains("Not written")
+  expect output.saved_moves("out") == first.app.draft.moves
+  expect second.press("qw").contains("aren't written") and not second.session.has_quit()
+}
+
 test "no keys make the view panic, on a screen of any size" (
   choices: List<u8>,
   columns: u8,
