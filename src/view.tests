@@ -5,6 +5,7 @@ import system { FakeDisk }
 import extra/tui { Mods }
 import ./draft { Draft }
 import ./explain
+import ./moves { Move }
 import ./problem { shown }
 import ./samples
 import ./value { Group, Value }
@@ -25,6 +26,12 @@ const to_email = down.repeat(3)
 const to_address = down.repeat(13)
 
 type Tester { app: App, session: ui.Session }
+
+// A run that starts as main does, with the moves that the folder has.
+fn Tester.carrying_on(take start: List<Group>) -> Tester {
+  resumed = Draft.new(start).with_moves(output.saved_moves("out"))
+  Tester { app: App.new(resumed), session: ui.Session.new((80, 24)) }
+}
 
 fn Tester.new(take start: List<Group> = samples.built_in(), size: (Int, Int) = (80, 24)) -> Tester {
   Tester { app: App.new(Draft.new(start)), session: ui.Session.new(size) }
@@ -433,6 +440,33 @@ test "a write doesn't erase the moves that another run wrote after this one star
   expect second.press("xw").contains("Not written")
   expect output.saved_moves("out") == first.app.draft.moves
   expect second.press("qw").contains("aren't written") and not second.session.has_quit()
+}
+
+test "however runs take turns, a write replaces only moves that its own run has shown" (seed: u64) {
+  var rng = random.new(seed)
+  start = samples.parse(`{"a":1,"b":2,"c":3}`)
+  var runs = List.filled_by(3, _ => Tester.carrying_on(start))
+
+  // For each run, every list of moves that it has shown, and the one that it last read or wrote.
+  var seen = List.filled_by(3, _ => List<List<Move>>())
+  var last_saved = List.filled_by(3, _ => List<Move>())
+  for _ in 0..16 {
+    at = rng.below(3)
+    before = output.saved_moves("out")
+    seen[at].push(runs[at].app.draft.moves)
+    match rng.below(5) {
+      0 => (runs[at], seen[at], last_saved[at]) = (Tester.carrying_on(start), [], before)
+      1 | 2 => runs[at].press(["l", "x", "u", "J"][rng.below(4)])
+      else => if runs[at].press("w").contains("Written to") {
+        expect before.is_empty() or seen[at].has(before)
+        expect output.saved_moves("out") == runs[at].app.draft.moves
+        last_saved[at] = runs[at].app.draft.moves
+      } else {
+        expect before != last_saved[at] and not before.is_empty()
+        expect output.saved_moves("out") == before and runs[at].app.has_unwritten_moves()
+      }
+    }
+  }
 }
 
 test "no keys make the view panic, on a screen of any size" (
