@@ -24,6 +24,7 @@
 7. No key ends the program with unwritten moves unless the analyst has been asked first.
 8. On a terminal of 80 by 24 or more, every conflicting value and every difference of the shown
    sample can be read in full, and none is left out of view without the analyst being told.
+9. A write never erases moves that its own run hasn't shown.
 
 ## Other rules that a user would notice
 - A samples file is refused if it repeats a name in an object, has half a surrogate pair, or nests

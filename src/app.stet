@@ -28,15 +28,18 @@ pub type App {
   pub mode: Mode = :outline,
   pub choice: Size = 0,
   pub typed_name: Text = "",
-  pub notice: Text = "",       // It's shown until the next key.
-  written_moves: List<Move>?,  // This is none if it isn't known what the folder has.
+  pub notice: Text = "",  // It's shown until the next key.
   undone: List<Move> = [],
+
+  // The moves that this run last read from the folder or wrote there, and then those of each write
+  // that has failed since, which may have left them there too.
+  pub readonly saved_moves: List<List<Move>>,
 }
   // No forecast is left over from an earlier draft.
   claim offers.are_for(@draft.value, @offers)
 
 pub fn App.new(take start: Draft) -> App {
-  var app = App { written_moves: start.moves, draft: Frozen.of(start) }
+  var app = App { saved_moves: [start.moves], draft: Frozen.of(start) }
   app.refresh([])
   app
 }
@@ -197,9 +200,9 @@ pub fn App.show_mapping(edit self) {
   @mode = :reading("Field mapping", Frozen.of(mapping.of(@draft.value).report()))
 }
 
-pub fn App.has_unwritten_moves(self) -> Bool { @draft.moves != @written_moves }
+pub fn App.has_unwritten_moves(self) -> Bool { @saved_moves != [@draft.moves] }
 
-pub fn App.mark_written(edit self) { @written_moves = @draft.moves }
+pub fn App.mark_written(edit self) { @saved_moves = [@draft.moves] }
 
 // A write that fails may have removed or replaced any of the folder's files.
-pub fn App.mark_write_failed(edit self) { @written_moves = none }
+pub fn App.mark_write_failed(edit self) { @saved_moves.push(@draft.moves) }

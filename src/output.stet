@@ -19,18 +19,42 @@ const lock_wait = 5s
 
 pub fn File.path(self, folder: Path) -> Path { "{folder}/{@file_name}" }
 
+// The folder has a mapping that this run knows nothing of, and a write would erase it.
+pub type OtherMapping {}
+
+pub OtherMapping is Shown {
+  fn text(self) -> LogLine {
+    "another run has changed the folder's mapping.json. Move that file away, and press w again."
+  }
+}
+
+// `replaceable` has the lists of moves that the folder may lose.
+//
 // The other files are removed before the mapping is replaced, so a write that's cut short can leave
 // one of them missing, but never one that belongs to another mapping.
-pub fn write(folder: Path, current: Draft) {
+pub fn write(folder: Path, current: Draft, replaceable: [List<Move>] = []) {
+  claim before io.remove(_, _) { loses_no_other_moves(folder, current, replaceable) }
+  claim before io.save(_, _, _) { loses_no_other_moves(folder, current, replaceable) }
+
   summary = mapping.of(current)
   io.make_folders(folder)
   _lock = io.lock("{folder}/", lock_wait)
+  found = saved_moves(folder) catch json.Error(_) { fail OtherMapping {} }
+  if not (found.is_empty() or found == current.moves or replaceable.has(found)) {
+    fail OtherMapping {}
+  }
+
   for file in [File.report, File.converted, File.held_back] { io.remove(file.path(folder)) }
 
   io.save(File.mapping.path(folder), json.pretty(json.encode(summary)) + "\n")
   io.save(File.report.path(folder), summary.report().join("\n") + "\n")
   io.save(File.converted.path(folder), converted_lines(current))
   io.save(File.held_back.path(folder), held_back_lines(current))
+}
+
+spec fn loses_no_other_moves(folder: Path, current: Draft, replaceable: [List<Move>]) -> Bool {
+  last saved_moves(folder) returned found
+    and (found.is_empty() or found == current.moves or replaceable.has(found))
 }
 
 // Returns the moves of the mapping that's in the folder, or no moves if it has none yet.

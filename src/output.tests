@@ -40,7 +40,7 @@ test "whenever a write is cut short, the folder has files of one mapping only" {
     () => Fs.files.has("out/mapping.json") and (is_part_of("old") or is_part_of("new")),
     () => {
       simulate(() => sim.with_crashes(() => {
-        write("out", draft_after([delete("y")])) catch _ {}
+        write("out", draft_after([delete("y")]), [[lift_x()]]) catch _ {}
       }))
 
       Disk.restart(Sim.below(9))
@@ -53,8 +53,29 @@ test "two runs that write at once don't mix their files" {
   write("first", drafts[0])
   write("second", drafts[1])
   simulate(() => {
-    _ = tasks.map(drafts, current => write("out", current) catch _ {})
+    _ = tasks.map(
+      drafts,
+      current => write("out", current, drafts.map(other => other.moves)) catch _ {},
+    )
   })
 
   expect is_part_of("first") or is_part_of("second")
+}
+
+test "of two new runs that write at once, one that's told it has written keeps its moves" {
+  drafts = [draft_after([lift_x()]), draft_after([delete("y")])]
+  are_written = simulate(() => tasks.map(drafts, current => {
+    write("out", current) catch _ { return false }
+    true
+  }))
+
+  for at, is_written in are_written {
+    if is_written { expect saved_moves("out") == drafts[at].moves }
+  }
+}
+
+test "a write leaves a mapping alone if it can't read it" {
+  Fs.files["out/mapping.json"] = copy `{"something":"else"}`.bytes
+  expect write("out", draft_after([])) fails OtherMapping {}
+  expect text_of("out/mapping.json") == `{"something":"else"}`
 }

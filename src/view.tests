@@ -440,6 +440,10 @@ test "a write doesn't erase the moves that another run wrote after this one star
   expect second.press("xw").contains("Not written")
   expect output.saved_moves("out") == first.app.draft.moves
   expect second.press("qw").contains("aren't written") and not second.session.has_quit()
+
+  io.rename("out/mapping.json", "first.json")
+  second.press("w")
+  expect second.session.has_quit() and output.saved_moves("out") == second.app.draft.moves
 }
 
 test "however runs take turns, a write replaces only moves that its own run has shown" (seed: u64) {
