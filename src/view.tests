@@ -358,6 +358,20 @@ test "J and K slide a field within its group, as one move" {
   expect tester.app.draft.moves.map(move => move.describe()) == ["Put name last"]
 }
 
+test "a slide that's been written is a move of its own, so undoing the next one keeps it" {
+  start = samples.parse(`{"a":1,"b":2,"c":3}`)
+  var tester = Tester(start)
+  tester.press("Jw")
+  if each(false, true) {
+    tester = Tester.carrying_on(start)
+    tester.press(down)
+  }
+
+  tester.press("Ju")
+  expect tester.app.rows.map(row => row.name) == ["b", "a", "c"]
+  expect not tester.app.has_unwritten_moves()
+}
+
 test "slides of two fields are two moves, and a slide discards what was undone" {
   var tester = Tester(samples.parse(`{"a":1,"b":2,"c":3}`))
   tester.press("J" + down + "K")
