@@ -381,6 +381,33 @@ test "slides of two fields are two moves, and a slide discards what was undone" 
   expect tester.press(home + "Jy").contains("nothing to redo")
 }
 
+test "whatever came before, one undo gives back what was there before the last move" (seed: u64) {
+  var rng = random.new(seed)
+  start = samples.parse(`{"a":1,"b":[{"c":2,"d":3}],"e":4}`)
+  var tester = Tester(start)
+  slides = ["J", "K", "JJ", "KJJ"]
+  others = ["l", "x", left, right + "\r", "gf\r" + escape, "u", "y", "w", "n", down, home]
+  var is_after_slide = false
+  for _ in 0..12 {
+    if rng.below(8) == 0 {
+      tester.press("w")
+      (tester, is_after_slide) = (Tester.carrying_on(start), false)
+    }
+
+    // A run of slides is one move, so it's always followed by some other key.
+    is_slide = not is_after_slide and rng.below(3) > 0
+    keys = if is_slide { slides[rng.below(slides.size)] } else { others[rng.below(others.size)] }
+    before = copy tester.app.draft
+    tester.press(keys)
+    is_after_slide = is_slide
+    if keys == "u" or tester.app.draft.moves == before.moves { continue }
+
+    var undone = copy tester.app
+    undone.undo()
+    expect undone.draft.moves == before.moves and undone.draft.fields == before.fields
+  }
+}
+
 test "m shows the whole mapping, which scrolls" {
   var tester = Tester()
   expect tester.press(to_address + left + "m").contains("→  address.street")
