@@ -43,7 +43,8 @@
   some sample has the field and lacks the group. No move creates an item of a list.
 - A moved field whose name is taken gets another, such as `branches_address` or `address_2`.
 - Making a field a single value leaves a value that isn't a list as it is, which counts as a loss.
-- Several `K` and `J` presses in a row on one field are one move, and one undo.
+- Several `K` and `J` presses in a row on one field are one move, and one undo. Any other key ends
+  that move.
 - Nothing is written until `w`. `q` and Ctrl-C ask first if there are unwritten moves, but a signal
   or a closed terminal loses them.
 - Ctrl-C asks whatever is open. It drops a half-typed name or an unconfirmed choice, and going back

@@ -30,6 +30,7 @@ pub type App {
   pub typed_name: Text = "",
   pub notice: Text = "",  // It's shown until the next key.
   undone: List<Move> = [],
+  is_sliding: Bool = false,  // The last move is a reorder, and no other key has come since.
 
   // The moves that this run last read from the folder or wrote there, and then those of each write
   // that has failed since, which may have left them there too.
@@ -128,7 +129,8 @@ pub fn App.reorder(edit self, step: Int) {
   }
 
   var earlier = @draft.moves
-  if earlier.last() is some(last)
+  if @is_sliding
+      and earlier.last() is some(last)
       and last.change is :reorder(_)
       and last.destination() == row.names() {
     _ = earlier.pop()
@@ -136,7 +138,11 @@ pub fn App.reorder(edit self, step: Int) {
 
   @set_moves(earlier + [move], move.destination())
   @undone.clear()
+  @is_sliding = true
 }
+
+// The next step up or down is a move of its own.
+pub fn App.end_slide(edit self) { @is_sliding = false }
 
 fn App.make(edit self, move: Move) {
   @set_moves(@draft.moves + [move], move.destination())

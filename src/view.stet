@@ -26,6 +26,7 @@ table key_for(kind: Kind) -> (Key, Str) {
 pub fn show(edit app: App, folder: Path) {
   ui.intercept_keys(event => {
     app.notice.clear()
+    if event is not :key(:char('K' | 'J'), _) { app.end_slide() }
     take_interrupt(edit app, event) or (app.mode is :outline and take_from_list(edit app, event))
   })
 
