@@ -187,6 +187,18 @@ test "a long conflict shows the value that differs, and e shows them all" {
   expect tester.press(escape).contains(" 1 move") and tester.selected_path() == "address"
 }
 
+test "a conflicting value has the number that the sample's panel gives its item" {
+  var tester = Tester(with_branches(["null", `{"city":"Tartu"}`, `{"city":"Võru"}`]))
+  screen = tester.press(down + left)
+  expect screen.contains("[1]: null")
+  expect account_rows(screen).last_items(2) == [`[2] "Tartu"`, `[3] "Võru"`]
+}
+
+test "a list's objects aren't passed off as all of its items" {
+  var tester = Tester(samples.parse(`{"x":[1,2,3],"g":[null,{},{}]}`))
+  expect account_in(tester.press("d")).ends_with(unspaced("g has 2 objects, but x is [1, 2, 3]"))
+}
+
 test "a long conflict shows the item that lacks the field" {
   branches = List.filled_by(30, at => Text(if at == 19 { "\{}" } else { `{"city":"Tartu"}` }))
   var tester = Tester(with_branches(branches))
