@@ -1,3 +1,4 @@
+import random
 import ./helpers { collect_x, deal_x, lift_x, message, repeat_x, single_x, sink_x }
 
 fn converted(json: Str, move: Move) -> Group {
@@ -86,6 +87,38 @@ test "values that disagree can be collected in a list, and dealt out again in or
 test "a collected list doesn't close up around a missing value, or put a null there" {
   expect refusal(`{"g":[{},{"x":2}]}`, collect_x())
     == "only some items of g have x [1] missing [2] 2"
+}
+
+// Returns a list of objects, other values and more lists. Each object's place, with what it has in
+// x, is added to `lines`.
+fn any_list(edit rng: random.Rng, place: Str, edit lines: List<Text>) -> Text {
+  var items = List<Text>()
+  for number in 1..=rng.below(5) {
+    here = "{place}[{number}]"
+    match rng.below(if place.size < 6 { 6 } else { 5 }) {
+      0 => items.push("null")
+      1 => items.push(`"text"`)
+      2 => {
+        items.push("\{}")
+        lines.push("{here} missing")
+      }
+      3 | 4 => {
+        items.push("\{\"x\":{lines.size}}")
+        lines.push("{here} {lines.size}")
+      }
+      else => items.push(any_list(edit rng, here, edit lines))
+    }
+  }
+
+  "[" + items.join(",") + "]"
+}
+
+test "each conflicting value is listed with its own item's place, whatever the list holds" (
+  seed: u64,
+) {
+  var rng = random.new(seed), lines = List<Text>()
+  var sample = message("\{\"g\":{any_list(edit rng, "", edit lines)}}")
+  apply(edit sample, each(lift_x(), collect_x())) catch e { expect e.details() == lines }
 }
 
 test "a list is dealt out only if there's one value for each item" {
