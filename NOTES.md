@@ -9,9 +9,6 @@
   from the samples, so "optional" means that some sample lacks the field.
 - **May a move that loses information be made?** Yes, since the spec asks to reveal such moves and
   not to forbid them. The screen and the written mapping name every sample that it harms.
-- **Which number does a conflicting value get?** Here: its place among the list's objects, both on
-  the screen and in the written mapping. So after a `null` item, or in a list of lists, it isn't the
-  number that the sample's own panel gives that item.
 
 ## Rules that must always hold
 1. A change is called lossless only if converting back reproduces every sample exactly. Converting
@@ -32,6 +29,8 @@
 - A field that's a list in any sample repeats, and one that's an object in any sample is a group.
 - An item that lacks a field disagrees with an item that has it, even as `null` or `""`.
 - A list item that isn't an object, such as a `null`, is left as it is and has no say in a lift.
+- A conflicting value is labeled with its item's place in the list, such as `[3]`, or `[1][2]` in a
+  list of lists.
 - A held-back sample shows the first place where it was stopped. Later moves aren't tried on it, and
   it isn't in the outline's counts.
 - An account that doesn't fit its panel keeps at least the start of its summary and of its first

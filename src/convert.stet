@@ -83,7 +83,9 @@ fn lift(edit fields: Group, transfer: Transfer) {
   if fields.has(outer) { fail Problem { cause: :name_taken(outer) } }
   edit container = fields.get(group) else return
   values = take_from_each(edit container, inner)
-  if not all_agree(values) { fail Problem { cause: :disagree(group, inner, values) } }
+  if not all_agree(values) {
+    fail Problem { cause: :disagree(group, inner, container.group_places(), values) }
+  }
 
   [some(agreed), ..] = values else return
   if is_on_demand and container is :group(rest) and rest.is_empty() { fields.swap_remove(group) }
@@ -119,7 +121,10 @@ fn collect(edit fields: Group, transfer: Transfer) {
   values = take_from_each(edit container, inner)
   present = values.filter_map(value => value)
   if present.is_empty() and container is not :list([]) { return }
-  if present.size < values.size { fail Problem { cause: :gaps(group, inner, values) } }
+  if present.size < values.size {
+    fail Problem { cause: :gaps(group, inner, container.group_places(), values) }
+  }
+
   fields[outer] = :list(present)
 }
 

@@ -122,9 +122,9 @@ test "each conflicting value is listed with its own item's place, whatever the l
 }
 
 test "a list is dealt out only if there's one value for each item" {
-  expect refusal(`{"g":[{}],"x":[1,2]}`, deal_x()) == "g has 1 item, but x is [1, 2]"
-  expect refusal(`{"g":[{}],"x":[]}`, deal_x()) == "g has 1 item, but x is []"
-  expect refusal(`{"g":[{}],"x":null}`, deal_x()) == "g has 1 item, but x is null"
+  expect refusal(`{"g":[{}],"x":[1,2]}`, deal_x()) == "g has 1 object, but x is [1, 2]"
+  expect refusal(`{"g":[{}],"x":[]}`, deal_x()) == "g has 1 object, but x is []"
+  expect refusal(`{"g":[{}],"x":null}`, deal_x()) == "g has 1 object, but x is null"
   expect refusal(`{"x":[]}`, deal_x()) == "x has nowhere to go, as g is missing"
 }
 

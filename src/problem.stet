@@ -6,15 +6,16 @@ import ./value { Value }
 // `place` is the path in the sample to the group where it happened, such as branches[2].
 pub data Problem { cause: Cause, place: Text = "" }
 
+// `places` says where in the group's list each of the `values` is, such as [2] or [1][3].
 pub type Cause =
   // What each item has in a field that has to become one value.
-  | disagree(group: Text, field: Text, values: List<Value?>)
+  | disagree(group: Text, field: Text, places: List<Text>, values: List<Value?>)
   // `found` is what the sample has in place of the group.
   | nowhere_to_go(group: Text, field: Text, found: Value?)
   // Only some items have the field, and a list can't say which.
-  | gaps(group: Text, field: Text, values: List<Value?>)
-  // `found` was to be dealt out, and doesn't have one value for each of the group's items.
-  | uneven(group: Text, field: Text, found: Value, items: Size)
+  | gaps(group: Text, field: Text, places: List<Text>, values: List<Value?>)
+  // `found` was to be dealt out, and doesn't have one value for each of the group's objects.
+  | uneven(group: Text, field: Text, found: Value, objects: Size)
   // A list that has to become one value is empty, or its items differ.
   | not_one_value(field: Text, values: List<Value?>)
   | name_taken(Text)
@@ -27,13 +28,14 @@ pub fn Problem.inside(self, step: Str) -> Problem {
 
 pub fn Problem.summary(self) -> Text {
   match @cause {
-    :disagree(group, field, _) => "the items of {@path(group)} disagree on {spelled(field)}"
+    :disagree(group, field, _, _) => "the items of {@path(group)} disagree on {spelled(field)}"
     :nowhere_to_go(group, field, found) => {
       "{spelled(field)} has nowhere to go, as {@path(group)} is {shown(found)}"
     }
-    :gaps(group, field, _) => "only some items of {@path(group)} have {spelled(field)}"
-    :uneven(group, field, found, items) => {
-      "{@path(group)} has {items.with_noun("item", "items")}, but {spelled(field)} is {shown(found)}"
+    :gaps(group, field, _, _) => "only some items of {@path(group)} have {spelled(field)}"
+    :uneven(group, field, found, objects) => {
+      count = objects.with_noun("object", "objects")
+      "{@path(group)} has {count}, but {spelled(field)} is {shown(found)}"
     }
     :not_one_value(field, []) => "{@path(field)} is an empty list, which has no value to keep"
     :not_one_value(field, _) => "the items of {@path(field)} differ"
@@ -44,8 +46,13 @@ pub fn Problem.summary(self) -> Text {
 // Returns a line for each of the values that conflict.
 pub fn Problem.details(self) -> List<Text> {
   var lines = List<Text>()
-  for index, value in @values() { lines.push("[{index + 1}] {shown(value)}") }
+  for index, value in @values() { lines.push("{@place_of(index)} {shown(value)}") }
   lines
+}
+
+fn Problem.place_of(self, index: Size) -> Text {
+  :disagree(_, _, places, _) | :gaps(_, _, places, _) = @cause else return "[{index + 1}]"
+  places[index]
 }
 
 // Returns the positions of the few details that show the conflict: the first value, and the first
@@ -55,12 +62,13 @@ pub fn Problem.evidence(self) -> List<Size> {
   first = values.first() else return []
   var found: List<Size> = [0]
   if values.find_where(value => value != first) is some(at) { found.push(at) }
-  if @cause is :gaps(_, _, _) and values.find(none) is some(at) { found.push_unique(at) }
+  if @cause is :gaps(_, _, _, _) and values.find(none) is some(at) { found.push_unique(at) }
   found
 }
 
 fn Problem.values(self) -> [Value?] {
-  :disagree(_, _, values) | :gaps(_, _, values) | :not_one_value(_, values) = @cause else return []
+  :disagree(_, _, _, values) | :gaps(_, _, _, values) | :not_one_value(_, values) =
+    @cause else return []
   values
 }
 

@@ -52,3 +52,19 @@ pub fn Value.groups(self) -> List<read Group> {
     else => []
   }
 }
+
+// Returns where each of its `groups` is, such as [2], or [1][3] in a list of lists.
+pub fn Value.group_places(self) -> List<Text> {
+  match self {
+    :group(_) => [""]
+    :list(items) => {
+      var found = List<Text>()
+      for at, item in items {
+        for place in item.group_places() { found.push("[{at + 1}]{place}") }
+      }
+
+      found
+    }
+    else => []
+  }
+}
