@@ -318,6 +318,12 @@ test "the sample scrolls to the selected field, and by the page" {
   expect tester.press(page_down).contains("Saha tee") and tester.app.selected_row == 0
 }
 
+test "a page down starts where the last page ended, even above a long account" {
+  var tester = Tester(with_branches(List.filled_by(30, at => `{"city":` + "{at}}")))
+  expect tester.press(down + left).contains("city: 2")
+  expect tester.press(page_down).contains("  [4]:")
+}
+
 test "c keeps every branch's title, where a lift couldn't" {
   var tester = Tester()
   screen = tester.press(down.repeat(12) + "c")
