@@ -15,6 +15,7 @@ with Fs, Disk, FileInfo, FileControl = FakeDisk.new()
 const down = "\x1b[B"
 const right = "\x1b[C"
 const left = "\x1b[D"
+const page_up = "\x1b[5~"
 const page_down = "\x1b[6~"
 const home = "\x1b[H"
 const erase_line = "\x15"
@@ -322,6 +323,26 @@ test "a page down starts where the last page ended, even above a long account" {
   var tester = Tester(with_branches(List.filled_by(30, at => `{"city":` + "{at}}")))
   expect tester.press(down + left).contains("city: 2")
   expect tester.press(page_down).contains("  [4]:")
+}
+
+test "paging either way shows every line of a sample, on any screen and above any account" {
+  count = each(3, 12, 25)
+  branches = with_branches(List.filled_by(count, at => `{"city":` + "{at}}"))
+  var tester = Tester(branches, (each(80, 130), each(20, 24, 25, 40)))
+  var screen = tester.press(each("", down + left, down + "x") + "v")
+  for key in [page_down, page_up] {
+    var seen = copy screen
+    loop {
+      next = tester.press(key)
+      if next == screen { break }
+      seen.add(next)
+      screen = next
+    }
+
+    for at in 0..count {
+      expect seen.contains("  [{at + 1}]:") and seen.contains("city: {at} ")
+    }
+  }
 }
 
 test "c keeps every branch's title, where a lift couldn't" {
