@@ -55,8 +55,12 @@ pub fn show(app: App) {
   })
 }
 
+// A page is never more than the panel shows, so no line is skipped.
 pub fn scroll_pages(pages: Int) {
-  for name in ["original", "converted"] { ui.scroll_by(name, pages * page_lines) }
+  for name in ["original", "converted"] {
+    (first, end) = ui.visible_items(name)
+    ui.scroll_by(name, pages * min(page_lines, end - first))
+  }
 }
 
 // `selection` has the names that lead to the field to highlight.
