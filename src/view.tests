@@ -26,7 +26,7 @@ const ctrl_c = "\x03"
 const to_email = down.repeat(3)
 const to_address = down.repeat(13)
 
-type Tester { app: App, session: ui.Session }
+type Tester { app: App, session: ui.Session, folder: Path = "out" }
 
 // A run that starts as main does, with the moves that the folder has.
 fn Tester.carrying_on(take start: List<Group>) -> Tester {
@@ -48,7 +48,7 @@ fn Tester.press(edit self, keys: Str) -> ignorable Text {
 
 fn Tester.render(edit self) -> Text {
   frame =
-    @session.render((edit provider) => with ui.View = edit provider { show(edit @app, "out") })
+    @session.render((edit provider) => with ui.View = edit provider { show(edit @app, @folder) })
   frame.text()
 }
 
@@ -478,6 +478,15 @@ test "a write that fails says so, and doesn't quit" {
   expect tester.press("lqw").contains("Not written") and not tester.session.has_quit()
   tester.press("d")
   expect tester.session.has_quit()
+}
+
+test "the reason that a write failed can be read, however long the folder's name is" {
+  var tester = Tester()
+  for _ in 0..each(0..12) { tester.folder = "{tester.folder}/agreed-layout" }
+  Fs.free_bytes = 0
+  screen = tester.press("w")
+  expect tester.app.notice.starts_with("Not written")
+  expect unspaced(screen.lines().join("")).ends_with(unspaced(tester.app.notice))
 }
 
 test "after a write that fails, the moves that were written before aren't taken to be there" {
