@@ -126,7 +126,7 @@ fn header(app: App) {
 
 fn footer(app: App) {
   if app.notice.is_empty() { return ui.key_help() }
-  ui.label(app.notice, style: Style { bold: true })
+  ui.text(app.notice, style: Style { bold: true })
 }
 
 fn outline_panel(edit app: App) {
