@@ -106,6 +106,14 @@ test "each group to choose from has its own forecast, which comes true" {
   expect tester.press(keys + "\r").contains(verdict)
 }
 
+test "groups whose names begin alike can be told apart when choosing" {
+  sample = `{"x":1,"kaardile_kantud_isikud_kehtivad":[{}],"kaardile_kantud_isikud_kehtetud":[{}]}`
+  var tester = Tester(samples.parse(sample))
+  screen = tester.press(right)
+  expect screen.contains("move into kaardile_kantud_isikud_kehtivad[]")
+  expect screen.contains("move into kaardile_kantud_isikud_kehtetud[]")
+}
+
 test "a move that can't be made says why, until the next key" {
   expect screen_after(left).contains("This field isn't in a group.")
   expect not screen_after(left + down).contains("This field isn't in a group.")
