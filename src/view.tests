@@ -114,6 +114,17 @@ test "groups whose names begin alike can be told apart when choosing" {
   expect screen.contains("move into kaardile_kantud_isikud_kehtetud[]")
 }
 
+test "each group to choose from is named in full, with its forecast, if the screen has room" (
+  columns: Columns,
+  length: u8,
+) {
+  name = "õ".repeat(Int(length) % (columns - 32))
+  sample = `{"x":1,"NAMEa":[{}],"NAMEb":[{}]}`.replace("NAME", name)
+  var tester = Tester(samples.parse(sample), (columns, 24))
+  screen = unspaced(tester.press(right))
+  for ending in ["a", "b"] { expect screen.contains("moveinto{name}{ending}[]✓lossless") }
+}
+
 test "a move that can't be made says why, until the next key" {
   expect screen_after(left).contains("This field isn't in a group.")
   expect not screen_after(left + down).contains("This field isn't in a group.")
