@@ -1,4 +1,5 @@
 // What the screen shows, and what each key does.
+import unicode
 import extra/term_ui as ui
 import extra/tui { Event, Key, Run, Style }
 import ./app { App, Naming }
@@ -12,6 +13,10 @@ import ./styles
 
 const outline_columns = 40
 const help: Str = embed "help.txt"
+
+// The dialog of groups widens to fit their titles, with this margin for its border and a forecast.
+const min_choice_columns = 50
+const choice_margin = 22
 
 table key_for(kind: Kind) -> (Key, Str) {
   :lift       => (:left, "←")
@@ -209,7 +214,9 @@ fn forecast_of_several(several: [Offer]) -> Run {
 fn choice_dialog(edit app: App, kind: Kind) {
   choices = app.offers_of(kind)
   forecasts = choices.map(choice => forecast(app, choice))
-  ui.dialog("choice", "Into which group?", () => {
+  widest = choices.map(choice => unicode.display_width(choice.title)).max() else 0
+  width = max(widest + choice_margin, min_choice_columns)
+  ui.dialog("choice", "Into which group?", width: :fixed(width), () => {
     app.choice = ui.list(
       "groups",
       choices.size,
