@@ -9,6 +9,23 @@
   from the samples, so "optional" means that some sample lacks the field.
 - **May a move that loses information be made?** Yes, since the spec asks to reveal such moves and
   not to forbid them. The screen and the written mapping name every sample that it harms.
+- **Should a held-back sample show all of its conflicts?** Here it shows those of the first place
+  that stopped it. If two companies in one sample each have branches that disagree, only the first
+  company's are listed. A second lift, on which its branches also disagree, says "no new harm".
+- **Should an item that isn't an object stop a lift?** Here it doesn't. Lifting `city` out of
+  `[{"city":"Tartu"}, "Võru", null]` gives Tartu, and is lossless, as the other items stay put.
+- **Should values that only look alike be spelled out?** `Võru` with a combining tilde or a
+  zero-width space conflicts with plain `Võru`, but the account shows them looking the same.
+- **Should moves be kept without `w`?** Here a signal or a closed terminal loses the unwritten ones.
+- **Should the analyst be able to overrule a folder's mapping from the screen?** Here, if another
+  run has changed it, or if new samples lack a field that it moves, even an optional one, the file
+  has to be moved away or another folder chosen.
+- **How long are the names?** The outline is 40 columns wide on any screen. A long name pushes out
+  its counts, and one of 37 characters or more, with its indent, loses its `?` and `[]`.
+- **How wide are the messages?** Selecting a field tries a move into each group beside it, on every
+  sample. That takes 2 seconds among 100 groups on 200 samples, and 12 seconds if 5,000 samples each
+  use an id of their own as a group's name. Trying those moves only at → would be quick, but the
+  outline could no longer say "1 of 2 safe".
 
 ## Rules that must always hold
 1. A change is called lossless only if converting back reproduces every sample exactly. Converting
