@@ -21,7 +21,7 @@
   run has changed it, or if new samples lack a field that it moves, even an optional one, the file
   has to be moved away or another folder chosen.
 - **How long are the names?** The outline is 40 columns wide on any screen. A long name pushes out
-  its counts, and one of 37 characters or more, with its indent, loses its `?` and `[]`.
+  its counts, and one of about 35 characters, with its indent, loses its `?` and `[]`.
 - **How wide are the messages?** Selecting a field tries a move into each group beside it, on every
   sample. That takes 2 seconds among 100 groups on 200 samples, and 12 seconds if 5,000 samples each
   use an id of their own as a group's name. Trying those moves only at → would be quick, but the
