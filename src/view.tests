@@ -1,10 +1,12 @@
 // A Session runs the view with no terminal.
 import io
+import json
 import random
 import system { FakeDisk }
 import extra/tui { Mods }
 import ./draft { Draft }
 import ./explain
+import ./mapping { Mapping }
 import ./moves { Move }
 import ./problem { shown }
 import ./samples
@@ -205,6 +207,58 @@ test "a long conflict shows the value that differs, and e shows them all" {
       + `[12] {"street":"Jahu 7", "city":"Tartu"}`
   )
   expect tester.press(escape).contains(" 1 move") and tester.selected_path() == "address"
+}
+
+fn written_mapping() -> Mapping { json.decode_saved<Mapping>(io.read("out/mapping.json")) }
+
+// The only sample has this account under e and m, and in both mapping files.
+fn Tester.expect_account(edit self, lines: [Str]) {
+  whole = unspaced(lines.join(""))
+  @press("e")
+  expect @read_page() == whole
+  @press(escape)
+  @press("m")
+  expect @read_page().ends_with("Sample1.{whole}")
+  @press(escape)
+  @press("w")
+  expect io.read_text("out/mapping.txt").ends_with("Sample 1. {lines.join("\n    ")}\n")
+  expect written_mapping().harmed_samples.map(harm => ([harm.reason] + harm.details).join("\n"))
+    == [lines.join("\n")]
+}
+
+test "each company whose branches disagree is in the account, and the sample is held back once" {
+  sample = `{"companies":[{"branches":[{"city":"Tartu"},{"city":"Võru"}]},`
+    + `{"branches":[{"city":"Elva"}]},{"branches":[{"city":"Narva"},{}]}]}`
+  var tester = Tester(samples.parse(sample))
+  expect tester.press(down + down + left).contains("1 held back and 0 with losses")
+  tester.expect_account([
+    "Held back at move 1: the items of companies[1].branches disagree on city",
+    `[1] "Tartu"`,
+    `[2] "Võru"`,
+    "Also, the items of companies[3].branches disagree on city",
+    `[1] "Narva"`,
+    "[2] missing",
+  ])
+  expect io.read_text("out/held-back.jsonl") == sample + "\n"
+}
+
+test "each place where a value has nowhere to go is in the account" {
+  var tester = Tester(samples.parse(`{"c":[{"x":1,"b":[]},{"x":2,"b":[{"y":1}]},{"x":3}]}`))
+  tester.press(down + right)
+  tester.expect_account([
+    "Held back at move 1: x has nowhere to go, as c[1].b is []",
+    "Also, x has nowhere to go, as c[3].b is missing",
+  ])
+}
+
+test "with more places than fit, the panel begins with the first and says that there's more" {
+  company = `{"b":[{"x":1},{"x":1},{"x":2}]}`
+  var tester = Tester(samples.parse(`{"c":[` + List.filled(9, Text(company)).join(",") + "]}"))
+  screen = tester.press(down + down + left)
+  expect account_in(screen).starts_with(
+    unspaced("Held back at move 1: the items of c[1].b disagree on x [1] 1 [2] 1 [3] 2")
+  )
+  expect account_rows(screen).has(offer_of_more)
 }
 
 test "a conflicting value has the number that the sample's panel gives its item" {
