@@ -1,3 +1,4 @@
+import random
 import ./explain
 import ./helpers {
   collect_x, deal_x, delete, lift_x, message, nest_x, rename_x, repeat_x, single_x, sink_x,
@@ -55,6 +56,78 @@ test "moves are taken back in reverse order" {
 test "a sample that's held back names the move that stopped it" {
   expect verdict(`{"g":[{"x":1},{"x":2}]}`, [sink_x(), lift_x()])
     == "Held back at move 2: the items of g disagree on x | [1] 1 | [2] 2"
+}
+
+// A group that a move is made in, and what the account says if the move stops there. An @ stands
+// for the group's path.
+data Host { json: Str, says: Str? = none }
+
+// Returns one of the hosts, a null or a list of any of those. What the account should say of each
+// host is added to `said`.
+fn any_hosts(edit rng: random.Rng, hosts: [Host], path: Str, edit said: List<Text>) -> Text {
+  if path.count("[") < 3 and rng.below(2) == 0 {
+    items =
+      List.filled_by(rng.below(5), at => any_hosts(edit rng, hosts, "{path}[{at + 1}]", edit said))
+    return "[" + items.join(",") + "]"
+  }
+
+  host = hosts.get(rng.below(hosts.size + 1)) else return "null"
+  if host.says is some(says) { said.push(says.replace("@", path)) }
+  host.json
+}
+
+fn expect_every_stop(seed: u64, move: Move, opening: Str, hosts: [Host]) {
+  var rng = random.new(seed), said = List<Text>()
+  items =
+    List.filled_by(4, at => "\{\"b\":{any_hosts(edit rng, hosts, "a[{at + 1}].b", edit said)}}")
+  expect verdict("\{\"a\":[{items.join(",")}]}", [Move { ..move, within: ["a", "b"] }])
+    == if said.is_empty() { "Converts back exactly" } else { opening + said.join(" | Also, ") }
+}
+
+const differing = `{"g":[{"x":1},{"x":2}]}`
+const disagreement = "the items of @.g disagree on x | [1] 1 | [2] 2"
+
+test "an account has every place where a move stops the sample, in order, and no other" (
+  seed: u64,
+) {
+  passes = Host { json: "\{}" }
+  clashes = Host { json: `{"x":1,"g":{"x":2}}`, says: "there's already a field called @.x" }
+  lacks_group = Host { json: `{"x":[1]}`, says: "x has nowhere to go, as @.g is missing" }
+  stops: List<(Move, Host, Host)> = [
+    (lift_x(), clashes, Host { json: differing, says: disagreement }),
+    (
+      sink_x(),
+      lacks_group,
+      Host { json: `{"x":1,"g":[]}`, says: "x has nowhere to go, as @.g is []" },
+    ),
+    (
+      collect_x(),
+      clashes,
+      Host {
+        json: `{"g":[{},{"x":2}]}`,
+        says: "only some items of @.g have x | [1] missing | [2] 2",
+      },
+    ),
+    (
+      deal_x(),
+      lacks_group,
+      Host { json: `{"x":[1,2],"g":[{}]}`, says: "@.g has 1 object, but x is [1, 2]" },
+    ),
+    (
+      single_x(),
+      Host { json: `{"x":[]}`, says: "@.x is an empty list, which has no value to keep" },
+      Host { json: `{"x":[1,2]}`, says: "the items of @.x differ | [1] 1 | [2] 2" },
+    ),
+  ]
+
+  for (move, first, second) in stops {
+    expect_every_stop(seed, move, "Held back at move 1: ", [passes, first, second])
+  }
+}
+
+test "an account has every place where the way back stops too" (seed: u64) {
+  hosts = [Host { json: `{"x":1,"g":[{}]}` }, Host { json: differing, says: disagreement }]
+  expect_every_stop(seed, sink_x(), "Can't be converted back through move 1: ", hosts)
 }
 
 test "a sample that can't make the way back isn't exact" {
