@@ -9,9 +9,6 @@
   from the samples, so "optional" means that some sample lacks the field.
 - **May a move that loses information be made?** Yes, since the spec asks to reveal such moves and
   not to forbid them. The screen and the written mapping name every sample that it harms.
-- **Should a held-back sample show all of its conflicts?** Here it shows those of the first place
-  that stopped it. If two companies in one sample each have branches that disagree, only the first
-  company's are listed. A second lift, on which its branches also disagree, says "no new harm".
 - **Should an item that isn't an object stop a lift?** Here it doesn't. Lifting `city` out of
   `[{"city":"Tartu"}, "Võru", null]` gives Tartu, and is lossless, as the other items stay put.
 - **Should values that only look alike be spelled out?** `Võru` with a combining tilde or a
@@ -39,6 +36,7 @@
 8. On a terminal of 80 by 24 or more, every conflicting value and every difference of the shown
    sample can be read in full, and none is left out of view without the analyst being told.
 9. A write never erases moves that its own run hasn't shown.
+10. Every place where a move stops a sample is in that sample's account.
 
 ## Other rules that a user would notice
 - A samples file is refused if it repeats a name in an object, has half a surrogate pair, or nests
@@ -48,8 +46,10 @@
 - A list item that isn't an object, such as a `null`, is left as it is and has no say in a lift.
 - A conflicting value is labeled with its item's place in the list, such as `[3]`, or `[1][2]` in a
   list of lists.
-- A held-back sample shows the first place where it was stopped. Later moves aren't tried on it, and
-  it isn't in the outline's counts.
+- An account gives the places where a move stops a sample in the sample's order, on the way there or
+  back. Each one after the first begins "Also,". In mapping.json, the first is the `reason`, and the
+  others follow its values in `details`.
+- Later moves aren't tried on a held-back sample, and it isn't in the outline's counts.
 - An account that doesn't fit its panel keeps at least the start of its summary and of its first
   difference, or of its first value and the first that differs from that. If `c` was stopped, it
   keeps the first missing value too. Others follow in order, for as long as they fit whole.

@@ -1,51 +1,67 @@
 // Carries one sample through one move. Converting back is the same code, given the inverse move.
 import ./layout { spelled }
 import ./moves { Change, Move, Transfer }
-import ./problem { Problem }
-import ./rules { are_missing, can_move, column, is_moved, keeps_items }
+import ./problem { Problem, seen_from_outside }
+import ./rules { are_missing, can_move, column, count_stops, is_moved, keeps_items }
 import ./sameness { is_same, is_same_field, same_field, same_value }
 import ./value { Group, Value }
 
-// After a failure the sample is only partly converted, so pass a copy.
-pub fn apply(edit sample: Group, move: Move) {
-  claim succeeds == can_move(:group(old sample), move.within, move.change)
-  claim if succeeds {
+// Returns a problem for each group in which the move can't be made, in the sample's order. If there
+// are any, the sample is only partly converted, so pass a copy.
+pub fn apply(edit sample: Group, move: Move) -> List<Problem> {
+  claim result.is_empty() == can_move(:group(old sample), move.within, move.change)
+  claim result.size == count_stops(:group(old sample), move.within, move.change)
+  claim if result.is_empty() {
     is_moved(:group(old sample), :group(sample), move.within, move.change)
   }
 
   apply_within(edit sample, move.within, move.change)
 }
 
-fn apply_within(edit fields: Group, within: [Text], change: Change) {
-  claim succeeds == can_move(:group(old fields), within, change)
-  claim if succeeds { is_moved(:group(old fields), :group(fields), within, change) }
+fn apply_within(edit fields: Group, within: [Text], change: Change) -> List<Problem> {
+  claim result.is_empty() == can_move(:group(old fields), within, change)
+  claim result.size == count_stops(:group(old fields), within, change)
+  claim if result.is_empty() { is_moved(:group(old fields), :group(fields), within, change) }
 
-  [name, ..] = within else return apply_here(edit fields, change)
-  edit value = fields.get(name) else return
-  apply_to_groups(edit value, within[1..], change) catch e { fail e.inside(spelled(name)) }
+  [name, ..] = within else {
+    apply_here(edit fields, change) catch problem { return [problem] }
+    return []
+  }
+
+  edit value = fields.get(name) else return []
+  problems = apply_to_groups(edit value, within[1..], change)
+  if not problems.is_empty() { return seen_from_outside(problems, spelled(name)) }
   prove rules.keeps_others(old fields, fields, [within[0]])
   prove (old fields).get(name) is some(inner)
     and fields.get(name) is some(moved)
     and is_moved(inner, moved, within[1..], change)
+  []
 }
 
-fn apply_to_groups(edit value: Value, within: [Text], change: Change) {
-  claim succeeds == can_move(old value, within, change)
-  claim if succeeds { is_moved(old value, value, within, change) }
+fn apply_to_groups(edit value: Value, within: [Text], change: Change) -> List<Problem> {
+  claim result.is_empty() == can_move(old value, within, change)
+  claim result.size == count_stops(old value, within, change)
+  claim if result.is_empty() { is_moved(old value, value, within, change) }
 
   match edit value {
     :group(fields) => apply_within(edit fields, within, change)
     :list(items) => {
       spec was = items
+      var problems = List<Problem>()
       for index, edit item in items {
-        invariant every i in 0..index {
-          can_move(was[i], within, change) and is_moved(was[i], items[i], within, change)
+        invariant problems.size == was[..index].sum(done => count_stops(done, within, change))
+        invariant problems.is_empty() == every i in 0..index { can_move(was[i], within, change) }
+        invariant if problems.is_empty() {
+          every i in 0..index { is_moved(was[i], items[i], within, change) }
         }
 
-        apply_to_groups(edit item, within, change) catch e { fail e.inside("[{index + 1}]") }
+        found = apply_to_groups(edit item, within, change)
+        if not found.is_empty() { problems.append(seen_from_outside(found, "[{index + 1}]")) }
       }
+
+      problems
     }
-    else => {}
+    else => []
   }
 }
 

@@ -3,14 +3,15 @@ import ./helpers { collect_x, deal_x, lift_x, message, repeat_x, single_x, sink_
 
 fn converted(json: Str, move: Move) -> Group {
   var sample = message(json)
-  apply(edit sample, move)
+  expect apply(edit sample, move).is_empty()
   sample
 }
 
 fn refusal(json: Str, move: Move) -> Text {
   var sample = message(json)
-  apply(edit sample, move) catch e { return ([e.summary()] + e.details()).join(" ") }
-  "accepted"
+  problems = apply(edit sample, move)
+  if problems.is_empty() { return "accepted" }
+  problems.flat_map(problem => [problem.summary()] + problem.details()).join(" ")
 }
 
 test "a field is lifted out of items that agree" {
@@ -118,7 +119,9 @@ test "each conflicting value is listed with its own item's place, whatever the l
 ) {
   var rng = random.new(seed), lines = List<Text>()
   var sample = message("\{\"g\":{any_list(edit rng, "", edit lines)}}")
-  apply(edit sample, each(lift_x(), collect_x())) catch e { expect e.details() == lines }
+  for problem in apply(edit sample, each(lift_x(), collect_x())) {
+    expect problem.details() == lines
+  }
 }
 
 test "a list is dealt out only if there's one value for each item" {

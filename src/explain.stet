@@ -1,7 +1,7 @@
 // Says in words what happened to a sample.
 import ./layout { join_path, spelled }
 import ./problem { shown }
-import ./round_trip { Outcome }
+import ./round_trip { Obstacle, Outcome }
 import ./value { Group, Value }
 
 pub data Explanation {
@@ -26,16 +26,8 @@ pub fn mark(fate: Outcome) -> Str {
 pub fn outcome(sample: Group, fate: Outcome) -> Explanation {
   match fate {
     :exact(_) => Explanation { summary: "Converts back exactly" }
-    :held_back(obstacle) => Explanation {
-      summary: "Held back at move {obstacle.move + 1}: {obstacle.problem.summary()}",
-      details: obstacle.problem.details(),
-      evidence: obstacle.problem.evidence(),
-    }
-    :lossy(_, :stopped(obstacle)) => Explanation {
-      summary: "Can't be converted back through move {obstacle.move + 1}: {obstacle.problem.summary()}",
-      details: obstacle.problem.details(),
-      evidence: obstacle.problem.evidence(),
-    }
+    :held_back(obstacle) => stopped("Held back at", obstacle)
+    :lossy(_, :stopped(obstacle)) => stopped("Can't be converted back through", obstacle)
     :lossy(_, :arrived(returned)) => {
       var details = List<Text>()
       compare_groups(edit details, "", sample, returned)
@@ -45,6 +37,22 @@ pub fn outcome(sample: Group, fate: Outcome) -> Explanation {
         evidence: [0],
       }
     }
+  }
+}
+
+// The summary and the evidence are those of the first place, and the others follow its details.
+fn stopped(opening: Str, obstacle: Obstacle) -> Explanation {
+  first = obstacle.problems[0]
+  var details = first.details()
+  for other in obstacle.problems[1..] {
+    details.push("Also, {other.summary()}")
+    details.append(other.details())
+  }
+
+  Explanation {
+    summary: "{opening} move {obstacle.move + 1}: {first.summary()}",
+    details,
+    evidence: first.evidence(),
   }
 }
 

@@ -20,10 +20,14 @@ pub type Cause =
   | not_one_value(field: Text, values: List<Value?>)
   | name_taken(Text)
 
-// Returns the same problem as it's seen from one level further out.
-pub fn Problem.inside(self, step: Str) -> Problem {
-  is_joined = @place.is_empty() or @place.starts_with("[")
-  Problem { cause: @cause, place: if is_joined { "{step}{@place}" } else { "{step}.{@place}" } }
+// Returns the same problems as they're seen from one level further out.
+pub fn seen_from_outside(take problems: List<Problem>, step: Str) -> List<Problem> {
+  for edit problem in problems {
+    is_joined = problem.place.is_empty() or problem.place.starts_with("[")
+    problem.place = if is_joined { "{step}{problem.place}" } else { "{step}.{problem.place}" }
+  }
+
+  problems
 }
 
 pub fn Problem.summary(self) -> Text {

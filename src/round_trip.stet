@@ -10,8 +10,8 @@ import ./value { Group }
 
 pub type Trip = arrived(Group) | stopped(Obstacle)
 
-// `move` is a position in the list of moves.
-pub data Obstacle { move: Size, problem: Problem }
+// `move` is a position in the list of moves. There's a problem for each place where it stops.
+pub data Obstacle { move: Size, problems: List<Problem> } where problems.size > 0
 
 pub type Outcome =
   | exact(converted: Group)
@@ -28,9 +28,10 @@ pub fn forward(sample: Group, moves: [Move]) -> Trip {
     }
 
     spec before = fields
-    convert.apply(edit fields, move) catch problem {
+    problems = convert.apply(edit fields, move)
+    if not problems.is_empty() {
       proof route.dead_end(before, moves[index..])
-      return :stopped(Obstacle { move: index, problem })
+      return :stopped(Obstacle { move: index, problems })
     }
 
     proof route.one_step(before, fields, moves[index..])
@@ -56,9 +57,10 @@ pub fn backward(converted: Group, moves: [Move]) -> Trip {
     inverse = move.inverse() else continue
     spec before = fields
     spec rest = route.way_back(moves[..index + 1])
-    convert.apply(edit fields, inverse) catch problem {
+    problems = convert.apply(edit fields, inverse)
+    if not problems.is_empty() {
       proof route.dead_end(before, rest)
-      return :stopped(Obstacle { move: index, problem })
+      return :stopped(Obstacle { move: index, problems })
     }
 
     proof route.one_step(before, fields, rest)

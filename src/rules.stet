@@ -19,6 +19,20 @@ pub spec fn can_move(value: Value, within: [Text], change: Change) -> Bool {
   }
 }
 
+// Returns how many of those groups it doesn't go through in.
+pub spec fn count_stops(value: Value, within: [Text], change: Change) -> Int {
+  match value {
+    :group(fields) if within.size == 0 => if can_change(fields, change) { 0 } else { 1 }
+    :group(fields) => if fields.get(within[0]) is some(inner) {
+      count_stops(inner, within[1..], change)
+    } else {
+      0
+    }
+    :list(items) => items.sum(item => count_stops(item, within, change))
+    else => 0
+  }
+}
+
 // The change is made in each group that `within` leads to, and all else is just as it was.
 pub spec fn is_moved(before: Value, after: Value, within: [Text], change: Change) -> Bool {
   match before {
