@@ -48,11 +48,11 @@ fn Tester.press(edit self, keys: Str) -> ignorable Text {
   @render()
 }
 
-fn Tester.render(edit self) -> Text {
-  frame =
-    @session.render((edit provider) => with ui.View = edit provider { show(edit @app, @folder) })
-  frame.text()
+fn Tester.frame(edit self) -> tui.Frame {
+  @session.render((edit provider) => with ui.View = edit provider { show(edit @app, @folder) })
 }
+
+fn Tester.render(edit self) -> Text { @frame().text() }
 
 fn Tester.selected_path(self) -> Text { @app.row()?.path else "" }
 
@@ -435,6 +435,51 @@ test "after a loss, no later move is called lossless" {
   screen = screen_after(to_email + "x")
   expect screen.contains("✗ Not lossless: 0 held back and 6 with losses")
   expect screen.contains("no new harm") and not screen.contains("✓ lossless")
+}
+
+// Returns each forecast on the screen that's green.
+fn Tester.green_forecasts(edit self) -> List<Text> {
+  @frame()
+    .runs()
+    .flat_map(row => row.filter(run => run.style.color == :green).map(run => run.text))
+    .filter(text => ["lossless", "harm", "safe"].any(word => text.contains(word)))
+}
+
+test "a forecast says how many samples weren't tried, and the mapping says which" {
+  var tester = Tester()
+  screen = tester.press(to_address + left + home + down.repeat(12))
+  expect tester.selected_path() == "branches[].title"
+  expect screen.contains("← lift out of branches[]     ✗ harms 2")
+  expect screen.contains("3 samples weren't tried") and tester.green_forecasts().is_empty()
+
+  tester.press(left + "wm")
+  moves = """
+    MOVES
+      1. Lift address out of branches
+         Samples harmed: 2, 6, 7
+      2. Lift title out of branches
+         Samples harmed: 1, 8
+         Not tried on samples: 2, 6, 7
+    """
+  expect tester.read_page().contains(unspaced(moves.lines().join("")))
+  expect io.read_text("out/mapping.txt").contains(moves)
+  expect untried_in_mapping() == ["[]", "[2,6,7]"]
+
+  undone = tester.press("quu" + home + down.repeat(12))
+  expect undone.contains("← lift out of branches[]     ✗ harms 5") and not undone.contains("tried")
+}
+
+fn untried_in_mapping() -> List<Text> {
+  written = json.parse(Fs.files["out/mapping.json"])
+  List.filled_by(written_mapping().steps.size, at => {
+    Text(written.at("steps").item(at).at("untried_samples").json())
+  })
+}
+
+test "the choice of groups says how many samples weren't tried" {
+  var tester = Tester()
+  expect tester.press(to_address + left + home + right).count("3 samples weren't tried") == 2
+  expect tester.green_forecasts().is_empty()
 }
 
 test "every field can be deleted, and the keys still work" {
