@@ -181,6 +181,11 @@ fn forecast(app: App, offer: Offer) -> Run {
 
   claim if offer.harmed.size > 0 { result.text == "✗ harms {offer.harmed.size}" }
 
+  // Green means that the move was tried on every sample, and harms none.
+  claim (result.style.color == :green)
+    == (offer.harmed.is_empty()
+      and every outcome in app.draft.outcomes { outcome is not :held_back(_) })
+
   // If it says "lossless", the verdict will too, once the move is made.
   claim if result.text.contains("lossless") {
     every sample in app.draft.samples.value { survives(sample, app.draft.moves + [offer.move]) }

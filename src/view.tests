@@ -482,6 +482,46 @@ test "the choice of groups says how many samples weren't tried" {
   expect tester.green_forecasts().is_empty()
 }
 
+test "after any moves, no forecast or mapping passes over a sample in silence" (seed: u64) {
+  var rng = random.new(seed)
+
+  // The first sample's x has every kind of move, and there are two groups beside it.
+  start = samples.parse(
+    `[{"a":[{"x":[1],"g":[{"y":1}],"h":[{}]}],"b":[{"z":1}]},`
+      + `{"a":[{"x":[1],"g":[{"y":1}],"h":[{}]},{"x":[2],"g":[{"y":2}],"h":[]}]},`
+      + `{"a":[{"x":[1,2],"g":[{"y":1},{}]}],"b":[{"z":1},{"z":2}]}]`
+  )
+  var tester = Tester(start)
+  for _ in 0..6 {
+    move = [left, left, "c", "l", "x", "u"][rng.below(6)]
+    tester.press(home + down.repeat(rng.below(7)) + move)
+    screen = tester.press(home + down.repeat(rng.below(3)))
+    held = tester.app.draft.outcomes.count(outcome => outcome is :held_back(_))
+    warning = if held == 1 { "1 sample wasn't tried" } else { "{held} samples weren't tried" }
+    expect screen.count("tried") == min(held, 1) and screen.count(warning) == min(held, 1)
+    for offer in tester.app.offers { expect screen.contains("│{key_for(offer.kind).1} ") }
+    is_any_harmless = Kind.all.any(kind => {
+      offered = tester.app.offers_of(kind)
+      not offered.is_empty() and offered.all(offer => offer.harmed.is_empty())
+    })
+
+    expect tester.green_forecasts().is_empty() == (held > 0 or not is_any_harmless)
+    if tester.app.offers_of(:sink).size > 1 {
+      expect tester.press(right).count(warning) == 2 * min(held, 1)
+      expect held == 0 or tester.green_forecasts().is_empty()
+      tester.press(escape)
+    }
+  }
+
+  // A move wasn't tried on just the samples that the moves before it hold back.
+  tester.press("w")
+  made = tester.app.draft.moves
+  for at, untried in untried_in_mapping() {
+    before = Draft.new(start).with_moves(made[..at])
+    expect untried == json.encode([1, 2, 3].filter(n => before.outcomes[n - 1] is :held_back(_)))
+  }
+}
+
 test "every field can be deleted, and the keys still work" {
   var tester = Tester()
   expect tester.press("x".repeat(9) + left + right + "cdl").contains("8 with losses")
