@@ -49,7 +49,9 @@
 - An account gives the places where a move stops a sample in the sample's order, on the way there or
   back. Each one after the first begins "Also,". In mapping.json, the first is the `reason`, and the
   others follow its values in `details`.
-- Later moves aren't tried on a held-back sample, and it isn't in the outline's counts.
+- Later moves aren't tried on a held-back sample, and it isn't in the outline's counts. While any
+  is held back, the forecast panel and the choice of groups say how many weren't tried, and a
+  forecast that would be green is yellow.
 - An account that doesn't fit its panel keeps at least the start of its summary and of its first
   difference, or of its first value and the first that differs from that. If `c` was stopped, it
   keeps the first missing value too. Others follow in order, for as long as they fit whole.

@@ -60,6 +60,9 @@ pub fn Draft.converted(self) -> List<read Group> {
   @outcomes.filter_map(outcome => outcome.converted())
 }
 
+// One more move wouldn't be tried on these samples.
+pub fn Draft.held_back_count(self) -> Size { @outcomes.count(outcome => outcome is :held_back(_)) }
+
 // Returns the positions of the samples that wouldn't survive one more move. Each is judged as it is
 // now, so a sample that has already lost something counts if it would lose more.
 pub fn Draft.harmed_by(self, move: Move) -> List<Size> {
@@ -107,7 +110,6 @@ pub fn Draft.verdict(self) -> Text {
 
   total = @samples.size.with_noun("sample", "samples")
   if @is_lossless() { return "Lossless on {total}" }
-  held = @outcomes.count(outcome => outcome is :held_back(_))
   lossy = @outcomes.count(outcome => outcome is :lossy(_, _))
-  "Not lossless: {held} held back and {lossy} with losses, of {total}"
+  "Not lossless: {@held_back_count()} held back and {lossy} with losses, of {total}"
 }

@@ -22,7 +22,14 @@ pub Mapping is Json { is_saved = true }
 
 // A new group has no `from`, and a deleted field has no `to`.
 pub data FieldPair { from: Text?, to: Text? }
-pub data Step { description: Text, move: Move, harms_samples: List<Int> }
+
+pub data Step {
+  description: Text,
+  move: Move,
+  harms_samples: List<Int>,
+  untried_samples: List<Int> = [],  // Those that an earlier move holds back.
+}
+
 pub data Harm { sample: Int, is_held_back: Bool, reason: Text, details: List<Text> }
 
 pub fn of(current: Draft) -> Mapping {
@@ -89,6 +96,10 @@ fn steps(current: Draft) -> List<Step> {
     for move in round_trip.harmful_moves(current.samples[at], current.moves) {
       found[move].harms_samples.push(at + 1)
     }
+
+    if outcome is :held_back(obstacle) {
+      for move in obstacle.move + 1..found.size { found[move].untried_samples.push(at + 1) }
+    }
   }
 
   found
@@ -114,7 +125,11 @@ pub fn Mapping.report(self) -> List<Text> {
   for index, step in @steps {
     lines.push("  {index + 1}. {step.description}")
     if not step.harms_samples.is_empty() {
-      lines.push("     Samples harmed: {step.harms_samples.map(number => "{number}").join(", ")}")
+      lines.push("     Samples harmed: {listed(step.harms_samples)}")
+    }
+
+    if not step.untried_samples.is_empty() {
+      lines.push("     Not tried on samples: {listed(step.untried_samples)}")
     }
   }
 
@@ -126,3 +141,5 @@ pub fn Mapping.report(self) -> List<Text> {
 
   lines
 }
+
+fn listed(numbers: [Int]) -> Text { numbers.map(number => "{number}").join(", ") }

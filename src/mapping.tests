@@ -22,6 +22,7 @@ test "the report follows each field, and names each harmed sample and the move t
       2. Lift x out of g
          Samples harmed: 2
       3. Put x in a new group, h
+         Not tried on samples: 2
 
     SAMPLES THAT DON'T CONVERT BACK
       Sample 1. Converts back with 1 difference

@@ -12,6 +12,7 @@ import ./sample_view
 import ./styles
 
 const outline_columns = 40
+const offers_rows = 8  // One for each kind of move, and the border.
 const help: Str = embed "help.txt"
 
 // The dialog of groups widens to fit their titles, with this margin for its border and a forecast.
@@ -152,16 +153,30 @@ fn outline_row(row: Row) {
 
 // Shows what each key would do to the samples, before it's pressed.
 fn offers_panel(app: App) {
-  ui.panel("If you move {app.row()?.label else "a field"}", height: :fixed(8), () => {
+  warning = untried_warning(app)
+  height = if warning is none { offers_rows } else { offers_rows + 1 }
+  ui.panel("If you move {app.row()?.label else "a field"}", height: :fixed(height), () => {
+    if warning is some(text) { ui.label(text, style: styles.lossy) }
     for kind in Kind.all {
       key = key_for(kind).1
       match app.offers_of(kind) {
         [] => {}
         [only] => offer_row(key, only.title, forecast(app, only))
-        several => offer_row(key, "{kind.verb} into…", forecast_of_several(several))
+        several => offer_row(key, "{kind.verb} into…", forecast_of_several(app, several))
       }
     }
   })
+}
+
+fn untried_warning(app: App) -> Text? {
+  count = app.draft.held_back_count()
+  if count == 0 { return none }
+  "{count.with_noun("sample wasn't", "samples weren't")} tried (held back)"
+}
+
+// A move that harms none of the samples that it was tried on may still harm one that's held back.
+fn harmless_style(app: App) -> Style {
+  if app.draft.held_back_count() == 0 { styles.good } else { styles.lossy }
 }
 
 fn offer_row(key: Str, title: Str, result: Run) {
@@ -197,16 +212,14 @@ fn forecast(app: App, offer: Offer) -> Run {
     return Run { text: "✗ harms {offer.harmed.size}", style: styles.bad }
   }
 
-  Run {
-    text: if app.draft.is_lossless() { "✓ lossless" } else { "no new harm" },
-    style: styles.good,
-  }
+  if app.draft.is_lossless() { return Run { text: "✓ lossless", style: styles.good } }
+  Run { text: "no new harm", style: harmless_style(app) }
 }
 
-fn forecast_of_several(several: [Offer]) -> Run {
+fn forecast_of_several(app: App, several: [Offer]) -> Run {
   safe = several.count(offer => offer.harmed.is_empty())
   style = if safe == several.size {
-    styles.good
+    harmless_style(app)
   } else if safe == 0 {
     styles.bad
   } else {
@@ -222,6 +235,7 @@ fn choice_dialog(edit app: App, kind: Kind) {
   widest = choices.map(choice => unicode.display_width(choice.title)).max() else 0
   width = max(widest + choice_margin, min_choice_columns)
   ui.dialog("choice", "Into which group?", width: :fixed(width), () => {
+    if untried_warning(app) is some(text) { ui.label(text, style: styles.lossy) }
     app.choice = ui.list(
       "groups",
       choices.size,

@@ -476,9 +476,15 @@ fn untried_in_mapping() -> List<Text> {
   })
 }
 
+fn first_row_of_choice(screen: Str) -> Text {
+  lines = screen.lines()
+  lines[(lines.find_where(line => line.contains("Into which group?")) else panic("it's open")) + 1]
+}
+
 test "the choice of groups says how many samples weren't tried" {
   var tester = Tester()
-  expect tester.press(to_address + left + home + right).count("3 samples weren't tried") == 2
+  expect first_row_of_choice(tester.press(to_address + left + home + right))
+    .contains("3 samples weren't tried")
   expect tester.green_forecasts().is_empty()
 }
 
@@ -507,7 +513,7 @@ test "after any moves, no forecast or mapping passes over a sample in silence" (
 
     expect tester.green_forecasts().is_empty() == (held > 0 or not is_any_harmless)
     if tester.app.offers_of(:sink).size > 1 {
-      expect tester.press(right).count(warning) == 2 * min(held, 1)
+      expect first_row_of_choice(tester.press(right)).contains(warning) == (held > 0)
       expect held == 0 or tester.green_forecasts().is_empty()
       tester.press(escape)
     }
