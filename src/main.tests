@@ -100,6 +100,76 @@ test "a second run carries on from the mapping, and judges it on the samples tha
   expect main() == 1 and Log.lines.any(line => line.contains("there's no field called a"))
 }
 
+// Runs the program on these samples, types the keys, and returns its status.
+fn run_on(source: Str, keys: Str = "") -> u8 {
+  run_as_written()
+  Fs.files["in.jsonl"] = copy source.bytes
+  Env.arguments = ["in.jsonl"]
+  if not keys.is_empty() { Stdin.after(1s, keys) }
+  main()
+}
+
+fn written(name: Str) -> Text { io.read_text("reshaped/{name}") }
+
+fn write_telefax() {
+  expect run_on(`[{"name":"A","fax":"1"}, {"name":"B"}]`, "\x1b[Br\x15telefax\rwq") == 0
+}
+
+test "a mapping carries on if no sample has a field that it moves" {
+  write_telefax()
+  expect run_on(`{"name":"C"}`, "wq") == 0
+  expect Stdout.out.contains("Carrying on from 1 move") and Stdout.out.contains("in no sample")
+  expect written("mapping.txt") == """
+    Lossless on 1 sample
+
+    FIELDS
+      name
+      fax   →  telefax
+
+    MOVES
+      1. Rename fax to telefax
+
+    """
+  expect written("converted.jsonl") == `{"name":"C"}` + "\n"
+}
+
+test "a mapping is refused on unrelated samples, and on those with a name that a move needs" {
+  (source, reason) = each(
+    (`{"invoice":1}`, "they have none of its top-level fields"),
+    (`{"name":"C","fax":"1","telefax":"2"}`, "there's already a field called telefax"),
+    (`{"name":"C","telefax":"2"}`, "there's already a field called telefax"),
+  )
+  write_telefax()
+  before = output.File.all.map(file => written(file.file_name))
+  expect run_on(source) == 1 and Log.lines.any(line => line.contains(reason))
+  expect output.File.all.map(file => written(file.file_name)) == before
+}
+
+test "a mapping carries on if the samples have a group only as a blank" {
+  expect run_on(`{"name":"A","branches":[{"city":"Tartu"}]}`, "\x1b[B\x1b[B\x1b[Dwq") == 0
+  sample = `{"name":"C","branches":BLANK}`.replace("BLANK", each("[]", "\{}", "null"))
+  expect run_on(sample, "wq") == 0 and written("mapping.txt").starts_with("Lossless on 1 sample")
+  expect written("mapping.txt").contains("branches[].city  →  city")
+  expect written("converted.jsonl") == sample + "\n"
+}
+
+test "a mapping that the first version wrote carries on, even into a group that had no fields" {
+  Fs.files["reshaped/mapping.json"] = copy """
+    \{"is_lossless":true,"verdict":"Lossless on 1 sample",
+    "fields":[\{"from":"g[]","to":"g[]"},\{"from":"x","to":"g[].x"},\{"from":"y","to":"y"}],
+    "steps":[\{"description":"Move x into g","harms_samples":[],"move":\{"within":[],
+    "change":\{"type":"sink","group":"g","inner":"x","outer":"x","is_on_demand":false}}}],
+    "converted_samples":[1],"harmed_samples":[]}
+    """.bytes
+  expect run_on(`{"y":1}`, "wq") == 0
+  expect written("mapping.txt").contains("  g[]\n  x    →  g[].x\n  y\n")
+}
+
+test "a mapping with no moves is ignored" {
+  expect run_on(`{"a":1}`, "wq") == 0 and run_on(`{"b":1}`, "wq") == 0
+  expect written("mapping.txt").ends_with("FIELDS\n  b\n")
+}
+
 test "a mapping that can't be read is left alone" {
   run_as_written()
   Fs.files["reshaped/mapping.json"] = copy `{"something":"else"}`.bytes
