@@ -1,7 +1,13 @@
 // These tests run the real main on a fake terminal. Time is simulated, so waiting takes no time.
+import json
+import random
 import sockets { FakeSignals }
 import system { FakeDisk, FakeEnv, FakeLog, FakeStdin, FakeStdout }
 import unix { FakeTerminal }
+import ./drawn { MoveCount }
+import ./layout
+import ./mapping
+import ./value { Value }
 
 with Env = FakeEnv.new(),
   Fs, Disk, FileInfo, FileControl = FakeDisk.new(),
@@ -164,6 +170,84 @@ test "a mapping that the first version wrote carries on, even into a group that 
   expect run_on(`{"y":1}`, "wq") == 0
   expect written("mapping.txt").contains("  g[]\n  x    →  g[].x\n  y\n")
 }
+
+// Returns the value with some of its fields left out, and some made blank. The others may change
+// their order, and a group may gain a field, z, that no move names.
+fn thinned(edit rng: random.Rng, value: Value) -> Value {
+  match value {
+    :list(items) if rng.below(4) > 0 => :list(items.map(item => thinned(edit rng, item)))
+    :list(_) => :list([])
+    :group(group) => {
+      var names = group.keys(), kept = Map<Text, Value>()
+      rng.shuffle(edit names)
+      for name in names {
+        match rng.below(6) {
+          0 | 1 => {}
+          2 => kept[name] = :null
+          else => kept[name] = thinned(edit rng, group[name])
+        }
+      }
+
+      if rng.below(6) == 0 { kept["z"] = :null }
+      :group(kept)
+    }
+    else => value
+  }
+}
+
+fn converted_lines(current: Draft) -> List<Text> {
+  current.converted().map(sample => layout.in_order(:group(sample), current.fields).json())
+}
+
+test "carrying on keeps every move and field, and converts as the samples alone would" (
+  seed: u64,
+  count: MoveCount,
+) {
+  run_as_written()
+  var rng = random.new(seed)
+  agreed = drawn.after_any_moves(seed, count).draft
+  if agreed.moves.is_empty() { return }
+  output.write("reshaped", agreed.value)
+  Env.arguments = ["in.jsonl"]
+  for _week in 0..3 {
+    before = json.decode_saved<mapping.Mapping>(written("mapping.json"))
+    source = agreed.samples.first_items(1 + rng.below(6))
+      .map(sample => thinned(edit rng, :group(sample)).json())
+      .join("\n")
+    Fs.files["in.jsonl"] = copy source.bytes
+    alone = Draft.new(samples.parse(source))
+    options = cli.read<Options>("reshape")
+    if alone.fields.all(field => before.fields.all(pair => top_name(pair.from) != field.name)) {
+      expect start(options, "reshaped") fails StartFailure { .. }
+      continue
+    }
+
+    var app = start(options, "reshaped")
+    output.write("reshaped", app.draft.value)
+    after = json.decode_saved<mapping.Mapping>(written("mapping.json"))
+    expect after.steps.map(step => step.move) == agreed.moves
+    for pair in before.fields {
+      expect after.fields.has(pair)
+      if pair.to is some(path) { expect app.rows.any(row => row.path == path) }
+    }
+
+    // A field that's new to the mapping comes from these samples.
+    for pair in after.fields {
+      expect before.fields.has(pair) or pair.from?.ends_with("z") == true
+    }
+
+    // Whatever the outline has can be moved, though no sample has it.
+    resumed = copy app.draft
+    for _ in 0..3 { drawn.make_any_move(edit app, edit rng) }
+
+    plain = alone.with_moves(agreed.moves) catch _ { continue }
+    expect resumed.outcomes == plain.outcomes
+    expect converted_lines(resumed.value) == converted_lines(plain)
+  }
+}
+
+// The drawn names have one letter each.
+fn top_name(path: Text?) -> Text { path?.first_bytes(1) else "" }
 
 test "a mapping with no moves is ignored" {
   expect run_on(`{"a":1}`, "wq") == 0 and run_on(`{"b":1}`, "wq") == 0
