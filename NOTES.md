@@ -1,6 +1,9 @@
 # Notes
 
 ## Open questions about the spec
+- **Should a mapping be refused if new samples have a text or a number in place of its group or
+  list?** Here it carries on, and the verdict shows any harm. The field keeps the mapping's shape in
+  the outline, where it can be moved, so a refusal could shut out a mapping on its own samples.
 - **What does "exactly" cover?** Here: the same fields, the same list items in the same order, the
   same characters in each text, and each number as it was written (`1.0` isn't `1`). The order of
   the fields in a group belongs to the layout and not to a sample, and spacing and escapes
@@ -15,8 +18,7 @@
   zero-width space conflicts with plain `Võru`, but the account shows them looking the same.
 - **Should moves be kept without `w`?** Here a signal or a closed terminal loses the unwritten ones.
 - **Should the analyst be able to overrule a folder's mapping from the screen?** Here, if another
-  run has changed it, or if new samples lack a field that it moves, even an optional one, the file
-  has to be moved away or another folder chosen.
+  run has changed it, the file has to be moved away or another folder chosen.
 - **How long are the names?** The outline is 40 columns wide on any screen. A long name pushes out
   its counts, and one of about 35 characters, with its indent, loses its `?` and `[]`.
 - **How wide are the messages?** Selecting a field tries a move into each group beside it, on every
@@ -37,6 +39,9 @@
    sample can be read in full, and none is left out of view without the analyst being told.
 9. A write never erases moves that its own run hasn't shown.
 10. Every place where a move stops a sample is in that sample's account.
+11. Carrying on from a mapping never drops one of its moves or fields.
+12. For the same samples and moves, the verdict, the marks and the written samples are the same,
+    whatever other fields a mapping brings to the outline.
 
 ## Other rules that a user would notice
 - A samples file is refused if it repeats a name in an object, has half a surrogate pair, or nests
@@ -69,6 +74,11 @@
   shows the outline. At the question itself, or with nothing unwritten, it ends the program with
   status 130 and writes nothing.
 - The program doesn't start if the samples are one of the files that it would write, or if the
-  folder's mapping can't be read or doesn't fit the samples.
+  folder's mapping can't be read or doesn't fit the samples. A mapping with no moves is ignored.
+- When the program carries on, the samples' fields keep the samples' order, and one that only the
+  mapping has goes before the one that followed it in the original layout. A mapping with no
+  `original_fields` doesn't have that order, so the new layout's stands in for it.
+- A field takes the wider of its shapes in the mapping and in the samples. But a group that had no
+  fields is known to be a group only if a move goes into it, or a sample has it as one.
 - A write that's cut short may leave files missing, but never files from two mappings. So once a
   write has failed, quitting asks first until one succeeds, whatever is undone meanwhile.

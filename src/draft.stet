@@ -24,6 +24,13 @@ pub fn Draft.new(take samples: List<Group>) -> Draft {
   claim identical(result.samples.value, samples) and result.moves.is_empty()
 
   fields = layout.infer(samples)
+  Draft.with_layout(samples, fields)
+}
+
+// `fields` has every field of the samples, and may have more.
+pub fn Draft.with_layout(take samples: List<Group>, take fields: List<Field>) -> Draft {
+  claim identical(result.samples.value, samples) and result.moves.is_empty()
+
   outcomes = judge_all(samples, [])
   Draft { samples: Frozen.of(samples), original_fields: fields, moves: [], fields, outcomes }
 }

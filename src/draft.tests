@@ -40,7 +40,7 @@ test "a move that doesn't fit the layout is refused, even if no one sample has t
   }
 }
 
-test "a saved move can't merge two fields of new samples, or make single what isn't a list" {
+test "a move can't merge two fields of different samples, or make single what isn't a list" {
   expect draft_of(`[{"x":1}, {"g":{}}]`, [each(rename_x(), nest_x())]) fails rearrange.Misfit {
     reason: "there's already a field called g",
   }

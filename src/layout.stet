@@ -13,11 +13,12 @@ pub data Field {
   origin: List<Text>? = none,  // The names that led to it in the original layout, if it was there.
 }
 
-// Returns the fields that any of the samples has. Where the samples disagree, a field takes the
-// wider shape, so one that's a list in any sample repeats.
-pub fn infer(samples: [Group]) -> List<Field> {
+// Returns the fields that any of the samples has, and the `known` ones. Where those disagree, a
+// field takes the wider shape, so one that's a list in any sample repeats.
+pub fn infer(samples: [Group], known: [Field] = []) -> List<Field> {
   var fields = List<Field>()
   for sample in samples { add_fields(edit fields, sample) }
+  add_known(edit fields, known)
   record_origins(edit fields, [])
   fields
 }
@@ -41,6 +42,23 @@ fn add_fields(edit fields: List<Field>, group: Group) {
 
     fields[at].widen(value, 0)
     next = at + 1
+  }
+}
+
+// The samples' fields keep their order. One that they lack goes before the known one that follows
+// it.
+fn add_known(edit fields: List<Field>, known: [Field]) {
+  var next = fields.size
+  for other in reverse known {
+    next = position(fields, other.name) else {
+      fields.insert(next, Field { name: other.name })
+      next
+    }
+
+    edit field = fields[next]
+    field.list_depth = max(field.list_depth, other.list_depth)
+    field.is_group = field.is_group or other.is_group
+    add_known(edit field.fields, other.fields)
   }
 }
 

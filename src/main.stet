@@ -10,6 +10,7 @@ import extra/term_ui as ui
 import ./app { App }
 import ./draft { Draft }
 import ./output
+import ./resume
 import ./samples
 import ./value { Group }
 import ./view
@@ -52,22 +53,23 @@ fn load_samples(file: cli.File?, folder: Path) -> List<Group> {
 // Carries on from the folder's mapping, if it has one. A mapping that can't be used stops the
 // program, since the next write would erase it.
 fn start(options: Options, folder: Path) -> App {
-  fresh = Draft.new(load_samples(options.samples, folder))
+  given = load_samples(options.samples, folder)
   saved = output.File.mapping.path(folder).display()
-  moves = output.saved_moves(folder) catch e {
+  found = output.saved_mapping(folder) catch e {
     fail StartFailure { message: "can't read {saved}: {e}" }
   }
 
-  if moves.is_empty() { return App.new(fresh) }
+  some(agreed) = found else return App.new(Draft.new(given))
+  if agreed.steps.is_empty() { return App.new(Draft.new(given)) }
 
-  resumed = fresh.with_moves(moves) catch e {
+  resumed = resume.draft(given, agreed) catch e {
     fail StartFailure {
       message: "{saved} doesn't fit these samples ({e.reason}), so choose another folder with --out",
     }
   }
 
   var app = App.new(resumed)
-  app.notice = "Carrying on from {moves.size.with_noun("move", "moves")} in {saved}."
+  app.notice = "Carrying on from {agreed.steps.size.with_noun("move", "moves")} in {saved}."
   app
 }
 

@@ -103,7 +103,7 @@ test "a second run carries on from the mapping, and judges it on the samples tha
   expect Fs.files["reshaped/mapping.txt"].starts_with("Not lossless: 1 held back")
 
   Fs.files["in.jsonl"] = copy `{"b":1}`.bytes
-  expect main() == 1 and Log.lines.any(line => line.contains("there's no field called a"))
+  expect main() == 1 and Log.lines.any(line => line.contains("none of its top-level fields"))
 }
 
 // Runs the program on these samples, types the keys, and returns its status.

@@ -13,6 +13,7 @@ pub data Mapping {
   is_lossless: Bool,
   verdict: Text,
   fields: List<FieldPair>,
+  original_fields: List<Text> = [],  // Each `from` of the fields, in the original layout's order.
   steps: List<Step>,
   converted_samples: List<Int>,
   harmed_samples: List<Harm>,
@@ -58,6 +59,7 @@ pub fn of(current: Draft) -> Mapping {
     is_lossless: current.is_lossless(),
     verdict: current.verdict(),
     fields: field_pairs(current),
+    original_fields: outline.rows(current.original_fields, []).map(row => row.path),
     steps: steps(current),
     converted_samples,
     harmed_samples,
@@ -103,6 +105,13 @@ fn steps(current: Draft) -> List<Step> {
   }
 
   found
+}
+
+pub fn Mapping.moves(self) -> List<Move> { @steps.map(step => step.move) }
+
+// An older mapping has these paths only in the new layout's order.
+pub fn Mapping.original_paths(self) -> List<Text> {
+  if @original_fields.is_empty() { @fields.filter_map(pair => pair.from) } else { @original_fields }
 }
 
 // Returns the mapping as lines for people to read.

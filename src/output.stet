@@ -57,11 +57,16 @@ spec fn loses_no_other_moves(folder: Path, current: Draft, replaceable: [List<Mo
     and (found.is_empty() or found == current.moves or replaceable.has(found))
 }
 
-// Returns the moves of the mapping that's in the folder, or no moves if it has none yet.
-pub fn saved_moves(folder: Path) -> List<Move> {
-  source = io.read(File.mapping.path(folder)) catch io.Error { reason: :missing, .. } { return [] }
-  json.decode_saved<mapping.Mapping>(source).steps.map(step => step.move)
+pub fn saved_mapping(folder: Path) -> mapping.Mapping? {
+  source = io.read(File.mapping.path(folder)) catch io.Error { reason: :missing, .. } {
+    return none
+  }
+
+  json.decode_saved<mapping.Mapping>(source)
 }
+
+// Returns the moves of the mapping that's in the folder, or no moves if it has none yet.
+pub fn saved_moves(folder: Path) -> List<Move> { saved_mapping(folder)?.moves() else [] }
 
 fn converted_lines(current: Draft) -> Text {
   var text = ""

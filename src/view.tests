@@ -9,6 +9,7 @@ import ./explain
 import ./mapping { Mapping }
 import ./moves { Move }
 import ./problem { shown }
+import ./resume
 import ./samples
 import ./value { Group, Value }
 
@@ -32,7 +33,12 @@ type Tester { app: App, session: ui.Session, folder: Path = "out" }
 
 // A run that starts as main does, with the moves that the folder has.
 fn Tester.carrying_on(take start: List<Group>) -> Tester {
-  resumed = Draft.new(start).with_moves(output.saved_moves("out"))
+  resumed = if output.saved_mapping("out") is some(saved) {
+    resume.draft(start, saved)
+  } else {
+    Draft.new(start)
+  }
+
   Tester { app: App.new(resumed), session: ui.Session.new((80, 24)) }
 }
 
