@@ -267,6 +267,23 @@ test "with more places than fit, the panel begins with the first and says that t
   expect account_rows(screen).has(offer_of_more)
 }
 
+test "values that only look alike are told apart in the account, and written as they were" {
+  sample =
+    `{"b":[{"city":"Võru"},{"city":"Vo\u0303ru"},{"city":"Võ\u200bru"},{"city":"Võru\u00a0"}]}`
+  var tester = Tester(samples.parse(sample))
+  expect account_rows(tester.press(down + left)).has(`[2] "Vo\u0303ru"`)
+  tester.expect_account([
+    "Held back at move 1: the items of b disagree on city",
+    `[1] "Võru"`,
+    `[2] "Vo\u0303ru"`,
+    `[3] "Võ\u200bru"`,
+    `[4] "Võru\u00a0"`,
+  ])
+  expect io.read_text("out/held-back.jsonl")
+    == sample.replace(`\u0303`, "\u{303}").replace(`\u200b`, "\u{200b}").replace(`\u00a0`, "\u{a0}")
+      + "\n"
+}
+
 test "a conflicting value has the number that the sample's panel gives its item" {
   var tester = Tester(with_branches(["null", `{"city":"Tartu"}`, `{"city":"Võru"}`]))
   screen = tester.press(down + left)
