@@ -14,8 +14,6 @@
   not to forbid them. The screen and the written mapping name every sample that it harms.
 - **Should an item that isn't an object stop a lift?** Here it doesn't. Lifting `city` out of
   `[{"city":"Tartu"}, "Võru", null]` gives Tartu, and is lossless, as the other items stay put.
-- **Should values that only look alike be spelled out?** `Võru` with a combining tilde or a
-  zero-width space conflicts with plain `Võru`, but the account shows them looking the same.
 - **Should moves be kept without `w`?** Here a signal or a closed terminal loses the unwritten ones.
 - **Should the analyst be able to overrule a folder's mapping from the screen?** Here, if another
   run has changed it, the file has to be moved away or another folder chosen.
@@ -57,6 +55,9 @@
 - Later moves aren't tried on a held-back sample, and it isn't in the outline's counts. While any
   is held back, the forecast panel and the choice of groups say how many weren't tried, and a
   forecast that would be green is yellow.
+- An account's escapes cover names as well as values. The sample's own panel, the outline and a
+  mapping's fields and moves have none. An invisible character is one that Unicode calls a format
+  character or ignorable by default, or else U+2800 or U+1D159.
 - An account that doesn't fit its panel keeps at least the start of its summary and of its first
   difference, or of its first value and the first that differs from that. If `c` was stopped, it
   keeps the first missing value too. Others follow in order, for as long as they fit whole.

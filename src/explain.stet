@@ -2,6 +2,7 @@
 import ./layout { join_path, spelled }
 import ./problem { shown }
 import ./round_trip { Obstacle, Outcome }
+import ./unseen
 import ./value { Group, Value }
 
 pub data Explanation {
@@ -23,7 +24,15 @@ pub fn mark(fate: Outcome) -> Str {
   }
 }
 
+// Values and names that differ look different too, since what can't be seen is escaped.
 pub fn outcome(sample: Group, fate: Outcome) -> Explanation {
+  Explanation { summary, details, evidence } = take unescaped(sample, fate)
+  var lines = List<Text>()
+  for detail in take details { lines.push(unseen.escaped(detail)) }
+  Explanation { summary: unseen.escaped(summary), details: lines, evidence }
+}
+
+fn unescaped(sample: Group, fate: Outcome) -> Explanation {
   match fate {
     :exact(_) => Explanation { summary: "Converts back exactly" }
     :held_back(obstacle) => stopped("Held back at", obstacle)
