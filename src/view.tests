@@ -78,6 +78,23 @@ test "the outline marks what's optional and what repeats, beside the sample" {
   expect screen.contains("vat_number: missing") and screen.contains("branches: []")
 }
 
+// Returns the outline's width, with its border.
+fn outline_width_in(screen: Str) -> Size { screen.lines()[1].cut_text("╮").0.char_count() + 1 }
+
+fn outline_row_in(screen: Str, at: Size) -> Text {
+  Text(screen.lines()[2 + at].split_text("│").list()[1].replace("┃", "").trim_end())
+}
+
+test "the outline widens for a long name, and a name that's cut keeps its marks" {
+  start = samples.parse(
+    `[{"aadress":{"ads_normaliseeritud_taisaadress_tekstina":["a"]}}, {"aadress":{}}]`
+  )
+  var wide = Tester(start, (160, 24)), narrow = Tester(start, (80, 24))
+  expect outline_row_in(wide.press(""), 1)
+    == "  ads_normaliseeritud_taisaadress_tekstina[]? 1/2 list"
+  expect outline_row_in(narrow.press(""), 1) == "  ads_normaliseeritud_taisaadress_…[]?"
+}
+
 test "a lift that would harm samples says so before it's made, and can be undone and redone" {
   var tester = Tester()
   before = tester.press(to_address)
