@@ -17,8 +17,6 @@
 - **Should moves be kept without `w`?** Here a signal or a closed terminal loses the unwritten ones.
 - **Should the analyst be able to overrule a folder's mapping from the screen?** Here, if another
   run has changed it, the file has to be moved away or another folder chosen.
-- **How long are the names?** The outline is 40 columns wide on any screen. A long name pushes out
-  its counts, and one of about 35 characters, with its indent, loses its `?` and `[]`.
 - **How wide are the messages?** Selecting a field tries a move into each group beside it, on every
   sample. That takes 2 seconds among 100 groups on 200 samples, and 12 seconds if 5,000 samples each
   use an id of their own as a group's name. Trying those moves only at → would be quick, but the
@@ -45,6 +43,8 @@
 - A samples file is refused if it repeats a name in an object, has half a surrogate pair, or nests
   more than 100 levels deep (the JSON reader's limit).
 - A field that's a list in any sample repeats, and one that's an object in any sample is a group.
+- The outline is 40 columns wide, and widens to fit its rows, up to half of the screen. A row that
+  still doesn't fit loses its counts first, and then the end of its name, but keeps its `[]` and `?`.
 - An item that lacks a field disagrees with an item that has it, even as `null` or `""`.
 - A list item that isn't an object, such as a `null`, is left as it is and has no say in a lift.
 - A conflicting value is labeled with its item's place in the list, such as `[3]`, or `[1][2]` in a

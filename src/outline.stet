@@ -71,6 +71,14 @@ fn kind_of(value: Value) -> Str {
 
 pub fn Row.is_optional(self) -> Bool { @present < @places }
 
+// Returns the name, indented by its depth.
+pub fn Row.indented_name(self) -> Text { "  ".repeat(@within.size) + layout.spelled(@name) }
+
+// Returns what follows the name, such as []?.
+pub fn Row.marks(self) -> Text {
+  @label.trim_prefix(layout.spelled(@name)) + if @is_optional() { "?" } else { "" }
+}
+
 // Returns the names that lead to the field, ending with its own.
 pub fn Row.names(self) -> List<Text> { @within + [@name] }
 

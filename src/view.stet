@@ -11,7 +11,10 @@ import ./route { survives }
 import ./sample_view
 import ./styles
 
-const outline_columns = 40
+// The outline widens to fit its rows, with this margin for its border and a scroll bar.
+const min_outline_columns = 40
+const outline_margin = 3
+
 const offers_rows = 8  // One for each kind of move, and the border.
 const help: Str = embed "help.txt"
 
@@ -37,14 +40,14 @@ pub fn show(edit app: App, folder: Path) {
   })
 
   header(app)
-  ui.row(height: :fill, () => {
-    ui.column(width: :fixed(outline_columns), () => {
+  ui.with_size((columns, _) => ui.row(height: :fill, () => {
+    ui.column(width: :fixed(outline_width(app.rows, columns)), () => {
       outline_panel(edit app)
       offers_panel(app)
     })
 
     sample_view.show(app)
-  })
+  }))
 
   footer(app)
 
@@ -135,18 +138,35 @@ fn footer(app: App) {
   ui.text(app.notice, style: Style { bold: true })
 }
 
+fn outline_width(rows: [Row], screen_columns: Size) -> Size {
+  most = screen_columns / 2
+  if most <= min_outline_columns { return min_outline_columns }
+  widest = rows.map(row => tui.display_width("{title_of(row)} {row.summary()}")).max() else 0
+  (widest + outline_margin).clamp(min_outline_columns, most)
+}
+
 fn outline_panel(edit app: App) {
   ui.panel("Layout", height: :fill, () => {
-    row = ui.list("outline", app.rows.size, app.selected_row, at => outline_row(app.rows[at]))
+    row = ui.list("outline", app.rows.size, app.selected_row, at => {
+      ui.with_size(height: :fixed(1), (columns, _) => outline_row(app.rows[at], columns))
+    })
+
     app.select_row(row)
   })
 }
 
-fn outline_row(row: Row) {
-  mark = if row.is_optional() { "?" } else { "" }
-  title = "{"  ".repeat(row.within.size)}{row.label}{mark}".pad_end(18)
+fn title_of(row: Row) -> Text { (row.indented_name() + row.marks()).pad_end(18) }
+
+// A row that's too wide loses its summary first, and then the end of its name, but not its marks.
+fn outline_row(row: Row, columns: Size) {
+  name = row.indented_name()
+  marks = row.marks()
+  room = max(columns - marks.size, 0)
+
+  // If the name only just fits, the summary's ellipsis would take the place of the last mark.
+  if tui.display_width(name) >= room { return ui.label(tui.truncate(name, room) + marks) }
   ui.styled_text(
-    [Run { text: title }, Run { text: " {row.summary()}", style: styles.muted }],
+    [Run { text: title_of(row) }, Run { text: " {row.summary()}", style: styles.muted }],
     wraps: false,
   )
 }

@@ -93,7 +93,7 @@ test "the outline widens for a long name, and a name that's cut keeps its marks"
   var wide = Tester(start, (160, 24)), narrow = Tester(start, (80, 24))
   expect outline_row_in(wide.press(""), 1)
     == "  ads_normaliseeritud_taisaadress_tekstina[]? 1/2 list"
-  expect outline_row_in(narrow.press(""), 1) == "  ads_normaliseeritud_taisaadress_…[]?"
+  expect outline_row_in(narrow.press(""), 1) == "  ads_normaliseeritud_taisaadress…[]?"
 }
 
 test "on any screen, a row is whole if half of it has room, and always has its marks" (
@@ -127,7 +127,7 @@ test "on any screen, a row is whole if half of it has room, and always has its m
     title = "  ".repeat(depth) + layout.spelled(name).replace("\u{85}", "?") + marks
     whole = "{title.pad_end(18)} {tester.app.rows[at].summary()}"
     shown_row = outline_row_in(screen, at)
-    room = width - if scrolls { 3 } else { 2 }
+    room = width - 3  // A list keeps a column for its scroll bar, even if it has none.
     expect 40 <= width <= columns / 2
     if tui.display_width(whole) <= room {
       expect shown_row == whole
@@ -450,7 +450,8 @@ test "any account is whole or says that there's more, shows its conflict, and ca
   before = copy tester.app.draft
   account = explain.outcome(before.samples[0], before.outcomes[0])
   lines = [account.summary] + account.details
-  if lines.sum(line => tui.wrap([Run { text: line }], columns - outline_columns - 2).size) <= 10 {
+  if lines.sum(line => tui.wrap([Run { text: line }], columns - outline_width_in(screen) - 2).size)
+      <= 10 {
     expect account_in(screen) == unspaced(lines.join(""))
   } else {
     expect account_rows(screen).has(offer_of_more)
