@@ -4,23 +4,6 @@
 - **Should a mapping be refused if new samples have a text or a number in place of its group or
   list?** Here it carries on, and the verdict shows any harm. The field keeps the mapping's shape in
   the outline, where it can be moved, so a refusal could shut out a mapping on its own samples.
-- **What does "exactly" cover?** Here: the same fields, the same list items in the same order, the
-  same characters in each text, and each number as it was written (`1.0` isn't `1`). The order of
-  the fields in a group belongs to the layout and not to a sample, and spacing and escapes
-  (`\u00f5` for `õ`) aren't content, so those aren't compared.
-- **Which message format?** The spec names none. Messages are JSON, and the outline is worked out
-  from the samples, so "optional" means that some sample lacks the field.
-- **May a move that loses information be made?** Yes, since the spec asks to reveal such moves and
-  not to forbid them. The screen and the written mapping name every sample that it harms.
-- **Should an item that isn't an object stop a lift?** Here it doesn't. Lifting `city` out of
-  `[{"city":"Tartu"}, "Võru", null]` gives Tartu, and is lossless, as the other items stay put.
-- **Should moves be kept without `w`?** Here a signal or a closed terminal loses the unwritten ones.
-- **Should the analyst be able to overrule a folder's mapping from the screen?** Here, if another
-  run has changed it, the file has to be moved away or another folder chosen.
-- **How wide are the messages?** Selecting a field tries a move into each group beside it, on every
-  sample. That takes 2 seconds among 100 groups on 200 samples, and 12 seconds if 5,000 samples each
-  use an id of their own as a group's name. Trying those moves only at → would be quick, but the
-  outline could no longer say "1 of 2 safe".
 
 ## Rules that must always hold
 1. A change is called lossless only if converting back reproduces every sample exactly. Converting
@@ -40,6 +23,11 @@
     whatever other fields a mapping brings to the outline.
 
 ## Other rules that a user would notice
+- "Exactly" means the same fields, the same list items in the same order, the same characters in each
+  text, and each number as it was written (`1.0` isn't `1`). The order of a group's fields, spacing
+  and escapes (`\u00f5` for `õ`) aren't compared.
+- A field is optional if some sample lacks it.
+- A move that loses information may be made. The screen and the mapping name each sample it harms.
 - A samples file is refused if it repeats a name in an object, has half a surrogate pair, or nests
   more than 100 levels deep (the JSON reader's limit).
 - A field that's a list in any sample repeats, and one that's an object in any sample is a group.
@@ -47,6 +35,7 @@
   still doesn't fit loses its counts first, and then the end of its name, but keeps its `[]` and `?`.
 - An item that lacks a field disagrees with an item that has it, even as `null` or `""`.
 - A list item that isn't an object, such as a `null`, is left as it is and has no say in a lift.
+  Lifting `city` out of `[{"city":"Tartu"}, "Võru", null]` gives Tartu, and is lossless.
 - A conflicting value is labeled with its item's place in the list, such as `[3]`, or `[1][2]` in a
   list of lists.
 - An account gives the places where a move stops a sample in the sample's order, on the way there or
@@ -63,6 +52,8 @@
   keeps the first missing value too. Others follow in order, for as long as they fit whole.
 - A forecast judges one move on the samples as they are now. Once something has been lost, a
   harmless move is marked "no new harm" and never "lossless".
+- Selecting a field tries a move into each group beside it, on every sample. That takes 2 seconds
+  among 100 groups on 200 samples, and 12 seconds if 5,000 samples each name a group by an id.
 - A lift out of a group that doesn't repeat is always on demand. A move into one is on demand only if
   some sample has the field and lacks the group. No move creates an item of a list.
 - A moved field whose name is taken gets another, such as `branches_address` or `address_2`.
@@ -76,6 +67,7 @@
   status 130 and writes nothing.
 - The program doesn't start if the samples are one of the files that it would write, or if the
   folder's mapping can't be read or doesn't fit the samples. A mapping with no moves is ignored.
+- A folder's mapping can't be overruled from the screen. Move the file away, or choose another folder.
 - When the program carries on, the samples' fields keep the samples' order, and one that only the
   mapping has goes before the one that followed it in the original layout. A mapping with no
   `original_fields` doesn't have that order, so the new layout's stands in for it.
