@@ -51,6 +51,8 @@ fn apply_to_groups(edit value: Value, within: [Text], change: Change) -> List<Pr
       for index, edit item in items {
         invariant problems.size == was[..index].sum(done => count_stops(done, within, change))
         invariant problems.is_empty() == every i in 0..index { can_move(was[i], within, change) }
+
+        // An item that's stopped is left partly converted, and the others are still tried.
         invariant if problems.is_empty() {
           every i in 0..index { is_moved(was[i], items[i], within, change) }
         }
