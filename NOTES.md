@@ -1,9 +1,7 @@
 # Notes
 
 ## Open questions about the spec
-- **Should a mapping be refused if new samples have a text or a number in place of its group or
-  list?** Here it carries on, and the verdict shows any harm. The field keeps the mapping's shape in
-  the outline, where it can be moved, so a refusal could shut out a mapping on its own samples.
+None.
 
 ## Rules that must always hold
 1. A change is called lossless only if converting back reproduces every sample exactly. Converting
@@ -21,6 +19,8 @@
 11. Carrying on from a mapping never drops one of its moves or fields.
 12. For the same samples and moves, the verdict, the marks and the written samples are the same,
     whatever other fields a mapping brings to the outline.
+13. Neither bundling nor flattening drops or duplicates an item of the flat list, and each item stays
+    with its own values. Two items share a bundle just when their values are exactly the same.
 
 ## Other rules that a user would notice
 - "Exactly" means the same fields, the same list items in the same order, the same characters in each
@@ -57,6 +57,20 @@
 - A lift out of a group that doesn't repeat is always on demand. A move into one is on demand only if
   some sample has the field and lacks the group. No move creates an item of a list.
 - A moved field whose name is taken gets another, such as `branches_address` or `address_2`.
+- Bundles come in the order of their first items, and keep their items in order. Items that lack the
+  field share a bundle that lacks it too. A field that's named as its list is renamed, as in `b_b`.
+- The list of bundles can't take a blank name, the old list's name or that of a field beside it.
+- A flattened item has its outer item's fields first. A copied field keeps its name unless the inner
+  items have that name. The flat list may have the name of the outer list that it replaces.
+- The list that a bundle or a flatten replaces may be missing, `null` or `[]`, and the new one is then
+  the same. Any other value, or an item that isn't an object, holds the sample back. That includes a
+  list in a list, so the new lists are never lists of lists.
+- A flatten also holds a sample back for each outer item whose inner list is missing, `null` or `[]`,
+  and for each outer field that it doesn't copy, which only later samples can bring. The mapping for
+  people marks such a field `(nowhere to go)`, and the outer list `(flattened)`.
+- A list that comes back with just the same items in another order is one difference, which gives
+  their old places. Equal items take their places lowest first.
+- The forecast panel grows if a field has more than six kinds of move, so that all are in view.
 - Making a field a single value leaves a value that isn't a list as it is, which counts as a loss.
 - Several `K` and `J` presses in a row on one field are one move, and one undo. Any other key ends
   that move.
@@ -71,6 +85,8 @@
 - When the program carries on, the samples' fields keep the samples' order, and one that only the
   mapping has goes before the one that followed it in the original layout. A mapping with no
   `original_fields` doesn't have that order, so the new layout's stands in for it.
+- A mapping carries on if new samples have a text or a number in place of its group or list. The
+  verdict shows any harm.
 - A field takes the wider of its shapes in the mapping and in the samples. But a group that had no
   fields is known to be a group only if a move goes into it, or a sample has it as one.
 - A write that's cut short may leave files missing, but never files from two mappings. So once a
