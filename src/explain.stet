@@ -1,4 +1,5 @@
 // Says in words what happened to a sample.
+import ./canonical { Form }
 import ./layout { join_path, spelled }
 import ./problem { shown }
 import ./round_trip { Obstacle, Outcome }
@@ -75,10 +76,33 @@ fn compare(edit differences: List<Text>, path: Str, before: Value?, after: Value
   if before is some(:group(was)) and after is some(:group(now)) {
     compare_groups(edit differences, path, was, now)
   } else if before is some(:list(was)) and after is some(:list(now)) and was.size == now.size {
+    if old_places(was, now) is some(places) {
+      listed = places.map(at => "{at + 1}").join(", ")
+      return differences.push("{path} comes back in another order: {listed}")
+    }
+
     for index, item in was {
       compare(edit differences, "{path}[{index + 1}]", item, now[index])
     }
   } else if before != after {
     differences.push("{path} was {shown(before)}, and comes back {shown(after)}")
   }
+}
+
+// Returns where each of `now` was, if two lists of one size have the same items in different
+// orders. Equal items take their places lowest first.
+fn old_places(was: [Value], now: [Value]) -> List<Size>? {
+  // This runs for each frame, and most lists can be ruled out by their first item that differs.
+  var first: Size = 0
+  while first < was.size and was[first] == now[first] { first += 1 }
+  if not was[first..].has(try now.get(first)) { return none }
+
+  var unused = Map<Form, List<Size>>(), places = List<Size>()
+  for at, item in reverse was { unused.get_or_insert(canonical.form(item), []).push(at) }
+  for item in now {
+    edit equals = unused.get(canonical.form(item)) else return none
+    places.push(try equals.pop())
+  }
+
+  places
 }

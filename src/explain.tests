@@ -1,4 +1,5 @@
 import json
+import random
 import unicode
 import ./helpers { collect_x, deal_x, delete, lift_x, message, single_x, sink_x }
 import ./moves { Move }
@@ -65,5 +66,43 @@ test "every other letter, digit, symbol and mark of punctuation stays as it is" 
   for chunk in chars_of(["L", "N", "P", "S"]).filter(char => not unseen.has(char)).chunks(1000) {
     text = ". " + chunk.map(char => "{char}").join("")
     for account in accounts_with(text) { expect account.contains(json.quote(text)) }
+  }
+}
+
+fn differences(before: Str, after: Str) -> List<Text> {
+  outcome(message(before), :lossy(Map(), :arrived(message(after)))).details
+}
+
+test "a list that comes back in another order is one difference, at any depth" {
+  expect differences(`{"b":[1,2,3,4]}`, `{"b":[1,4,2,3]}`)
+    == ["b comes back in another order: 1, 4, 2, 3"]
+  expect differences(
+    `{"a":[{},{"b":[{"x":1,"y":2},null],"c":1}]}`,
+    `{"a":[{},{"b":[null,{"y":2,"x":1}]}]}`,
+  ) == ["a[2].b comes back in another order: 2, 1", "a[2].c was 1, and comes back missing"]
+}
+
+test "equal items take their places lowest first" {
+  expect differences(`{"b":["A","B","A","B"]}`, `{"b":["B","A","A","B"]}`)
+    == ["b comes back in another order: 2, 1, 3, 4"]
+}
+
+test "a list is in another order only if it has each item just as often as before" (seed: u64) {
+  var rng = random.new(seed)
+  size = rng.below(5)
+  was = List.filled_by(size, _ => ["1", "1.0", `"1"`][rng.below(3)])
+  now = List.filled_by(size, _ => ["1", "1.0", `"1"`][rng.below(3)])
+  found = differences("\{\"b\":[{was.join(",")}]}", "\{\"b\":[{now.join(",")}]}")
+  if was != now and was.sorted() == now.sorted() {
+    expect found is [only] and only.starts_with("b comes back in another order: ")
+  } else {
+    var changed = List<Text>()
+    for at, item in was {
+      if item != now[at] {
+        changed.push("b[{at + 1}] was {item}, and comes back {now[at]}")
+      }
+    }
+
+    expect found == changed
   }
 }

@@ -1,3 +1,4 @@
+import ./canonical
 import ./helpers { message }
 
 // Many of these have the same size, or differ only deep inside.
@@ -39,4 +40,16 @@ test "the order of the fields doesn't count, at any depth" {
 // The accounts of what differs use `==`.
 test "is_same agrees with ==" (a: Value, b: Value) {
   expect is_same(a, b) == (a == b) and is_same(a, a)
+}
+
+fn form_of(json: Str) -> canonical.Form { canonical.form(:group(message(json))) }
+
+test "two values have one canonical form just when they're the same" {
+  for first in unlike {
+    for second in unlike {
+      expect (form_of(first) == form_of(second)) == (first == second)
+    }
+  }
+
+  expect form_of(`{"a":[{"b":1,"c":2}],"d":3}`) == form_of(`{"d":3,"a":[{"c":2,"b":1}]}`)
 }
