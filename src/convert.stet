@@ -1,4 +1,5 @@
 // Carries one sample through one move. Converting back is the same code, given the inverse move.
+import ./bundles
 import ./layout { spelled }
 import ./moves { Change, Move, Transfer }
 import ./problem { Problem, seen_from_outside }
@@ -6,7 +7,7 @@ import ./rules { are_missing, can_move, column, count_stops, is_moved, keeps_ite
 import ./sameness { is_same, is_same_field, same_field, same_value }
 import ./value { Group, Value }
 
-// Returns a problem for each group in which the move can't be made, in the sample's order. If there
+// Returns a problem for each place where the move can't be made, in the sample's order. If there
 // are any, the sample is only partly converted, so pass a copy.
 pub fn apply(edit sample: Group, move: Move) -> List<Problem> {
   claim result.is_empty() == can_move(:group(old sample), move.within, move.change)
@@ -23,11 +24,7 @@ fn apply_within(edit fields: Group, within: [Text], change: Change) -> List<Prob
   claim result.size == count_stops(:group(old fields), within, change)
   claim if result.is_empty() { is_moved(:group(old fields), :group(fields), within, change) }
 
-  [name, ..] = within else {
-    apply_here(edit fields, change) catch problem { return [problem] }
-    return []
-  }
-
+  [name, ..] = within else return apply_here(edit fields, change)
   edit value = fields.get(name) else return []
   problems = apply_to_groups(edit value, within[1..], change)
   if not problems.is_empty() { return seen_from_outside(problems, spelled(name)) }
@@ -67,11 +64,14 @@ fn apply_to_groups(edit value: Value, within: [Text], change: Change) -> List<Pr
   }
 }
 
-fn apply_here(edit fields: Group, change: Change) {
-  claim succeeds == rules.can_change(old fields, change)
-  claim if succeeds { rules.is_changed(old fields, fields, change) }
+fn apply_here(edit fields: Group, change: Change) -> List<Problem> {
+  claim result.is_empty() == rules.can_change(old fields, change)
+  claim result.size == count_stops(:group(old fields), [], change)
+  claim if result.is_empty() { rules.is_changed(old fields, fields, change) }
 
   match change {
+    :bundle(bundling) => return bundles.bundle(edit fields, bundling)
+    :flatten(bundling) => return bundles.flatten(edit fields, bundling)
     :lift(transfer) => lift(edit fields, transfer)
     :sink(transfer) => sink(edit fields, transfer)
     :collect(transfer) => collect(edit fields, transfer)
@@ -82,7 +82,11 @@ fn apply_here(edit fields: Group, change: Change) {
     :nest(nesting) => sink(edit fields, nesting.transfer())
     :rename(renaming) => rename(edit fields, renaming.from, renaming.to)
     :reorder(_) => {}  // The order of the fields is the layout's.
+  } catch problem {
+    return [problem]
   }
+
+  []
 }
 
 fn lift(edit fields: Group, transfer: Transfer) {

@@ -1,4 +1,4 @@
-import ./helpers { lift_x, nest_x, rename_x, single_x, sink_x }
+import ./helpers { bundle_by, flatten_with, lift_x, nest_x, rename_x, single_x, sink_x }
 import ./outline
 import ./samples
 
@@ -46,4 +46,23 @@ test "a move can't merge two fields of different samples, or make single what is
   }
 
   expect draft_of(`{"x":1}`, [single_x()]) fails rearrange.Misfit { reason: "x isn't a list" }
+}
+
+test "a bundled or a flattened list takes the old list's place, with the shared fields first" {
+  expect draft_of(`{"a":1,"b":[{"n":1,"k":{"x":2}}],"z":3}`, [bundle_by(["k"])]).paths()
+    == ["a", "c[]", "c[].k", "c[].k.x", "c[].b[]", "c[].b[].n", "z"]
+  expect draft_of(`{"a":1,"c":[{"j":1,"b":[{"n":1}],"k":[2]}],"z":3}`, [flatten_with(["k", "j"])])
+      .paths()
+    == ["a", "b[]", "b[].j", "b[].k[]", "b[].n", "z"]
+}
+
+test "neither a bundle nor a flatten can merge two fields of different samples" {
+  (source, move, name) = each(
+    (`[{"b":[{"k":1}]}, {"c":1}]`, bundle_by(["k"]), "c"),
+    (`[{"c":[{"k":1,"b":[{}]}]}, {"b":1}]`, flatten_with(["k"]), "b"),
+    (`[{"c":[{"k":1,"b":[{}]}]}, {"c":[{"b":[{"k":1}]}]}]`, flatten_with(["k"]), "k"),
+  )
+  expect draft_of(source, [move]) fails rearrange.Misfit {
+    reason: "there's already a field called {name}",
+  }
 }

@@ -1,7 +1,9 @@
 import json
 import random
 import unicode
-import ./helpers { collect_x, deal_x, delete, lift_x, message, single_x, sink_x }
+import ./helpers {
+  bundle_by, collect_x, deal_x, delete, flatten_with, lift_x, message, single_x, sink_x,
+}
 import ./moves { Move }
 import ./round_trip { judge }
 
@@ -39,6 +41,9 @@ fn accounts_with(text: Str) -> List<Text> {
     (`{"x":T}`, delete("x")),
     (`{T:1}`, delete(text)),
     (`{T:[{"x":1},{"x":1}]}`, Move { ..sink_x(), within: [text] }),
+    (`{"b":T}`, bundle_by(["k"])),
+    (`{"b":[T]}`, bundle_by(["k"])),
+    (`{"c":[{T:1,"b":[{}]}]}`, flatten_with([])),
   ].map(((template, move)) => {
     sample = message(template.replace("T", quoted))
     outcome(sample, judge(sample, [move])).lines().join(" ")

@@ -1,5 +1,5 @@
 // What several modules' tests share.
-import ./moves { Move, Nesting, Renaming, Target, Transfer }
+import ./moves { Bundling, Move, Nesting, Renaming, SharedField, Target, Transfer }
 import ./samples
 import ./value { Group }
 
@@ -37,3 +37,13 @@ pub fn rename_x() -> Move {
 }
 
 pub fn delete(field: Text) -> Move { Move { within: [], change: :delete(Target { field }) } }
+
+// The list b, on its own or inside the list c, whose items have these fields.
+pub fn b_and_c(names: [Str]) -> Bundling {
+  fields = names.map(name => SharedField { flat: name, outer: name })
+  Bundling { flat: "b", outer: "c", inner: "b", fields }
+}
+
+pub fn bundle_by(names: [Str]) -> Move { Move { within: [], change: :bundle(b_and_c(names)) } }
+
+pub fn flatten_with(names: [Str]) -> Move { Move { within: [], change: :flatten(b_and_c(names)) } }

@@ -17,6 +17,8 @@ pub type Change =
   | nest(Nesting)  // Into a new group.
   | rename(Renaming)
   | reorder(Ordering)
+  | bundle(Bundling)   // A list becomes a list of bundles, one for each different value.
+  | flatten(Bundling)  // The lists inside a list become one.
 
 pub Change is Json { tag = :member("type") }
 
@@ -34,6 +36,18 @@ pub data Transfer {
   // it takes the last field.
   is_on_demand: Bool = false,
 }
+
+// The same items in two shapes: as the one list `flat`, or in an `inner` list in each item of the
+// list `outer`. An outer item has the `fields` once, for all of its inner items.
+pub data Bundling { flat: Text, outer: Text, inner: Text, fields: List<SharedField> }
+  where every at, field in fields {
+    field.outer != inner and every earlier in 0..at {
+      fields[earlier].flat != field.flat and fields[earlier].outer != field.outer
+    }
+  }, "two of its fields have the same name"
+
+// What a field is called in an item of the flat list, and in an item of the outer one.
+pub data SharedField { flat: Text, outer: Text }
 
 // The new group is there only in the samples that have the field.
 pub fn Nesting.transfer(self) -> Transfer {
@@ -54,6 +68,8 @@ pub fn Move.inverse(self) -> Move? {
     :make_single(target) => :repeat(target)
     :nest(nesting) => :lift(nesting.transfer())
     :rename(renaming) => :rename(Renaming { from: renaming.to, to: renaming.from })
+    :bundle(bundling) => :flatten(bundling)
+    :flatten(bundling) => :bundle(bundling)
     :delete(_) | :reorder(_) => return none
   }
 
@@ -61,7 +77,13 @@ pub fn Move.inverse(self) -> Move? {
 }
 
 // Returns the names that lead to the field before it's moved.
-pub fn Move.source(self) -> List<Text> { @inverse()?.destination() else @destination() }
+pub fn Move.source(self) -> List<Text> {
+  match @change {
+    :bundle(b) => @within + [b.flat] + b.fields.first_items(1).map(field => field.flat)
+    :flatten(b) => @within + [b.outer, b.inner]
+    else => @inverse()?.destination() else @destination()
+  }
+}
 
 // Returns the names that lead to the field once it has been moved.
 pub fn Move.destination(self) -> List<Text> {
@@ -72,6 +94,8 @@ pub fn Move.destination(self) -> List<Text> {
     :nest(nesting) => @within + [nesting.group, nesting.field]
     :rename(renaming) => @within + [renaming.to]
     :reorder(ordering) => @within + [ordering.field]
+    :bundle(b) => @within + [b.outer] + b.fields.first_items(1).map(field => field.outer)
+    :flatten(b) => @within + [b.flat]
   }
 }
 
@@ -90,6 +114,15 @@ pub fn Move.describe(self) -> Text {
     :rename(renaming) => "Rename {@path(renaming.from)} to {spelled(renaming.to)}"
     :reorder(Ordering { field, before: some(next) }) => "Put {@path(field)} before {spelled(next)}"
     :reorder(Ordering { field, before: none }) => "Put {@path(field)} last"
+    :bundle(b) => {
+      names = b.fields.map(field => spelled(field.flat) + new_name(field.flat, field.outer))
+      "Bundle {@path(b.flat)} by {names.join(", ")}, in a new list, {spelled(b.outer)}"
+    }
+    :flatten(b) => {
+      names = b.fields.map(field => spelled(field.outer) + new_name(field.outer, field.flat))
+      copying = if names.is_empty() { "" } else { ", copying {names.join(", ")}" }
+      "Flatten {spelled(b.inner)} out of {@path(b.outer)}{new_name(b.inner, b.flat)}{copying}"
+    }
   }
 }
 

@@ -3,7 +3,7 @@ import ./blanks { tells_blanks_apart }
 import ./layout { join_path, spelled }
 import ./value { Value }
 
-// `place` is the path in the sample to the group where it happened, such as branches[2].
+// `place` is the path in the sample to the group or item where it happened, such as branches[2].
 pub data Problem { cause: Cause, place: Text = "" }
 
 // `places` says where in the group's list each of the `values` is, such as [2] or [1][3].
@@ -19,6 +19,11 @@ pub type Cause =
   // A list that has to become one value is empty, or its items differ.
   | not_one_value(field: Text, values: List<Value?>)
   | name_taken(Text)
+  | not_a_list(field: Text, found: Value)
+  | not_an_object(item: Value)
+  // An outer item can't be flattened without inner items, or with a field that isn't to be copied.
+  | no_items(field: Text, found: Value?)
+  | not_copied(field: Text)
 
 // Returns the same problems as they're seen from one level further out.
 pub fn seen_from_outside(take problems: List<Problem>, step: Str) -> List<Problem> {
@@ -44,6 +49,10 @@ pub fn Problem.summary(self) -> Text {
     :not_one_value(field, []) => "{@path(field)} is an empty list, which has no value to keep"
     :not_one_value(field, _) => "the items of {@path(field)} differ"
     :name_taken(name) => "there's already a field called {@path(name)}"
+    :not_a_list(field, found) => "{@path(field)} isn't a list, but {shown(found)}"
+    :not_an_object(item) => "{@place} is {shown(item)}, which isn't an object"
+    :no_items(field, found) => "{@place} has nowhere to go, as {@path(field)} is {shown(found)}"
+    :not_copied(field) => "{@path(field)} has nowhere to go, as the move doesn't copy it"
   }
 }
 

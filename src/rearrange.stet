@@ -1,6 +1,6 @@
 // Makes a move in the layout, as convert.stet makes it in a sample.
 import ./layout { Field, spelled }
-import ./moves { Change, Move, Transfer }
+import ./moves { Bundling, Change, Move, Transfer }
 
 // Why a move doesn't fit a layout.
 pub data Misfit { reason: Text }
@@ -20,6 +20,8 @@ fn apply_here(edit fields: List<Field>, change: Change) {
   match change {
     :lift(transfer) => lift(edit fields, transfer)
     :sink(transfer) => sink(edit fields, transfer)
+    :bundle(bundling) => bundle(edit fields, bundling)
+    :flatten(bundling) => flatten(edit fields, bundling)
     :collect(transfer) => {
       lift(edit fields, transfer)
       repeat(edit fields, transfer.outer)
@@ -69,6 +71,44 @@ fn sink(edit fields: List<Field>, transfer: Transfer) {
   inside.insert(if field_at <= group_at { 0 } else { inside.size }, Field {
     ..field,
     name: transfer.inner,
+  })
+}
+
+// A sample with a list of lists is held back, so a bundle or a flatten makes only plain lists.
+fn bundle(edit fields: List<Field>, bundling: Bundling) {
+  at = find_group(fields, bundling.flat)
+  var list = fields.remove(at), inside = List<Field>()
+  check_free(fields, bundling.outer)
+  for names in bundling.fields {
+    field = list.fields.remove(find(list.fields, names.flat))
+    inside.push(Field { ..field, name: names.outer })
+  }
+
+  inside.push(Field { ..list, name: bundling.inner, list_depth: 1 })
+  fields.insert(at, Field { name: bundling.outer, list_depth: 1, is_group: true, fields: inside })
+}
+
+// An outer field that isn't copied leaves the layout, since each sample that has it is held back.
+fn flatten(edit fields: List<Field>, bundling: Bundling) {
+  at = find_group(fields, bundling.outer)
+  outer = fields.remove(at)
+  check_free(fields, bundling.flat)
+  inner = outer.fields[find_group(outer.fields, bundling.inner)]
+  for names in bundling.fields {
+    _ = find(outer.fields, names.outer)
+    check_free(inner.fields, names.flat)
+  }
+
+  copies = outer.fields.filter_map(field => {
+    names = try bundling.fields.first_where(shared => shared.outer == field.name)
+    some(Field { ..field, name: names.flat })
+  })
+
+  fields.insert(at, Field {
+    ..inner,
+    name: bundling.flat,
+    list_depth: 1,
+    fields: copies + inner.fields,
   })
 }
 

@@ -1,6 +1,7 @@
 // What each move does to a sample, for claims. Each has two rules: one says when it goes through,
 // and the other says all that's true of the sample afterward. convert.stet is proved to follow
 // them.
+import ./bundle_rules
 import ./moves { Change, Transfer }
 import ./sameness { same_field, same_value }
 import ./value { Group, Value }
@@ -19,10 +20,14 @@ pub spec fn can_move(value: Value, within: [Text], change: Change) -> Bool {
   }
 }
 
-// Returns how many of those groups it doesn't go through in.
+// Returns how many places stop it, in all of those groups.
 pub spec fn count_stops(value: Value, within: [Text], change: Change) -> Int {
   match value {
-    :group(fields) if within.size == 0 => if can_change(fields, change) { 0 } else { 1 }
+    :group(fields) if within.size == 0 => match change {
+      :bundle(bundling) => bundle_rules.count_bundle_stops(fields, bundling)
+      :flatten(bundling) => bundle_rules.count_flatten_stops(fields, bundling)
+      else => if can_change(fields, change) { 0 } else { 1 }
+    }
     :group(fields) => if fields.get(within[0]) is some(inner) {
       count_stops(inner, within[1..], change)
     } else {
@@ -60,6 +65,8 @@ pub spec fn can_change(fields: Group, change: Change) -> Bool {
     :make_single(target) => can_make_single(fields, target.field)
     :nest(nesting) => can_sink(fields, nesting.transfer())
     :rename(renaming) => not fields.has(renaming.to)
+    :bundle(bundling) => bundle_rules.can_bundle(fields, bundling)
+    :flatten(bundling) => bundle_rules.can_flatten(fields, bundling)
     :repeat(_) | :delete(_) | :reorder(_) => true
   }
 }
@@ -76,6 +83,8 @@ pub spec fn is_changed(before: Group, after: Group, change: Change) -> Bool {
     :nest(nesting) => is_sunk(before, after, nesting.transfer())
     :rename(renaming) => is_renamed(before, after, renaming.from, renaming.to)
     :reorder(_) => keeps_others(before, after, [])
+    :bundle(bundling) => bundle_rules.is_bundled(before, after, bundling)
+    :flatten(bundling) => bundle_rules.is_flattened(before, after, bundling)
   }
 }
 
