@@ -16,7 +16,7 @@ pub type Mode =
   | reading(title: Text, lines: Frozen<List<Text>>)
   | confirming_quit
 
-pub type Naming = field | new_group
+pub type Naming = field | new_group | bundles
 
 pub type App {
   pub readonly draft: Frozen<Draft>,  // It's shared, because each event copies the App.
@@ -71,10 +71,12 @@ pub fn App.offers_of(self, kind: Kind) -> List<Offer> {
   @offers.filter(offer => offer.kind == kind)
 }
 
-// Makes the selected field's move of this kind, or asks which if there are several.
+// Makes the selected field's move of this kind, or asks which if there are several. A bundle needs
+// a name first.
 pub fn App.request(edit self, kind: Kind) {
   match @offers_of(kind) {
     [] => @notice = kind.when_impossible
+    [_] if kind is :bundle => @ask_name(:bundles)
     [only] => @accept(only)
     else => (@mode, @choice) = (:choosing(kind), 0)
   }
@@ -99,16 +101,20 @@ pub fn App.ask_name(edit self, naming: Naming) {
 pub fn App.accept_name(edit self, naming: Naming) {
   row = @row() else panic("a name is asked for only when a field is selected")
   name = Text(@typed_name.trim())
+
+  // The list of bundles goes beside the field's list, and not in it.
+  within = if naming is :bundles { row.within[..row.within.size - 1] } else { row.within[..] }
   if naming is :field and @typed_name == row.name {
     @mode = :outline
   } else if name.is_empty() {
     @notice = "The name can't be blank."
-  } else if layout.position(layout.fields_within(@draft.fields, row.within), name) is not none {
+  } else if layout.position(layout.fields_within(@draft.fields, within), name) is not none {
     @notice = "There's already a field called {layout.spelled(name)}."
   } else {
     change: Change = match naming {
       :field => :rename(Renaming { from: row.name, to: name })
       :new_group => :nest(Nesting { field: row.name, group: name })
+      :bundles => return @accept(@offers_of(:bundle)[0].with_list_name(name))
     }
 
     @make(Move { within: row.within, change })

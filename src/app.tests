@@ -7,6 +7,7 @@ import ./drawn { MoveCount, after_any_moves }
 import ./helpers
 import ./layout { Field }
 import ./output
+import ./rearrange
 import ./round_trip
 import ./samples
 import ./value { Group, Value }
@@ -29,16 +30,49 @@ fn facts_of(sample: Group, fields: List<Field>) -> Set<Text> {
   facts
 }
 
+fn swap_origin(edit fields: List<Field>, names: [Text], edit origin: List<Text>?) {
+  edit field = fields[layout.position(fields, names[0]) else panic("the move fits its layout")]
+  if names.size > 1 {
+    return swap_origin(edit field.fields, names[1..], edit origin)
+  }
+
+  swap(edit field.origin, edit origin)
+}
+
+// Returns the new layout, except that a list has the origin of any list that it replaced, since a
+// null in one becomes a null in the other.
+fn fields_by_value(current: Draft) -> List<Field> {
+  var fields = copy current.original_fields
+  for move in current.moves {
+    (from, to) = match move.change {
+      :bundle(bundling) => (bundling.flat, bundling.outer)
+      :flatten(bundling) => (bundling.outer, bundling.flat)
+      else => {
+        rearrange.apply(edit fields, move)
+        continue
+      }
+    }
+
+    var origin: List<Text>? = none
+    swap_origin(edit fields, move.within + [from], edit origin)
+    rearrange.apply(edit fields, move)
+    swap_origin(edit fields, move.within + [to], edit origin)
+  }
+
+  fields
+}
+
 test "no value is dropped, made up or put under the wrong field, unless its field is deleted" (
   seed: u64,
   count: MoveCount,
 ) {
   current = after_any_moves(seed, count).draft
-  kept = outline.rows(current.fields, []).filter_map(row => row.origin.map(origin => "{origin} "))
+  fields = fields_by_value(current.value)
+  kept = outline.rows(fields, []).filter_map(row => row.origin.map(origin => "{origin} "))
   for at, outcome in current.outcomes {
     converted = outcome.converted() else continue
     before = facts_of(current.samples[at], current.original_fields)
-    after = facts_of(converted, current.fields)
+    after = facts_of(converted, fields)
     expect after
       == Set.of(before.filter_map(fact => if kept.any(origin => fact.starts_with(origin)) {
         Text(fact)

@@ -8,6 +8,8 @@ MOVING THE SELECTED FIELD
   →          Move it into a group beside it. Each item of a list gets a copy.
   c          Collect it from each item of its group, as a list.
   d          Deal its list out to a repeating group, a value for each item.
+  b          Bundle its list's items by it, in a new list. Each bundle has one
+             of its values, and the items that had that value.
   g          Put it in a new group.
   l          Make it a list, or make its list a single value.
   r          Rename it.

@@ -1,7 +1,7 @@
 // The moves that can be made with one field, each tried on the samples beforehand.
 import ./draft { Draft }
 import ./layout { Field }
-import ./moves { Change, Move, Target, Transfer }
+import ./moves { Bundling, Change, Move, SharedField, Target, Transfer }
 import ./outline { Row }
 import ./value { Group }
 
@@ -10,6 +10,7 @@ pub table Kind | verb: Str | when_impossible: Str {
   collect      | "collect" | "This field isn't in a repeating group."
   sink         | "move"    | "There's no group beside this field."
   deal         | "deal"    | "That needs a list, with a repeating group beside it."
+  bundle       | "bundle"  | "This field isn't directly in a repeating group."
   repetition   | "repeat"  | "There's no field."
   delete       | "delete"  | "There's no field."
 }
@@ -48,7 +49,32 @@ fn outward(current: Draft, row: Row) -> List<Offer> {
 
   lift = offer(current, :lift, "lift out of {group.label()}", within, :lift(transfer))
   if not group.repeats() { return [lift] }
-  [lift, offer(current, :collect, "collect in a list", within, :collect(transfer))]
+  [
+    lift,
+    offer(current, :collect, "collect in a list", within, :collect(transfer)),
+    offer(
+      current,
+      :bundle,
+      "bundle {group.label()} by it",
+      within,
+      bundle(beside, group, row.name),
+    ),
+  ]
+}
+
+// The analyst names the new list later. Any free name gives the same forecast.
+fn bundle(beside: [Field], list: Field, key: Str) -> Change {
+  :bundle(Bundling {
+    flat: list.name,
+    outer: free_name(beside, "bundles", "bundles"),
+    inner: list.name,
+    fields: [SharedField { flat: key, outer: free_name([list], key, "{list.name}_{key}") }],
+  })
+}
+
+pub fn Offer.with_list_name(self, name: Text) -> Offer {
+  :bundle(bundling) = @move.change else panic("only a bundle's list is named")
+  Offer { ..self, move: Move { ..@move, change: :bundle(Bundling { ..bundling, outer: name }) } }
 }
 
 fn inward(current: Draft, row: Row) -> List<Offer> {

@@ -15,7 +15,10 @@ import ./styles
 const min_outline_columns = 40
 const outline_margin = 3
 
-const offers_rows = 8  // One for each kind of move, and the border.
+// Few fields have more kinds of move than this, so the panel seldom changes its height.
+const min_offer_rows = 6
+const border_rows = 2
+
 const help: Str = embed "help.txt"
 
 // The dialog of groups widens to fit their titles, with this margin for its border and a forecast.
@@ -27,6 +30,7 @@ table key_for(kind: Kind) -> (Key, Str) {
   :collect    => (:char('c'), "c")
   :sink       => (:right, "→")
   :deal       => (:char('d'), "d")
+  :bundle     => (:char('b'), "b")
   :repetition => (:char('l'), "l")
   :delete     => (:char('x'), "x")
 }
@@ -174,7 +178,8 @@ fn outline_row(row: Row, columns: Size) {
 // Shows what each key would do to the samples, before it's pressed.
 fn offers_panel(app: App) {
   warning = untried_warning(app)
-  height = if warning is none { offers_rows } else { offers_rows + 1 }
+  kinds = Kind.all.count(kind => app.offers.any(offer => offer.kind == kind))
+  height = max(kinds, min_offer_rows) + border_rows + if warning is none { 0 } else { 1 }
   ui.panel("If you move {app.row()?.label else "a field"}", height: :fixed(height), () => {
     if warning is some(text) { ui.label(text, style: styles.lossy) }
     for kind in Kind.all {
@@ -277,6 +282,7 @@ fn name_dialog(edit app: App, naming: Naming) {
   title = match naming {
     :field => "A new name for {path}"
     :new_group => "A name for the new group around {path}"
+    :bundles => "A name for the new list of bundles by {path}"
   }
 
   ui.dialog("name", title, () => {

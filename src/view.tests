@@ -872,3 +872,108 @@ test "? lists the keys, and the last line has room for quit" {
   expect tester.read_page().contains(unspaced("e  Read its whole account"))
   expect screen_after("").lines()[23].contains("quit")
 }
+
+// Returns the forecast panel's row for a key, or nothing if it has none.
+fn forecast_in(screen: Str, key: Str) -> Text {
+  panel = screen.cut_text("╭ If you move").1 else panic("it's always shown")
+  line = panel.lines().first_where(row => row.starts_with("│{key} ")) else return ""
+  line.split_text("│").list()[1].words().list().join(" ")
+}
+
+fn converted_lines() -> List<Text> {
+  io.read_text("out/converted.jsonl").lines().map(line => Text(line))
+}
+
+// Returns the lines of the mapping for people, without the spaces that line them up.
+fn report_lines() -> List<Text> {
+  io.read_text("out/mapping.txt").lines().map(line => line.words().list().join(" "))
+}
+
+test "b gives each address once, with its branches under it" {
+  var tester = Tester()
+  expect forecast_in(tester.press(to_address), "b") == "b bundle branches[] by it ✓ lossless"
+  expect tester.press("bsites\rw").contains("✓ Lossless on 8 samples")
+  expect tester.selected_path() == "sites[].address"
+
+  lines = converted_lines()
+  expect lines[0].ends_with(
+    `"sites":[{"address":{"street":"Saha tee 4","city":"Võru"},`
+      + `"branches":[{"title":"Saeveski","staff":14},{"title":"Ladu","staff":3}]}]}`
+  )
+  expect lines.map(line => line.count(`"branches":`)) == [1, 3, 0, 0, 1, 2, 2, 1]
+  expect lines[2].ends_with(`"sites":[]}`) and not lines[3].contains("sites")
+  expect lines[5].ends_with(`,{"branches":[{"title":"Buss","staff":1}]}]}`)
+  for line in [
+    "(new) → sites[]",
+    "branches[].address → sites[].address",
+    "branches[] → sites[].branches[]",
+    "branches[].title → sites[].branches[].title",
+    "1. Bundle branches by address, in a new list, sites",
+  ] {
+    expect report_lines().has(line)
+  }
+
+  tester.press("u")
+  expect tester.selected_path() == "branches[].address"
+}
+
+test "b refuses a name that's blank or beside the list, and takes one that's only inside it" {
+  var tester = Tester()
+  expect tester.press(to_address + "b \r").contains("can't be blank")
+  for name in ["email", "branches"] {
+    expect tester.press("{erase_line}{name}\r").contains("There's already a field called {name}.")
+  }
+
+  tester.press(escape)
+  expect tester.app.mode is :outline and tester.app.draft.moves.is_empty()
+  expect tester.press("baddress\r").contains("✓ Lossless on 8 samples")
+  expect tester.selected_path() == "address[].address"
+}
+
+test "b says why it doesn't apply to a field that isn't directly in a repeating group" {
+  screen = screen_after(down.repeat(each(0, 5, 11, 14)) + "b")
+  expect screen.contains("This field isn't directly in a repeating group.")
+    and screen.contains(" 0 moves")
+}
+
+test "a field that's named as its list gets another name in a bundle" {
+  var tester = Tester(samples.parse(`{"b":[{"b":1}],"bundles":2}`))
+  expect forecast_in(tester.press(down), "b").ends_with("✓ lossless")
+  expect tester.press("bs\rw").contains("✓ Lossless")
+  expect converted_lines() == [`{"s":[{"b_b":1,"b":[{}]}],"bundles":2}`]
+}
+
+test "bundling A, B, A loses the order" {
+  var tester = Tester(samples.parse(`{"b":[{"k":"A","n":1},{"k":"B","n":2},{"k":"A","n":3}]}`))
+  expect forecast_in(tester.press(down), "b").ends_with("✗ harms 1")
+  screen = tester.press("bs\r")
+  expect screen.contains("≠1") and screen.contains("That harms 1 sample.")
+  tester.expect_account([
+    "Converts back with 1 difference",
+    "b comes back in another order: 1, 3, 2",
+  ])
+  expect converted_lines() == [`{"s":[{"k":"A","b":[{"n":1},{"n":3}]},{"k":"B","b":[{"n":2}]}]}`]
+  expect written_mapping().steps[0].harms_samples == [1]
+}
+
+test "a bundle tells every kind of blank apart, and holds back what isn't a list of objects" {
+  var tester = Tester(
+    samples.parse(
+      `[{"b":[{},{"k":null},{"k":""},{"k":[]},{"k":{}},{"k":1},{"k":1.0}]},`
+        + `{"b":[{"k":{"x":1,"y":2}},{"k":{"y":2,"x":1}}]},`
+        + `{"b":null}, {"b":{"k":1}}, {"b":[null,{"k":1},"x"]}]`
+    )
+  )
+  expect tester.press(down + "bs\rw").contains("✓1 ✓2 ✓3 ✗4 ✗5")
+  expect converted_lines() == [
+    `{"s":[{"b":[{}]},{"k":null,"b":[{}]},{"k":"","b":[{}]},{"k":[],"b":[{}]},`
+      + `{"k":{},"b":[{}]},{"k":1,"b":[{}]},{"k":1.0,"b":[{}]}]}`,
+    `{"s":[{"k":{"x":1,"y":2},"b":[{},{}]}]}`,
+    `{"s":null}`,
+  ]
+  expect report_lines().last_items(3) == [
+    `Sample 4. Held back at move 1: b isn't a list, but {"k":1}`,
+    "Sample 5. Held back at move 1: b[1] is null, which isn't an object",
+    `Also, b[3] is "x", which isn't an object`,
+  ]
+}
