@@ -58,9 +58,7 @@ fn outer_item_problems(item: Group, bundling: Bundling) -> List<Problem> {
 
   for name, value in item {
     if name != bundling.inner {
-      if bundling.fields.all(field => field.outer != name) {
-        problems.push(Problem { cause: :not_copied(name) })
-      }
+      if not bundling.copies(name) { problems.push(Problem { cause: :not_copied(name) }) }
     } else if value is :null | :list([]) {
       problems.push(Problem { cause: :no_items(name, value) })
     } else {

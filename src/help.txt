@@ -10,6 +10,8 @@ MOVING THE SELECTED FIELD
   d          Deal its list out to a repeating group, a value for each item.
   b          Bundle its list's items by it, in a new list. Each bundle has one
              of its values, and the items that had that value.
+  f          Flatten its lists into one, in place of the list around them.
+             Each item gets a copy of its outer item's other fields.
   g          Put it in a new group.
   l          Make it a list, or make its list a single value.
   r          Rename it.

@@ -4,8 +4,10 @@ import json { Json }
 import unicode
 import ./draft { Draft }
 import ./explain
+import ./layout
 import ./moves { Move }
 import ./outline
+import ./rearrange
 import ./round_trip { Outcome }
 
 // Samples are numbered from 1, in the order of their file.
@@ -21,8 +23,14 @@ pub data Mapping {
 
 pub Mapping is Json { is_saved = true }
 
-// A new group has no `from`, and a deleted field has no `to`.
-pub data FieldPair { from: Text?, to: Text? }
+// A new group has no `from`. A field with no `to` is deleted, unless it has another `fate`.
+pub data FieldPair { from: Text?, to: Text?, fate: Fate? = none }
+
+// What a flatten does with its outer list, and with the fields there that it doesn't copy.
+pub table Fate  | label: Str {
+  flattened     | "(flattened)"
+  nowhere_to_go | "(nowhere to go)"
+}
 
 pub data Step {
   description: Text,
@@ -78,16 +86,38 @@ pub spec fn accounts_for(outcomes: [Outcome], converted: [Int], harmed: [Harm]) 
     }
 }
 
-// Lists the new layout's fields in order, and then those that were deleted.
+// Lists the new layout's fields in order, and then those that it lacks.
 fn field_pairs(current: Draft) -> List<FieldPair> {
   old_rows = outline.rows(current.original_fields, [])
   new_rows = outline.rows(current.fields, [])
   old_paths = Map.of(old_rows, row => (row.names(), row.path))
   kept = Set.of(new_rows.filter_map(row => row.origin))
+  fates = fates_by_origin(current)
   new_rows.map(row => FieldPair { from: row.origin.map(names => old_paths[names]), to: row.path })
     + old_rows
       .filter(row => not kept.has(row.names()))
-      .map(row => FieldPair { from: row.path, to: none })
+      .map(row => FieldPair { from: row.path, to: none, fate: fates.get(row.names()) })
+}
+
+// Finds the original fields that a flatten takes out of the layout.
+fn fates_by_origin(current: Draft) -> Map<List<Text>, Fate> {
+  var fates = Map<List<Text>, Fate>(), fields = copy current.original_fields
+  for move in current.moves {
+    if move.change is :flatten(bundling) {
+      outer = layout.field_named(layout.fields_within(fields, move.within), bundling.outer)
+      if outer.origin is some(origin) { fates[origin] = :flattened }
+      left = outer.fields.filter(
+        field => field.name != bundling.inner and not bundling.copies(field.name)
+      )
+      for origin in outline.rows(left, []).filter_map(row => row.origin) {
+        fates[origin] = :nowhere_to_go
+      }
+    }
+
+    rearrange.apply(edit fields, move) catch e { panic("a draft's moves fit, but {e.reason}") }
+  }
+
+  fates
 }
 
 fn steps(current: Draft) -> List<Step> {
@@ -125,7 +155,7 @@ pub fn Mapping.report(self) -> List<Text> {
       if pair.from == pair.to {
         "  {from}"
       } else {
-        "  {from}{padding}  →  {pair.to else "(deleted)"}"
+        "  {from}{padding}  →  {pair.to else pair.fate?.label else "(deleted)"}"
       }
     )
   }

@@ -1,4 +1,4 @@
-import ./helpers { delete, lift_x }
+import ./helpers { delete, flatten_with, lift_x }
 import ./samples
 
 test "the report follows each field, and names each harmed sample and the move that harms it" {
@@ -36,4 +36,34 @@ test "the report follows each field, and names each harmed sample and the move t
 test "with no moves, the report just lists the fields" {
   expect of(Draft.new(samples.parse(`{"a.b":1}`))).report()
     == ["Lossless on 1 sample", "", "FIELDS", `  "a.b"`]
+}
+
+test "the report tells a flattened list and a field with nowhere to go from what's deleted" {
+  source = `{"a":{"old":[{"j":1,"k":2,"z":{"y":3},"b":[{"n":4}]}]}}`
+  rename = Move { within: [], change: :rename(moves.Renaming { from: "old", to: "c" }) }
+  made = [
+    rename,
+    Move { ..delete("j"), within: ["c"] },
+    flatten_with(["k"]),
+    Move { ..delete("k"), within: ["b"] },
+  ].map(move => Move { ..move, within: ["a"] + move.within })
+  expect of(Draft.new(samples.parse(source)).with_moves(made)).report().join("\n").contains("""
+    FIELDS
+      a
+      a.old[].b[]    →  a.b[]
+      a.old[].b[].n  →  a.b[].n
+      a.old[]        →  (flattened)
+      a.old[].j      →  (deleted)
+      a.old[].k      →  (deleted)
+      a.old[].z      →  (nowhere to go)
+      a.old[].z.y    →  (nowhere to go)
+
+    """)
+}
+
+test "a field has a fate in the JSON only if a flatten took it away" {
+  found = of(Draft.new(samples.parse(`{"c":[{"b":[{}]}],"x":1}`))
+    .with_moves([flatten_with([]), delete("x")]))
+  expect json.parse(json.encode(found)).at("fields").json()
+    == `[{"from":"c[].b[]","to":"b[]"},{"from":"c[]","fate":"flattened"},{"from":"x"}]`
 }

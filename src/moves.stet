@@ -49,6 +49,10 @@ pub data Bundling { flat: Text, outer: Text, inner: Text, fields: List<SharedFie
 // What a field is called in an item of the flat list, and in an item of the outer one.
 pub data SharedField { flat: Text, outer: Text }
 
+pub fn Bundling.copies(self, outer_name: Str) -> Bool {
+  @fields.any(field => field.outer == outer_name)
+}
+
 // The new group is there only in the samples that have the field.
 pub fn Nesting.transfer(self) -> Transfer {
   claim result.group == @group and result.is_on_demand

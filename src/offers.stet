@@ -11,6 +11,7 @@ pub table Kind | verb: Str | when_impossible: Str {
   sink         | "move"    | "There's no group beside this field."
   deal         | "deal"    | "That needs a list, with a repeating group beside it."
   bundle       | "bundle"  | "This field isn't directly in a repeating group."
+  flatten      | "flatten" | "That needs a repeating group that's directly in another."
   repetition   | "repeat"  | "There's no field."
   delete       | "delete"  | "There's no field."
 }
@@ -49,7 +50,7 @@ fn outward(current: Draft, row: Row) -> List<Offer> {
 
   lift = offer(current, :lift, "lift out of {group.label()}", within, :lift(transfer))
   if not group.repeats() { return [lift] }
-  [
+  var found: List<Offer> = [
     lift,
     offer(current, :collect, "collect in a list", within, :collect(transfer)),
     offer(
@@ -60,6 +61,41 @@ fn outward(current: Draft, row: Row) -> List<Offer> {
       bundle(beside, group, row.name),
     ),
   ]
+
+  field = layout.field_named(group.fields, row.name)
+  if field.is_group and field.repeats() {
+    found.push(
+      offer(
+        current,
+        :flatten,
+        "flatten out of {group.label()}",
+        within,
+        flatten(beside, group, field),
+      )
+    )
+  }
+
+  found
+}
+
+fn flatten(beside: [Field], outer: Field, inner: Field) -> Change {
+  copied = outer.fields.filter(field => field.name != inner.name)
+
+  // A new name mustn't be one that another copied field keeps, or has been given.
+  var taken = inner.fields + copied, fields = List<SharedField>()
+  for field in copied {
+    var flat = field.name
+    if layout.position(inner.fields, flat) is not none {
+      flat = free_name(taken, flat, "{outer.name}_{flat}")
+      taken.push(Field { name: flat })
+    }
+
+    fields.push(SharedField { flat, outer: field.name })
+  }
+
+  others = beside.filter(field => field.name != outer.name)
+  flat = free_name(others, inner.name, "{outer.name}_{inner.name}")
+  :flatten(Bundling { flat, outer: outer.name, inner: inner.name, fields })
 }
 
 // The analyst names the new list later. Any free name gives the same forecast.

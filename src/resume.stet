@@ -59,16 +59,24 @@ fn first_name(path: Str) -> (Text, Str)? {
   (try json.unquote(path[..=end]), path[end + 1..])
 }
 
-// A path doesn't show that a field is a group if it had no fields, but a move into it does.
+// A path doesn't show that a field is a group if it had no fields, but a move that needs a group
+// does.
 fn mark_groups(edit original: List<Field>, moves: [Move]) {
   var fields = copy original
   for move in moves {
-    if move.change is :sink(transfer) | :deal(transfer)
-        and mark_group(edit fields, move.within + [transfer.group]) is some(origin) {
+    if needed_group(move) is some(names) and mark_group(edit fields, names) is some(origin) {
       _ = mark_group(edit original, origin)
     }
 
     rearrange.apply(edit fields, move)
+  }
+}
+
+fn needed_group(move: Move) -> List<Text>? {
+  match move.change {
+    :sink(transfer) | :deal(transfer) => move.within + [transfer.group]
+    :flatten(bundling) => move.within + [bundling.outer, bundling.inner]
+    else => none
   }
 }
 

@@ -1,4 +1,4 @@
-import ./helpers { delete, sink_x }
+import ./helpers { delete, flatten_with, sink_x }
 import ./moves { Ordering }
 import ./outline
 import ./samples
@@ -47,4 +47,9 @@ test "a damaged path is refused" {
     ..saved,
     original_fields: [path],
   }) fails Misfit { reason: "{path} isn't a field's path" }
+}
+
+test "a flatten carries on even if its inner items had no fields, and no sample has any now" {
+  found = resumed(`{"c":[{"k":1,"b":[{}]}]}`, [flatten_with(["k"])], `[{"c":[]}, {"c":"none"}]`)
+  expect paths(found.fields) == ["b[]", "b[].k"] and found.held_back_count() == 1
 }

@@ -31,6 +31,7 @@ table key_for(kind: Kind) -> (Key, Str) {
   :sink       => (:right, "→")
   :deal       => (:char('d'), "d")
   :bundle     => (:char('b'), "b")
+  :flatten    => (:char('f'), "f")
   :repetition => (:char('l'), "l")
   :delete     => (:char('x'), "x")
 }

@@ -869,7 +869,11 @@ test "no key ends the program with moves that the folder lacks, except at the qu
 test "? lists the keys, and the last line has room for quit" {
   var tester = Tester()
   expect tester.press("?").contains("Lift it out of its group")
-  expect tester.read_page().contains(unspaced("e  Read its whole account"))
+  page = tester.read_page()
+  for line in ["e  Read its whole account", "b  Bundle its", "f  Flatten its"] {
+    expect page.contains(unspaced(line))
+  }
+
   expect screen_after("").lines()[23].contains("quit")
 }
 
@@ -976,4 +980,126 @@ test "a bundle tells every kind of blank apart, and holds back what isn't a list
     "Sample 5. Held back at move 1: b[1] is null, which isn't an object",
     `Also, b[3] is "x", which isn't an object`,
   ]
+}
+
+test "f makes one list of every firm's branches" {
+  var tester = Tester(
+    samples.parse(
+      `{"firms":[{"name":"A","vat":null,"branches":[{"name":"Pood"},{"name":"Ladu"}]},`
+        + `{"name":"B","branches":[{"name":"Tehas"}]}]}`
+    )
+  )
+  expect forecast_in(tester.press(down.repeat(3)), "f") == "f flatten out of firms[] ✓ lossless"
+  expect tester.press("fw").contains("✓ Lossless") and tester.selected_path() == "branches[]"
+  expect converted_lines() == [
+    `{"branches":[{"firms_name":"A","vat":null,"name":"Pood"},`
+      + `{"firms_name":"A","vat":null,"name":"Ladu"},{"firms_name":"B","name":"Tehas"}]}`,
+  ]
+  for line in [
+    "firms[].name → branches[].firms_name",
+    "firms[].branches[].name → branches[].name",
+    "firms[] → (flattened)",
+    "1. Flatten branches out of firms, copying name as firms_name, vat",
+  ] {
+    expect report_lines().has(line)
+  }
+
+  expect json.parse(Fs.files["out/mapping.json"]).at("steps").item(0).at("move").at("change").json()
+    == `{"type":"flatten","flat":"branches","outer":"firms","inner":"branches",`
+      + `"fields":[{"flat":"firms_name","outer":"name"},{"flat":"vat","outer":"vat"}]}`
+
+  tester.press("u")
+  expect tester.selected_path() == "firms[].branches[]"
+}
+
+test "a flatten renames just the fields and the list whose names are taken" {
+  (sample, converted) = each(
+    (`{"c":[{"b":[{}]}],"b":1,"c_b":2}`, `{"c_b_2":[{}],"b":1,"c_b":2}`),
+    (`{"b":[{"b":[{"b":1}]}]}`, `{"b":[{"b":1}]}`),
+    (
+      `{"c":[{"b":[{"x":1,"x_2":2}],"x":3,"x_2":4,"c_x":5}]}`,
+      `{"b":[{"c_x_2":3,"c_x_2_2":4,"c_x":5,"x":1,"x_2":2}]}`,
+    ),
+  )
+  var tester = Tester(samples.parse(sample))
+  expect tester.press(down + "fw").contains("✓ Lossless") and converted_lines() == [converted]
+}
+
+test "f says why it doesn't apply to anything but a repeating group directly in another" {
+  (sample, row) = each(
+    (`{"c":[{"b":[{}]}]}`, 0),
+    (`{"c":{"b":[{}]}}`, 1),
+    (`{"c":[{"b":{}}]}`, 1),
+    (`{"c":[{"b":[1]}]}`, 1),
+    (`{"c":[{"g":{"b":[{}]}}]}`, 2),
+  )
+  var tester = Tester(samples.parse(sample))
+  screen = tester.press(down.repeat(row) + "f")
+  expect screen.contains("That needs a repeating group that's directly in another.")
+  expect screen.contains(" 0 moves") and forecast_in(screen, "f") == ""
+}
+
+test "at 80 by 24, every kind of forecast is in view, with the untried samples and the field" {
+  above = List.filled_by(each(0..14), at => "\"f{at}\":1,")
+  source = `[{"s":[1],ABOVE"a":[{"g":[{}],"h":[{}]}]}, {"s":[]}]`.replace("ABOVE", above.join(""))
+  var tester = Tester(samples.parse(source))
+  tester.press("l" + down.repeat(above.size + 1))
+  screen = tester.press(down)
+  expect screen.contains("1 sample wasn't tried") and screen.contains("│  g[] ")
+  for kind in Kind.all { expect forecast_in(screen, key_for(kind).1).contains("harm") }
+}
+
+test "a mapping with a bundle carries on, and f takes the bundle apart again" {
+  var tester = Tester()
+  tester.press(to_address + "bsites\rw")
+  tester = Tester.carrying_on(samples.built_in())
+  expect tester.press(down.repeat(18)).contains(" 1 move\n")
+  expect tester.selected_path() == "sites[].branches[].staff"
+  expect tester.press(left).contains("✗1 ✓2 ✓3 ✓4 ✓5 ✓6 ✓7 ✗8")
+
+  screen = tester.press("u" + home + down.repeat(16) + "fw")
+  expect screen.contains("✓ Lossless on 8 samples") and screen.contains(" 2 moves")
+  expect samples.parse(converted_lines().join("\n")) == samples.built_in()
+  expect converted_lines()[0].contains(`"branches":[{"address":`)
+  expect tester.press(home + "b").contains("This field isn't directly in a repeating group.")
+  expect tester.press("f").contains("That needs a repeating group")
+    and tester.app.draft.moves.size == 2
+}
+
+const uneven_firms = `[{"c":[{"x":1,"b":[]},{"x":2,"b":[{"y":1}]},{"x":3}]},`
+  + `{"c":[{"x":1,"b":[{"y":1}]},{"x":1,"b":[{"y":2}]}]}, {"c":[]}]`
+
+test "a flatten holds back outer items with no inner ones, and can't tell equal ones apart" {
+  var tester = Tester(samples.parse(uneven_firms))
+  expect forecast_in(tester.press(down + down), "f").ends_with("✗ harms 2")
+  expect tester.press("fw").contains("✗1 ≠2 ✓3")
+  expect converted_lines() == [`{"b":[{"x":1,"y":1},{"x":1,"y":2}]}`, `{"b":[]}`]
+  expect report_lines().last_items(4) == [
+    "Sample 1. Held back at move 1: c[1] has nowhere to go, as c[1].b is []",
+    "Also, c[3] has nowhere to go, as c[3].b is missing",
+    "Sample 2. Converts back with 1 difference",
+    `c was [{"x":1, "b":[{"y":1}]}, {"x":1, "b":[{"y":2}]}], `
+      + `and comes back [{"x":1, "b":[{"y":1}, {"y":2}]}]`,
+  ]
+}
+
+test "a later sample with another outer field is held back, until the flatten is made again" {
+  var tester = Tester(samples.parse(uneven_firms))
+  tester.press(down + down + "fw")
+  later = samples.parse(`[{"c":[{"x":1,"z":9,"b":[{"y":1}]}]}, {"c":[{"b":[{"y":1,"w":2}]}]}]`)
+  tester = Tester.carrying_on(later)
+  screen = tester.press("w")
+  expect screen.contains(" 1 move\n") and screen.contains("✗1 ✓2")
+  expect account_in(screen).contains(unspaced("c[1].z has nowhere to go"))
+  expect converted_lines() == [`{"b":[{"y":1,"w":2}]}`]
+  expect report_lines().has("c[].z → (nowhere to go)")
+
+  // The field stays in the mapping, even when no sample has it.
+  tester = Tester.carrying_on(samples.parse(uneven_firms))
+  tester.press("w")
+  expect report_lines().has("c[].z → (nowhere to go)")
+
+  tester = Tester.carrying_on(later)
+  expect tester.press("uy").contains("✗1 ✓2") and tester.press("ufw").contains("✓ Lossless")
+  expect report_lines().has("c[].z → b[].z")
 }
