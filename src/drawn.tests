@@ -32,6 +32,17 @@ fn any_value(edit rng: random.Rng, depth: Int) -> Value {
   }
 }
 
+// Nearly all of its lists hold only objects, so that bundles and flattens often go through.
+fn tidy_group(edit rng: random.Rng, depth: Int) -> Group {
+  var group = any_group(edit rng, 0)
+  if depth > 0 and rng.below(12) > 0 {
+    group["b"] =
+      :list(List.filled_by(1 + rng.below(3), _ => :group(tidy_group(edit rng, depth - 1))))
+  }
+
+  group
+}
+
 pub fn make_any_move(edit app: App, edit rng: random.Rng) {
   if app.rows.is_empty() { return }
   app.select_row(rng.below(app.rows.size))
@@ -57,7 +68,14 @@ pub fn make_any_move(edit app: App, edit rng: random.Rng) {
 pub fn after_any_moves(seed: u64, count: Int) -> App {
   var rng = random.new(seed)
   depth = 1 + rng.below(3)
-  var app = App.new(Draft.new(List.filled_by(6, _ => any_group(edit rng, depth))))
+  is_tidy = each(false, true)
+  start = List.filled_by(6, _ => if is_tidy {
+    tidy_group(edit rng, depth)
+  } else {
+    any_group(edit rng, depth)
+  })
+
+  var app = App.new(Draft.new(start))
   for _ in 0..count { make_any_move(edit app, edit rng) }
   app
 }
