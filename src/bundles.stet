@@ -11,7 +11,11 @@ pub fn bundle(edit fields: Group, bundling: Bundling) -> List<Problem> {
   problems = name_problems(fields, flat, outer) + list_problems(fields, flat, _ => [])
   if not problems.is_empty() { return problems }
   found = fields.swap_remove(flat) else return []
-  fields[outer] = if found is :list(items) { :list(bundled(items, bundling)) } else { found }
+  fields[outer] = match take found {
+    :list(items) => :list(bundled(items, bundling))
+    blank => blank
+  }
+
   []
 }
 
@@ -21,7 +25,11 @@ pub fn flatten(edit fields: Group, bundling: Bundling) -> List<Problem> {
     + list_problems(fields, outer, item => outer_item_problems(item, bundling))
   if not problems.is_empty() { return problems }
   found = fields.swap_remove(outer) else return []
-  fields[flat] = if found is :list(items) { :list(flattened(items, bundling)) } else { found }
+  fields[flat] = match take found {
+    :list(items) => :list(flattened(items, bundling))
+    blank => blank
+  }
+
   []
 }
 
@@ -75,50 +83,69 @@ fn inner_item_problems(item: Group, bundling: Bundling) -> List<Problem> {
     .map(field => Problem { cause: :name_taken(field.flat) })
 }
 
-fn bundled(items: [Value], bundling: Bundling) -> List<Value> {
-  items
-    .group_by(item => shared_values(object(item), bundling))
-    .map((_, members) => bundle_of(members, bundling))
+fn bundled(take items: List<Value>, bundling: Bundling) -> List<Value> {
+  var bundles = List<Value>()
+  piles = sort_into_piles(items, bundling)
+  for pile in take piles { bundles.push(bundle_of(pile, bundling)) }
+  bundles
 }
 
-fn shared_values(item: Group, bundling: Bundling) -> List<Form?> {
-  bundling.fields.map(field => item.get(field.flat).map(value => canonical.form(value)))
-}
-
-// There's at least one member, and they all have the same values in the shared fields.
-fn bundle_of(members: [Value], bundling: Bundling) -> Value {
-  var fields = Map<Text, Value>()
-  for field in bundling.fields {
-    if object(members[0]).get(field.flat) is some(value) { fields[field.outer] = value }
+// Returns a pile for each different value, in order of first appearance.
+fn sort_into_piles(take items: List<Value>, bundling: Bundling) -> List<List<Value>> {
+  var piles = List<List<Value>>(), positions = Map<List<Form?>, Size>()
+  for item in take items {
+    key = shared_values(item, bundling)
+    if positions.get(key) is some(position) {
+      piles[position].push(item)
+    } else {
+      positions.put(key, piles.size)
+      piles.push([item])
+    }
   }
 
-  fields[bundling.inner] = :list(members.map(member => without_shared(object(member), bundling)))
+  piles
+}
+
+fn shared_values(item: Value, bundling: Bundling) -> List<Form?> {
+  :group(fields) = item else panic("each item was checked")
+  bundling.fields.map(field => fields.get(field.flat).map(value => canonical.form(value)))
+}
+
+// The members all have the same values in the shared fields.
+fn bundle_of(take members: List<Value>, bundling: Bundling) -> Value {
+  [:group(first), ..] = members else panic("a pile has at least one object")
+  var fields = Map<Text, Value>()
+  for field in bundling.fields {
+    if first.get(field.flat) is some(value) { fields[field.outer] = value }
+  }
+
+  for edit member in members { remove_shared(edit member, bundling) }
+  fields[bundling.inner] = :list(members)
   :group(fields)
 }
 
-fn without_shared(take item: Group, bundling: Bundling) -> Value {
-  for field in bundling.fields { item.swap_remove(field.flat) }
-  :group(item)
+fn remove_shared(edit item: Value, bundling: Bundling) {
+  :group(fields) = edit item else panic("each item was checked")
+  for field in bundling.fields { fields.swap_remove(field.flat) }
 }
 
-fn flattened(outer_items: [Value], bundling: Bundling) -> List<Value> {
-  outer_items.flat_map(outer_item => members_of(object(outer_item), bundling))
+fn flattened(take bundles: List<Value>, bundling: Bundling) -> List<Value> {
+  var items = List<Value>()
+  for outer_item in take bundles { items.append(members_of(outer_item, bundling)) }
+  items
 }
 
-fn members_of(outer_item: Group, bundling: Bundling) -> List<Value> {
-  some(:list(items)) = outer_item.get(bundling.inner) else panic("each inner list was checked")
-  items.map(item => with_shared(object(item), outer_item, bundling))
+fn members_of(take outer_item: Value, bundling: Bundling) -> List<Value> {
+  :group(fields) = edit outer_item else panic("each item was checked")
+  some(:list(inner)) = fields.swap_remove(bundling.inner) else panic("each inner list was checked")
+  var items = inner
+  for edit item in items { add_shared(edit item, fields, bundling) }
+  items
 }
 
-fn with_shared(take item: Group, outer_item: Group, bundling: Bundling) -> Value {
+fn add_shared(edit item: Value, shared: Group, bundling: Bundling) {
+  :group(fields) = edit item else panic("each item was checked")
   for field in bundling.fields {
-    if outer_item.get(field.outer) is some(value) { item[field.flat] = value }
+    if shared.get(field.outer) is some(value) { fields[field.flat] = value }
   }
-
-  :group(item)
-}
-
-fn object(item: Value) -> read Group {
-  :group(fields) = item else panic("each item was checked")
-  fields
 }
