@@ -1103,3 +1103,10 @@ test "a later sample with another outer field is held back, until the flatten is
   expect tester.press("uy").contains("✗1 ✓2") and tester.press("ufw").contains("✓ Lossless")
   expect report_lines().has("c[].z → b[].z")
 }
+
+test "bundling 20,000 different values is forecast as lossless" {
+  items = List.filled_by(20_000, at => `{"n":1,"code":"` + "{at + 1}" + `"}`)
+  var tester = Tester(samples.parse(`{"c":[` + items.join(",") + "]}"))
+  expect forecast_in(tester.press(down + down), "b").ends_with("✓ lossless")
+  expect tester.selected_path() == "c[].code"
+}

@@ -7,6 +7,7 @@ import json
 import os
 import pty
 import random
+import shutil
 import struct
 import subprocess
 import termios
@@ -30,7 +31,11 @@ def made_up_business(number, rng):
     }
 
 
-def type_into_program(keys):
+def type_into_program(samples, keys):
+    with open("samples.jsonl", "w") as file:
+        file.writelines(json.dumps(sample) + "\n" for sample in samples)
+
+    shutil.rmtree("out", ignore_errors=True)
     keyboard, terminal = pty.openpty()
     fcntl.ioctl(terminal, termios.TIOCSWINSZ, struct.pack("4H", 24, 80, 0, 0))
     command = [os.environ["PROGRAM"], "samples.jsonl", "--out", "out"]
@@ -77,6 +82,19 @@ def take_back(host, change):
         host[change["from"]] = host.pop(change["to"])
     elif kind == "make_single" and change["field"] in host:
         host[change["field"]] = [host[change["field"]]]
+    elif kind == "bundle" and change["outer"] in host:
+        bundles = host.pop(change["outer"])
+        host[change["flat"]] = bundles and [
+            {**item, **{f["flat"]: bundle[f["outer"]] for f in change["fields"] if f["outer"] in bundle}}
+            for bundle in bundles for item in bundle[change["inner"]]
+        ]
+    elif kind == "flatten" and change["flat"] in host:
+        items, bundles = host.pop(change["flat"]), {}
+        for item in items or []:
+            shared = {f["outer"]: item.pop(f["flat"]) for f in change["fields"] if f["flat"] in item}
+            key = json.dumps(shared, sort_keys=True)
+            bundles.setdefault(key, {**shared, change["inner"]: []})[change["inner"]].append(item)
+        host[change["outer"]] = items and list(bundles.values())
 
 
 def convert_back(sample, steps):
@@ -94,15 +112,33 @@ def read_lines(path):
         return [json.loads(line) for line in file]
 
 
+def check_written(samples):
+    with open("out/mapping.json", encoding="utf-8") as file:
+        mapping = json.load(file)
+
+    # Each sample is in one file or the other.
+    held = [harm["sample"] for harm in mapping["harmed_samples"] if harm["is_held_back"]]
+    assert sorted(held + mapping["converted_samples"]) == list(range(1, COUNT + 1))
+    assert read_lines("out/held-back.jsonl") == [samples[number - 1] for number in held]
+
+    converted = read_lines("out/converted.jsonl")
+    assert len(converted) == len(mapping["converted_samples"])
+    lossy = [
+        number for number, sample in zip(mapping["converted_samples"], converted)
+        if convert_back(sample, mapping["steps"]) != samples[number - 1]
+    ]
+    assert 0 < len(lossy) < len(converted) and not mapping["is_lossless"]
+    assert lossy == [harm["sample"] for harm in mapping["harmed_samples"] if not harm["is_held_back"]]
+    return mapping
+
+
 # The first sample has every field, which fixes the order of the outline's rows.
 rng = random.Random(1)
 branch = {"title": "Pood", "address": {"city": "Võru", "unit": ""}}
 samples = [{"code": 0, "email": "", "contact": {"phone": ""}, "tags": ["a"], "branches": [branch]}]
 samples += [made_up_business(number, rng) for number in range(1, COUNT)]
-with open("samples.jsonl", "w") as file:
-    file.writelines(json.dumps(sample) + "\n" for sample in samples)
 
-type_into_program("".join([
+type_into_program(samples, "".join([
     DOWN * 7, "r_line\r", LEFT,  # Rename the address, and lift it out of the branches.
     HOME, DOWN * 6, "c",  # Collect the branches' titles.
     HOME, DOWN * 4, "l",  # Make the tags a single value.
@@ -111,8 +147,7 @@ type_into_program("".join([
     "wq",
 ]))
 
-with open("out/mapping.json", encoding="utf-8") as file:
-    mapping = json.load(file)
+mapping = check_written(samples)
 kinds = [step["move"]["change"]["type"] for step in mapping["steps"]]
 assert kinds == ["rename", "lift", "collect", "make_single", "sink", "nest"], kinds
 assert {"from": "branches[].address.city", "to": "address_line.city"} in mapping["fields"]
@@ -124,16 +159,22 @@ disagreeing = [
 ]
 assert disagreeing and mapping["steps"][1]["harms_samples"] == disagreeing
 
-# Each sample is in one file or the other.
-held = [harm["sample"] for harm in mapping["harmed_samples"] if harm["is_held_back"]]
-assert sorted(held + mapping["converted_samples"]) == list(range(1, COUNT + 1))
-assert read_lines("out/held-back.jsonl") == [samples[number - 1] for number in held]
+# Each of these samples has several firms, whose branches become one list and are then bundled.
+lists = [samples[:1], None] + [rng.sample(samples, rng.randrange(4)) for _ in range(2, COUNT)]
+registers = [{"firms": firms} for firms in lists]
+type_into_program(registers, DOWN * 6 + "f" + DOWN * 7 + "bsites\rwq")
+mapping = check_written(registers)
+assert [step["move"]["change"]["type"] for step in mapping["steps"]] == ["flatten", "bundle"]
+assert {"from": "firms[].branches[].address", "to": "sites[].address"} in mapping["fields"]
+assert {"from": "firms[].code", "to": "sites[].branches[].code"} in mapping["fields"]
 
-converted = read_lines("out/converted.jsonl")
-assert len(converted) == len(mapping["converted_samples"])
-lossy = [
-    number for number, sample in zip(mapping["converted_samples"], converted)
-    if convert_back(sample, mapping["steps"]) != samples[number - 1]
-]
-assert 0 < len(lossy) < len(converted) and not mapping["is_lossless"]
-assert lossy == [harm["sample"] for harm in mapping["harmed_samples"] if not harm["is_held_back"]]
+# Selecting a field with 20,000 different values is quick. This counts the processor's time, since
+# the machine may be busy.
+codes = [str(number) for number in range(1, 20_001)]
+long_list = [{"c": [{"code": code, "n": 1} for code in codes]}]
+started = os.times().children_user
+type_into_program(long_list, DOWN + "q")
+assert os.times().children_user - started < 1.5
+
+type_into_program(long_list, DOWN + "bs\rwq")
+assert read_lines("out/converted.jsonl") == [{"s": [{"code": code, "c": [{"n": 1}]} for code in codes]}]
