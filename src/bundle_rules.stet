@@ -89,21 +89,31 @@ pub spec fn is_bundle_of(bundle: Value, members: [Value], bundling: Bundling) ->
 
 pub spec fn is_joined(member: Value, bundle: Value, item: Value, bundling: Bundling) -> Bool {
   member is :group(_)
-    and every field in bundling.fields {
-      same_field(field_in(bundle, field.outer), field_in(member, field.flat))
-    }
-    and every name: Text {
-      is_flat_name(name, bundling) or identical(field_in(member, name), field_in(item, name))
-    }
+    and has_values_of(bundle, member, bundling)
+    and has_own_fields(member, item, bundling)
+}
+
+pub spec fn has_values_of(bundle: Value, member: Value, bundling: Bundling) -> Bool {
+  every field in bundling.fields {
+    same_field(field_in(bundle, field.outer), field_in(member, field.flat))
+  }
+}
+
+pub spec fn has_own_fields(member: Value, item: Value, bundling: Bundling) -> Bool {
+  every name: Text {
+    is_flat_name(name, bundling) or identical(field_in(member, name), field_in(item, name))
+  }
 }
 
 // It has at least one item, and nothing else but shared fields, which its items don't have.
 pub spec fn is_bundle(bundle: Value, bundling: Bundling) -> Bool {
-  items = items_of(field_in(bundle, bundling.inner))
   bundle is :group(fields)
     and every name, _ in fields { name == bundling.inner or is_outer_name(name, bundling) }
-    and items.size > 0
-    and every item in items { is_inner_item(item, bundling) }
+    and is_inner_list(fields.get(bundling.inner), bundling)
+}
+
+pub spec fn is_inner_list(found: Value?, bundling: Bundling) -> Bool {
+  items_of(found).size > 0 and every item in items_of(found) { is_inner_item(item, bundling) }
 }
 
 pub spec fn is_inner_item(item: Value, bundling: Bundling) -> Bool {
@@ -152,13 +162,18 @@ pub spec fn count_misshapen(found: Value?) -> Int {
 
 pub spec fn count_in_outer_item(item: Value, bundling: Bundling) -> Int {
   :group(fields) = item else return 0
-  fields.keys().count(name => name != bundling.inner and not is_outer_name(name, bundling))
-    + count_in_inner_list(fields.get(bundling.inner), bundling)
+  fields.keys().sum(name => count_in_outer_field(fields, name, bundling))
+    + if fields.has(bundling.inner) { 0 } else { 1 }
 }
 
-pub spec fn count_in_inner_list(found: Value?, bundling: Bundling) -> Int {
-  if found is none | some(:null) | some(:list([])) { return 1 }
-  count_misshapen(found) + items_of(found).sum(item => count_in_inner_item(item, bundling))
+pub spec fn count_in_outer_field(item: Group, name: Text, bundling: Bundling) -> Int {
+  if name != bundling.inner {
+    return if is_outer_name(name, bundling) { 0 } else { 1 }
+  }
+
+  found = item.get(name)
+  if found is some(:null) | some(:list([])) { return 1 }
+  count_misshapen(found) + items_of(found).sum(inner => count_in_inner_item(inner, bundling))
 }
 
 pub spec fn count_in_inner_item(item: Value, bundling: Bundling) -> Int {
