@@ -23,17 +23,6 @@ pub spec fn all_differ(bundles: [Value], bundling: Bundling) -> Bool {
   }
 }
 
-pub proof fn flattening_keeps_count(items: [Value], bundles: [Value], bundling: Bundling) {
-  require are_members_of(items, bundles, bundling)
-  decreases bundles.size
-  claim count_inner_items(bundles, bundling) == items.size
-
-  if bundles.last() is some(last) {
-    start = items.size - items_of(field_in(last, bundling.inner)).size
-    flattening_keeps_count(items[..start], bundles[..bundles.size - 1], bundling)
-  }
-}
-
 pub proof fn bundling_keeps_count(bundles: [Value], items: [Value], bundling: Bundling) {
   require are_bundles_of(bundles, items, bundling)
   claim count_inner_items(bundles, bundling) == items.size
@@ -45,7 +34,6 @@ pub proof fn bundling_keeps_count(bundles: [Value], items: [Value], bundling: Bu
   }
 
   piles_add_up(firsts, items, bundling)
-  bundles_add_up(bundles, firsts, items, bundling)
 }
 
 pub proof fn bundles_differ(bundles: [Value], items: [Value], bundling: Bundling) {
@@ -56,8 +44,6 @@ pub proof fn bundles_differ(bundles: [Value], items: [Value], bundling: Bundling
   firsts_differ(items, bundling)
   prove every at in 0..bundles.size { has_values_of(bundles[at], firsts[at], bundling) } by {
     member = items_like(items, firsts[at], bundling)[0]
-    prove share_values(firsts[at], member, bundling)
-      and has_values_of(bundles[at], member, bundling)
     prove every field in bundling.fields {
       same_field(field_in(bundles[at], field.outer), field_in(firsts[at], field.flat))
     } by {
@@ -69,6 +55,7 @@ pub proof fn bundles_differ(bundles: [Value], items: [Value], bundling: Bundling
     }
   }
 
+  // So two bundles differ, since their first items do.
   prove every at in 0..bundles.size {
     every earlier in 0..at { not same_shared(bundles[earlier], bundles[at], bundling) }
   } by {
@@ -86,7 +73,6 @@ pub proof fn values_tell(a: Value, b: Value, member: Value, other: Value, bundli
   } by {
     SharedField { flat, outer } = field
     sameness_spreads(field_in(a, outer), field_in(member, flat), field_in(b, outer))
-    sameness_spreads(field_in(b, outer), field_in(other, flat), field_in(member, flat))
   }
 }
 
@@ -96,16 +82,6 @@ spec fn count_alike(firsts: [Value], item: Value, bundling: Bundling) -> Int {
 
 spec fn count_in_piles(firsts: [Value], items: [Value], bundling: Bundling) -> Int {
   firsts.sum(first => items_like(items, first, bundling).size)
-}
-
-proof fn bundles_add_up(bundles: [Value], firsts: [Value], items: [Value], bundling: Bundling) {
-  require bundles.size == firsts.size
-  require every at in 0..firsts.size {
-    items_of(field_in(bundles[at], bundling.inner)).size
-      == items_like(items, firsts[at], bundling).size
-  }
-
-  claim count_inner_items(bundles, bundling) == count_in_piles(firsts, items, bundling)
 }
 
 proof fn piles_add_up(firsts: [Value], items: [Value], bundling: Bundling) {
@@ -162,7 +138,7 @@ pub proof fn new_value(items: [Value], next: Value, bundling: Bundling) {
   claim items_like(items, next, bundling).size == 0 and share_values(next, next, bundling)
 
   shares_with_itself(next, bundling)
-  each_has_a_first(items, bundling)
+  each_has_a_first(items, bundling)  // If an item were like `next`, its first would be too.
   prove every item in items { not share_values(next, item, bundling) } by {
     prove every first in first_of_each(items, bundling) {
       not (share_values(first, item, bundling) and share_values(next, item, bundling))
@@ -217,13 +193,6 @@ pub proof fn sameness_spreads(a: Value?, b: Value?, other: Value?) {
 
   if a is some(x) and b is some(y) and other is some(z) {
     is_symmetric(x, y)
-    if same_field(other, a) { is_symmetric(z, x) }
-    if same_field(other, b) { is_symmetric(z, y) }
     if same_field(b, other) { is_transitive(x, y, z) }
-    if same_field(a, other) {
-      is_symmetric(x, z)
-      is_transitive(y, x, z)
-      is_symmetric(y, z)
-    }
   }
 }

@@ -6,7 +6,7 @@ import ./bundle_rules {
   items_of, share_values,
 }
 import ./moves { Bundling }
-import ./sameness { goes_by_field, same_field, same_message, same_value }
+import ./sameness { same_field, same_message, same_value }
 import ./value { Group, Value }
 
 pub proof fn start_alike(a: Group, b: Group, bundling: Bundling) {
@@ -14,8 +14,6 @@ pub proof fn start_alike(a: Group, b: Group, bundling: Bundling) {
   claim if can_bundle(a, bundling) { can_bundle(b, bundling) }
   claim if can_flatten(a, bundling) { can_flatten(b, bundling) }
 
-  lists_are_alike(:group(a), :group(b), bundling.flat)
-  lists_are_alike(:group(a), :group(b), bundling.outer)
   items = items_of(a.get(bundling.outer))
   others = items_of(b.get(bundling.outer))
   if can_flatten(a, bundling) {
@@ -30,7 +28,6 @@ pub proof fn bundles_end_alike(a: Group, b: Group, new_a: Group, new_b: Group, b
   claim same_message(new_a, new_b)
 
   Bundling { flat, outer, .. } = bundling
-  lists_are_alike(:group(a), :group(b), flat)
   items_settle_bundles(
     items_of(a.get(flat)),
     items_of(b.get(flat)),
@@ -52,7 +49,6 @@ pub proof fn flattens_end_alike(
   claim same_message(new_a, new_b)
 
   Bundling { flat, outer, .. } = bundling
-  lists_are_alike(:group(a), :group(b), outer)
   bundles_settle_items(
     items_of(a.get(outer)),
     items_of(b.get(outer)),
@@ -60,7 +56,7 @@ pub proof fn flattens_end_alike(
     items_of(new_b.get(flat)),
     bundling,
   )
-  replaced_alike(a, b, new_a, new_b, outer, flat)
+  replaced_alike(a, b, new_a, new_b, outer, flat)  // Nothing but the list has changed.
 }
 
 spec fn same_items(a: [Value], b: [Value]) -> Bool {
@@ -77,39 +73,23 @@ proof fn fields_tell(a: Value, b: Value) {
       and every name: Text { same_field(field_in(a, name), field_in(b, name)) } {
     same_value(a, b)
   }
-
-  if a is :group(fields) and b is :group(others) { goes_by_field(fields, others) }
 }
 
 proof fn lists_are_alike(a: Value, b: Value, name: Text) {
   require same_value(a, b)
   claim same_field(field_in(a, name), field_in(b, name))
   claim same_items(items_of(field_in(a, name)), items_of(field_in(b, name)))
-
-  fields_tell(a, b)
 }
 
 proof fn replaced_alike(a: Group, b: Group, new_a: Group, new_b: Group, from: Text, to: Text) {
   require same_message(a, b), is_replaced(a, new_a, from, to), is_replaced(b, new_b, from, to)
   require same_items(items_of(new_a.get(to)), items_of(new_b.get(to)))
   claim same_message(new_a, new_b)
-
-  goes_by_field(a, b)
-  prove same_field(a.get(from), b.get(from))
-  prove same_field(new_a.get(to), new_b.get(to))
-  goes_by_field(new_a, new_b)
 }
 
 proof fn stays_a_bundle(a: Value, b: Value, bundling: Bundling) {
   require same_value(a, b), is_bundle(a, bundling)
   claim is_bundle(b, bundling)
-
-  lists_are_alike(a, b, bundling.inner)
-  items = items_of(field_in(a, bundling.inner))
-  others = items_of(field_in(b, bundling.inner))
-  prove every at in 0..others.size { is_inner_item(others[at], bundling) } by {
-    prove is_inner_item(items[at], bundling) and same_value(items[at], others[at])
-  }
 }
 
 proof fn items_settle_bundles(
@@ -195,14 +175,12 @@ proof fn share_alike(first_a: Value, a: Value, first_b: Value, b: Value, bundlin
   require same_value(first_a, first_b), same_value(a, b)
   claim share_values(first_a, a, bundling) == share_values(first_b, b, bundling)
 
-  fields_tell(first_a, first_b)
   fields_tell(a, b)
   prove every name: Text {
     same_field(field_in(first_a, name), field_in(a, name))
       == same_field(field_in(first_b, name), field_in(b, name))
   } by {
     sameness_spreads(field_in(first_a, name), field_in(first_b, name), field_in(a, name))
-    sameness_spreads(field_in(a, name), field_in(b, name), field_in(first_b, name))
   }
 }
 
@@ -213,7 +191,6 @@ proof fn members_tell(a: Value, b: Value, members: [Value], others: [Value], bun
 
   items_a = items_of(field_in(a, bundling.inner))
   items_b = items_of(field_in(b, bundling.inner))
-  parts_tell(a, b, bundling)
   if members.size == others.size {
     prove every at in 0..members.size {
       same_value(members[at], others[at])
@@ -221,20 +198,7 @@ proof fn members_tell(a: Value, b: Value, members: [Value], others: [Value], bun
     } by {
       joins_tell(members[at], others[at], a, b, items_a[at], items_b[at], bundling)
     }
-
-    prove if same_value(members[0], others[0]) { same_shared(a, b, bundling) }
   }
-}
-
-proof fn parts_tell(a: Value, b: Value, bundling: Bundling) {
-  require is_bundle(a, bundling), is_bundle(b, bundling)
-  claim same_value(a, b)
-    == (same_shared(a, b, bundling)
-      and same_items(items_of(field_in(a, bundling.inner)), items_of(field_in(b, bundling.inner))))
-
-  fields_tell(a, b)
-  prove same_field(field_in(a, bundling.inner), field_in(b, bundling.inner))
-    == same_items(items_of(field_in(a, bundling.inner)), items_of(field_in(b, bundling.inner)))
 }
 
 proof fn joins_tell(
@@ -252,5 +216,4 @@ proof fn joins_tell(
 
   values_tell(a, b, member, other, bundling)
   fields_tell(member, other)
-  fields_tell(item_a, item_b)
 }

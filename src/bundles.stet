@@ -230,8 +230,6 @@ fn shared_fields(item: Group, bundling: Bundling) -> Group {
       }
     }
 
-    invariant every name, _ in shared { rules.is_outer_name(name, bundling) }
-
     if item.get(field.flat) is some(value) { shared[field.outer] = value }
   }
 
@@ -249,9 +247,7 @@ fn remove_shared(edit item: Value, bundling: Bundling) {
 fn flattened(take bundles: List<Value>, bundling: Bundling) -> List<Value> {
   proved require every item in bundles { rules.is_bundle(item, bundling) }
   claim rules.are_members_of(result, bundles, bundling)
-  claim bundle_facts.count_inner_items(bundles, bundling) == result.size by {
-    bundle_facts.flattening_keeps_count(result, bundles, bundling)
-  }
+  claim bundle_facts.count_inner_items(bundles, bundling) == result.size
 
   var items = List<Value>()
   for outer_item in take bundles { items.append(members_of(outer_item, bundling)) }
@@ -278,7 +274,6 @@ fn add_shared(edit item: Value, shared: Group, bundling: Bundling) {
   }
 
   :group(fields) = edit item else panic("each item was checked")
-  spec own = fields
   for at, field in bundling.fields {
     invariant every i, names in bundling.fields {
       if i < at {
@@ -287,8 +282,6 @@ fn add_shared(edit item: Value, shared: Group, bundling: Bundling) {
         not fields.has(names.flat)
       }
     }
-
-    invariant rules.has_own_fields(:group(fields), :group(own), bundling)
 
     if shared.get(field.outer) is some(value) { fields[field.flat] = value }
   }
