@@ -40,7 +40,8 @@ None.
   list of lists.
 - An account gives the places where a move stops a sample in the sample's order, on the way there or
   back. Each one after the first begins "Also,". In mapping.json, the first is the `reason`, and the
-  others follow its values in `details`.
+  others follow its values in `details`. If several fields of one outer item stop a flatten, an
+  earlier move in that item may have changed their order.
 - Later moves aren't tried on a held-back sample, and it isn't in the outline's counts. While any
   is held back, the forecast panel and the choice of groups say how many weren't tried, and a
   forecast that would be green is yellow.
