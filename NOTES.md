@@ -1,7 +1,11 @@
 # Notes
 
 ## Open questions about the spec
-None.
+- Is it right that converted.csv shows every blank? By the ticket's words, an empty text would be an
+  empty cell, as a missing field is, and so would a `null` or `{}` in a group's place. Rule 3 outranks
+  that, so they're written as `""`, `null` and `{}`, and the group gets a column of its own for them.
+- Should the table tell a text that reads `null`, `""`, `{}` or `[]` from the blank itself? It doesn't
+  now: such a text is written plainly, as a text of digits is. converted.jsonl tells them apart.
 
 ## Rules that must always hold
 1. A change is called lossless only if converting back reproduces every sample exactly. Converting
@@ -21,6 +25,8 @@ None.
     whatever other fields a mapping brings to the outline.
 13. Neither bundling nor flattening drops or duplicates an item of the flat list, and each item stays
     with its own values. Two items share a bundle just when their values are exactly the same.
+14. The table has just the samples of converted.jsonl, in the same order, and each value is under its
+    own field's heading. Writing it changes nothing in the other four files.
 
 ## Other rules that a user would notice
 - "Exactly" means the same fields, the same list items in the same order, the same characters in each
@@ -75,6 +81,9 @@ None.
 - Making a field a single value leaves a value that isn't a list as it is, which counts as a loss.
 - Several `K` and `J` presses in a row on one field are one move, and one undo. Any other key ends
   that move.
+- The table follows the outline, so a field that only the mapping brings has a column of empty cells.
+  A group that doesn't repeat, has no fields and is in no converted sample has no column.
+- A value that isn't a list, in a field that repeats, goes in that field's one column.
 - Nothing is written until `w`. `q` and Ctrl-C ask first if there are unwritten moves, but a signal
   or a closed terminal loses them.
 - Ctrl-C asks whatever is open. It drops a half-typed name or an unconfirmed choice, and going back
