@@ -1,0 +1,66 @@
+// The converted samples as a table, for people who review a layout in a spreadsheet.
+import csv
+import ./draft { Draft }
+import ./layout { Field }
+import ./value { Group, Value }
+
+data Column {
+  heading: Text,
+  names: List<Text>,  // The names that lead to its field.
+  is_spread: Bool,    // The field is a group whose fields have columns of their own.
+}
+
+const byte_order_mark = "\u{feff}"
+
+// The cells are written as they are, without the ' that `csv.Writer.for_people` would add to some.
+pub fn csv_text(current: Draft) -> Text {
+  columns = columns_of(current.fields, current.converted(), [], "")
+  var text = Text(byte_order_mark)
+  csv.add_exact_row(edit text, [Text("#")] + columns.map(column => column.heading), ',')
+  for at, outcome in current.outcomes {
+    sample = outcome.converted() else continue
+    ordered = layout.in_order(:group(sample), current.fields)
+    csv.add_exact_row(edit text, ["{at + 1}"] + columns.map(column => cell(ordered, column)), ',')
+  }
+
+  text
+}
+
+// `groups` has what the samples hold at `within`, whose path is `parent`.
+fn columns_of(fields: [Field], groups: [read Group], within: [Text], parent: Str) -> List<Column> {
+  var found = List<Column>()
+  for field in fields {
+    column = Column {
+      heading: layout.join_path(parent, field.label()),
+      names: within + [field.name],
+      is_spread: field.is_group and not field.repeats(),
+    }
+
+    if not column.is_spread {
+      found.push(column)
+      continue
+    }
+
+    values = groups.filter_map(group => group.get(field.name))
+    if values.any(value => needs_own_cell(value)) { found.push(column) }
+    inner = values.flat_map(value => value.groups())
+    found.append(columns_of(field.fields, inner, column.names, column.heading))
+  }
+
+  found
+}
+
+// Returns whether a value in a group's place would be missed by the columns of the group's fields.
+fn needs_own_cell(value: Value) -> Bool { value is :text(_) | :number(_) | :bool(_) }
+
+fn cell(sample: Value, column: Column) -> Text {
+  value = value_at(sample, column.names) else return ""
+  if column.is_spread and not needs_own_cell(value) { return "" }
+  if value is :text(text) { text } else { value.json() }
+}
+
+fn value_at(value: Value, names: [Text]) -> read Value? {
+  [name, ..] = names else return value
+  :group(fields) = value else return none
+  value_at(try fields.get(name), names[1..])
+}

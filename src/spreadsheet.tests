@@ -1,0 +1,35 @@
+import ./samples
+
+// Returns the rows of these samples' table, after no moves.
+fn rows_of(source: Str) -> List<Text> {
+  text = csv_text(Draft.new(samples.parse(source)))
+  expect text.starts_with("\u{feff}#") and text.ends_with("\r\n")
+  text[3..text.size - 2].split_text("\r\n").map(row => Text(row))
+}
+
+test "a group is spread out at any depth, after a column for what stands in its place" {
+  expect rows_of(`[{"a":{"b":{"c":1},"d":2}}, {"a":{"b":true}}, {"a":1.50}, {}]`)
+    == ["#,a,a.b,a.b.c,a.d", "1,,,1,2", "2,,true,,", "3,1.50,,,", "4,,,,"]
+}
+
+test "a field that repeats is one column, whatever it holds, with fields in the layout's order" {
+  expect rows_of(`[{"b":[{"x":1,"y":"õ\n"}]}, {"b":{"y":2,"x":3}}, {"b":"one"}, {"b":[[1]]}]`)
+    == ["#,b[][]", `1,"[{""x"":1,""y"":""õ\n""}]"`, `2,"{""x"":3,""y"":2}"`, "3,one", "4,[[1]]"]
+}
+
+test "a text is written as it is, even if a spreadsheet would take it for something else" {
+  text = each("01620", "+372 5550 0101", "=1+1", "-", "@a", " a\t", `a\b`, "a;b", "'a", "true")
+  expect rows_of("\{\"a\":{Value.text(text).json()}}") == ["#,a", "1,{text}"]
+}
+
+test "a comma, a double quote, a CR or an LF puts a cell in double quotes" {
+  expect rows_of(`{"a":",","b":"\"","c":"\r","d":"\n"}`)
+    == ["#,a,b,c,d", "1,\",\",\"\"\"\",\"\r\",\"\n\""]
+}
+
+test "no field's heading can pass for another's, or for that of the numbers" {
+  expect rows_of(`{"#":1,"a.b":2,"a":{"b":3},"":4}`)
+    == [`#,"""#""","""a.b""",a.b,""""""`, "1,1,2,3,4"]
+}
+
+expect rows_of("\{}") == ["#", "1"]
