@@ -51,12 +51,15 @@ fn columns_of(fields: [Field], groups: [read Group], within: [Text], parent: Str
 }
 
 // Returns whether a value in a group's place would be missed by the columns of the group's fields.
-fn needs_own_cell(value: Value) -> Bool { value is :text(_) | :number(_) | :bool(_) }
+// That includes null and {}, which would otherwise look like a missing group.
+fn needs_own_cell(value: Value) -> Bool { value is not :group(fields) or fields.is_empty() }
 
 fn cell(sample: Value, column: Column) -> Text {
   value = value_at(sample, column.names) else return ""
   if column.is_spread and not needs_own_cell(value) { return "" }
-  if value is :text(text) { text } else { value.json() }
+
+  // An empty text keeps its quotes, since an empty cell stands for a missing field.
+  if value is :text(text) and not text.is_empty() { text } else { value.json() }
 }
 
 fn value_at(value: Value, names: [Text]) -> read Value? {

@@ -33,3 +33,19 @@ test "no field's heading can pass for another's, or for that of the numbers" {
 }
 
 expect rows_of("\{}") == ["#", "1"]
+
+test "a missing field and each kind of empty value get different cells" {
+  expect rows_of(`[{}, {"a":null}, {"a":""}, {"a":{}}, {"a":[]}]`)
+    == ["#,a[]", "1,", "2,null", `3,""""""`, `4,{}`, "5,[]"]
+  expect rows_of(`[{}, {"a":null}, {"a":""}]`) == ["#,a", "1,", "2,null", `3,""""""`]
+}
+
+test "a blank in a group's place doesn't look like a missing group" {
+  (blank, written) = each(("null", "null"), (`{}`, `{}`), (`""`, `""""""`))
+  expect rows_of(`[{"a":{"b":1}}, {}, {"a":BLANK}]`.replace("BLANK", blank))
+    == ["#,a,a.b", "1,,1", "2,,", "3,{written},"]
+}
+
+test "an empty group shows at its own depth, even if the layout has no fields for it" {
+  expect rows_of(`[{"a":{"b":{}}}, {}]`) == ["#,a.b", `1,{}`, "2,"]
+}
