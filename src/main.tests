@@ -74,7 +74,8 @@ test "samples that are missing or damaged are reported" {
 }
 
 test "samples that a write would replace are refused" {
-  path = "reshaped/" + each("converted.jsonl", "held-back.jsonl", "mapping.json", "mapping.txt")
+  path = "reshaped/"
+    + each("converted.jsonl", "converted.csv", "held-back.jsonl", "mapping.json", "mapping.txt")
   Fs.files[path] = copy "\{}".bytes
   Env.arguments = [path]
   expect main() == 1 and Log.lines.any(line => line.contains("would replace the samples"))

@@ -5,6 +5,7 @@ import ./draft { Draft }
 import ./layout
 import ./mapping
 import ./moves { Move }
+import ./spreadsheet
 import ./value { Value }
 
 pub table File | file_name: Str {
@@ -12,6 +13,7 @@ pub table File | file_name: Str {
   report       | "mapping.txt"
   converted    | "converted.jsonl"
   held_back    | "held-back.jsonl"
+  spreadsheet  | "converted.csv"
 }
 
 // How long to wait for another run that's writing to the same folder.
@@ -44,12 +46,15 @@ pub fn write(folder: Path, current: Draft, replaceable: [List<Move>] = []) {
     fail OtherMapping {}
   }
 
-  for file in [File.report, File.converted, File.held_back] { io.remove(file.path(folder)) }
+  for file in File.all {
+    if file is not :mapping { io.remove(file.path(folder)) }
+  }
 
   io.save(File.mapping.path(folder), json.pretty(json.encode(summary)) + "\n")
   io.save(File.report.path(folder), summary.report().join("\n") + "\n")
   io.save(File.converted.path(folder), converted_lines(current))
   io.save(File.held_back.path(folder), held_back_lines(current))
+  io.save(File.spreadsheet.path(folder), spreadsheet.csv_text(current))
 }
 
 spec fn loses_no_other_moves(folder: Path, current: Draft, replaceable: [List<Move>]) -> Bool {

@@ -1110,3 +1110,81 @@ test "bundling 20,000 different values is forecast as lossless" {
   expect forecast_in(tester.press(down + down), "b").ends_with("✓ lossless")
   expect tester.selected_path() == "c[].code"
 }
+
+fn expect_table(rows: [Str]) {
+  expect io.read_text("out/converted.csv") == "\u{feff}" + rows.join("\r\n") + "\r\n"
+}
+
+test "w writes a table, whose columns follow the layout through moves and into a later run" {
+  var tester = Tester(samples.parse("""
+    \{"name":"Põhjala Puit OÜ","capital":\{"amount":2500.00,"currency":"EUR"},"active":true}
+    \{"name":"Udusulg OÜ","active":false}
+    """))
+  tester.press("w")
+  expect_table([
+    "#,name,capital.amount,capital.currency,active",
+    "1,Põhjala Puit OÜ,2500.00,EUR,true",
+    "2,Udusulg OÜ,,,false",
+  ])
+
+  tester.press(down + "gmoney\r" + home + down.repeat(5) + "x" + home + "Jw")
+  expect_table([
+    "#,money.capital.amount,money.capital.currency,name",
+    "1,2500.00,EUR,Põhjala Puit OÜ",
+    "2,,,Udusulg OÜ",
+  ])
+
+  tester = Tester.carrying_on(samples.parse(`{"name":"Saare Sõudjad MTÜ"}`))
+  expect tester.press("w").contains(" 3 moves\n")
+  expect_table(["#,money.capital.amount,money.capital.currency,name", "1,,,Saare Sõudjad MTÜ"])
+}
+
+test "the table quotes the cells and headings that need it" {
+  var tester =
+    Tester(samples.parse(`{"name":"Kadakas, \"Pojad\" TÜ","note":"one\ntwo","reg.nr":"01620"}`))
+  tester.press("w")
+  expect_table([`#,name,note,"""reg.nr"""`, `1,"Kadakas, ""Pojad"" TÜ",` + "\"one\ntwo\",01620"])
+}
+
+test "the table leaves out a sample that's held back, and the others keep their numbers" {
+  var tester = Tester(samples.parse("""
+    \{"b":[\{"k":"X","n":1},\{"k":"X","n":2}]}
+    \{"b":[\{"k":"X","n":3},\{"k":"Y","n":4}]}
+    \{"b":[\{"k":"Z","n":5}]}
+    """))
+  tester.press(down + left + "w")
+  expect_table(["#,b[],k", `1,"[{""n"":1},{""n"":2}]",X`, `3,"[{""n"":5}]",Z`])
+}
+
+test "the table has only its headings once every sample is held back" {
+  var tester = Tester(samples.parse(`{"codes":[1,2]}`))
+  tester.press("w")
+  expect_table(["#,codes[]", `1,"[1,2]"`])
+  tester.press("lw")
+  expect_table(["#,codes"])
+}
+
+test "the table has a sample that has lost something" {
+  var tester = Tester(samples.parse(`{"name":"Udusulg OÜ","email":"post@udusulg.example"}`))
+  expect tester.press(down + "xw").contains("≠1")
+  expect_table(["#,name", "1,Udusulg OÜ"])
+}
+
+test "a group has a column of its own only while a converted sample has a text in its place" {
+  var tester = Tester(samples.parse(`[{"address":{"city":"Tartu"}}, {"address":"Võru"}]`))
+  tester.press("w")
+  expect_table(["#,address,address.city", "1,,Tartu", "2,Võru,"])
+
+  tester = Tester(samples.parse(`[{"n":[1],"a":{"b":2}}, {"n":[],"a":"Võru"}]`))
+  tester.press("lw")
+  expect_table(["#,n,a.b", "1,1,2"])
+}
+
+test "a write that has no room for the table says so, and doesn't leave the old one" {
+  expect screen_after("w").contains("Written") and Fs.files.has("out/converted.csv")
+  var tester = Tester(samples.parse(`{"a":1,"b":"` + "b".repeat(100_000) + `"}`))
+  Fs.free_bytes = 150_000  // There's room for the long text once, and not twice.
+  expect tester.press("xw").contains("Not written") and Fs.files.has("out/converted.jsonl")
+  expect not Fs.files.has("out/converted.csv")
+  expect tester.press("q").contains("aren't written") and not tester.session.has_quit()
+}
