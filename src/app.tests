@@ -1,5 +1,6 @@
 // Makes random moves on random samples, and looks for the harm that must never happen. Most of
 // these checks don't convert anything back, so they don't share a mistake with the verdict.
+import csv
 import io
 import json
 import system { FakeDisk }
@@ -136,6 +137,45 @@ test "the written mapping tells the truth about the files beside it" (seed: u64,
 
 fn samples_in(path: Path) -> List<Group> {
   io.read_text(path).lines().map(line => helpers.message(line))
+}
+
+// Adds what a table has to show of the group, by heading. The drawn names need no quotes.
+fn add_cells(edit cells: Map<Text, Text>, group: Group, prefix: Str, paths: [Text]) {
+  for name, value in group {
+    path = "{prefix}{name}"
+    list_path = paths.first_where(other => other.ends_with("[]") and other.cut('[').0 == path)
+    match value {
+      :group(inner) if list_path is none and not inner.is_empty() =>
+        add_cells(edit cells, inner, "{path}.", paths)
+      :text(text) if text != "" => cells[list_path else path] = text
+      else => cells[list_path else path] = value.json()
+    }
+  }
+}
+
+test "the table has just the values of converted.jsonl, each under its own field's heading" (
+  seed: u64,
+  count: MoveCount,
+) with Fs, Disk, FileInfo, FileControl = FakeDisk.new() {
+  output.write("out", after_any_moves(seed, count).draft.value)
+  written = json.decode_saved<mapping.Mapping>(Fs.files["out/mapping.json"])
+  paths = written.fields.filter_map(pair => pair.to)
+  rows = csv.rows(io.read_text("out/converted.csv"), ',')
+  headings = rows[0]
+  expect headings == [Text("#")] + paths.filter(path => headings.has(path))
+
+  converted = samples_in("out/converted.jsonl")
+  expect rows.size == converted.size + 1
+  for line, sample in converted {
+    var expected = Map<Text, Text>(), found = Map<Text, Text>()
+    expected["#"] = "{written.converted_samples[line]}"
+    add_cells(edit expected, sample, "", paths)
+    for at, cell in rows[line + 1] {
+      if not cell.is_empty() { found[headings[at]] = cell }
+    }
+
+    expect found == expected and rows[line + 1].size == headings.size
+  }
 }
 
 test "undoing every move gives back the start, and redoing them the end" (

@@ -1,7 +1,9 @@
 #!/usr/bin/env python3
 """Plays the other agency. It types moves into the built program, $PROGRAM, on many samples. Then it
 converts the written samples back by itself, going only by mapping.json and README.md's table of
-moves, and checks that the mapping names just the samples that don't come back."""
+moves, and checks that the mapping names just the samples that don't come back. It also reads
+the table, which has to hold the same samples."""
+import csv
 import fcntl
 import json
 import os
@@ -25,7 +27,7 @@ def made_up_business(number, rng):
     return {
         "code": number,
         **maybe("email", ["a@b.example", "", None]),
-        **maybe("contact", [{"phone": "5550"}, {}]),
+        **maybe("contact", [{"phone": "+372 5550"}, {}]),
         **maybe("tags", [["a"]] * 9 + [["a", "a"], ["a", "b"], []]),
         **maybe("branches", [branches]),
     }
@@ -112,6 +114,29 @@ def read_lines(path):
         return [json.loads(line) for line in file]
 
 
+def read_table():
+    """Returns each row's number and sample. No name here has a dot, and no text looks like JSON."""
+    with open("out/converted.csv", encoding="utf-8-sig", newline="") as file:
+        rows = list(csv.DictReader(file, strict=True))
+
+    found = []
+    for row in rows:
+        number, sample = int(row.pop("#")), {}
+        for heading, cell in row.items():
+            if cell == "":
+                continue
+            *within, name = heading.rstrip("[]").split(".")
+            host = sample
+            for group in within:
+                host = host.setdefault(group, {})
+            try:
+                host[name] = json.loads(cell)
+            except ValueError:
+                host[name] = cell
+        found.append((number, sample))
+    return found
+
+
 def check_written(samples):
     with open("out/mapping.json", encoding="utf-8") as file:
         mapping = json.load(file)
@@ -123,6 +148,7 @@ def check_written(samples):
 
     converted = read_lines("out/converted.jsonl")
     assert len(converted) == len(mapping["converted_samples"])
+    assert read_table() == list(zip(mapping["converted_samples"], converted))
     lossy = [
         number for number, sample in zip(mapping["converted_samples"], converted)
         if convert_back(sample, mapping["steps"]) != samples[number - 1]
