@@ -41,9 +41,13 @@ fn columns_of(fields: [Field], groups: [read Group], within: [Text], parent: Str
       continue
     }
 
-    values = groups.filter_map(group => group.get(field.name))
-    if values.any(value => needs_own_cell(value)) { found.push(column) }
-    inner = values.flat_map(value => value.groups())
+    var has_own_column = false, inner = List<read Group>()
+    for group in groups {
+      value = group.get(field.name) else continue
+      if needs_own_cell(value) { has_own_column = true } else { inner.append(value.groups()) }
+    }
+
+    if has_own_column { found.push(column) }
     found.append(columns_of(field.fields, inner, column.names, column.heading))
   }
 
