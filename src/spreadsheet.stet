@@ -1,5 +1,6 @@
 // The converted samples as a table, for people who review a layout in a spreadsheet.
 import csv
+import ./blanks { blank_of }
 import ./draft { Draft }
 import ./layout { Field }
 import ./value { Group, Value }
@@ -59,6 +60,17 @@ fn columns_of(fields: [Field], groups: [read Group], within: [Text], parent: Str
 fn needs_own_cell(value: Value) -> Bool { value is not :group(fields) or fields.is_empty() }
 
 fn cell(sample: Value, column: Column) -> Text {
+  spec found = field_at(sample, column.names)
+
+  // A cell is empty just when the field is missing, or is left to the columns of its own fields.
+  claim result.is_empty()
+    == (found is none or (column.is_spread and found is some(:group(fields)) and fields.size > 0))
+
+  // No two blanks look the same.
+  claim if found is not none and blank_of(found) is some(blank) { result == blank.spelling }
+  claim if found is some(:text(text)) and text.size > 0 { result == text }
+  claim if found is some(:number(digits)) { result == digits }
+
   value = value_at(sample, column.names) else return ""
   if column.is_spread and not needs_own_cell(value) { return "" }
 
@@ -67,7 +79,16 @@ fn cell(sample: Value, column: Column) -> Text {
 }
 
 fn value_at(value: Value, names: [Text]) -> read Value? {
+  claim identical(result, field_at(value, names))
+
   [name, ..] = names else return value
   :group(fields) = value else return none
   value_at(try fields.get(name), names[1..])
+}
+
+spec fn field_at(found: Value?, names: [Text]) -> Value? {
+  claim if found is none { result is none }
+
+  if names.size == 0 { return found }
+  field_at(blanks.step_into(found, :field(names[0])), names[1..])
 }
