@@ -84,6 +84,7 @@
 - The table follows the outline, so a field that only the mapping brings has a column of empty cells.
   A group that doesn't repeat, has no fields and is in no converted sample has no column.
 - A value that isn't a list, in a field that repeats, goes in that field's one column.
+- A cell that begins with U+FEFF goes in double quotes too, so that no reader drops that character.
 - Nothing is written until `w`. `q` and Ctrl-C ask first if there are unwritten moves, but a signal
   or a closed terminal loses them.
 - Ctrl-C asks whatever is open. It drops a half-typed name or an unconfirmed choice, and going back
