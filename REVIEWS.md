@@ -82,3 +82,108 @@ Everything was typed into the release build, on a terminal.
   an account.
 - 100,000 samples through 11 moves and a write (8 s in all), a conflict among 100,000 items, and a
   sample with 20,000 fields.
+
+## 2027-01-08, a second review, at 746633c
+Six more bugs, of which the last two are small. None gives a wrong verdict or changes a written value.
+This review looked at the live screen, keys typed while the program is busy, and the files that a
+write replaces. All of it was on the release build, and at 80 by 24 except for one resize.
+
+### Bugs, worst first
+**1. Pressing Ctrl-C twice while the program is busy loses the unwritten moves, and nothing is asked.**
+
+- Input: the samples that this prints. Press `l`, which makes a move, and then ↓ twice, which takes
+  about 2 s. While the screen stands still, press Ctrl-C, and again half a second later.
+
+      python3 -c 'import json
+      for i in range(2000): print(json.dumps({"name": "X", "by_id": {f"G{i}": {"v": 1}}}))'
+
+- Right: the analyst sees the question before a key can discard the moves (NOTES.md, rule 7). Ctrl-C
+  may end the program "at the question itself", but here there's none on the screen. Pressing it again
+  is what anyone does when a program doesn't answer.
+- Seen: the program finishes its work, exits with status 130, and writes nothing. "Your latest moves
+  aren't written" is never sent to the terminal.
+
+**2. If a list's items have differently named fields, every key takes seconds and gigabytes.**
+
+- Input: the one sample that this prints (218 KB). Start, and press `?`. Make no move, and leave the
+  selection on `name`.
+
+      python3 -c 'import json; print(json.dumps({"name": "X",
+        "members": [{"name": f"M{i}", "shares": {f"S{i}": 10}} for i in range(5000)]}))'
+
+- Right: the help opens at once. It takes 0.02 s and 15 MB if every share is named `S`. README.md and
+  NOTES.md warn only of slow forecasts and a large table, and `?` needs neither.
+- Seen: starting, opening the help and closing it each take about this long.
+
+  | Items | Time | Peak memory |
+  |-|-|-|
+  | 1,000 | 0.8 s | 0.25 GB |
+  | 3,000 | 8 s | 2.2 GB |
+  | 5,000 | 21 s | 6.0 GB |
+  | 20,000 such as `{"id":1,"paid":{"2024-01-02":10}}`, with 365 different dates | 7 s | 1.8 GB |
+
+  Unlike the first review's bug 1, this needs only one list, and it needn't be selected.
+
+**3. If mapping.json is a link to a file beside it, `w` deletes the other four files and writes none.**
+
+- Input: on `{"a":1,"b":2}` with `--out o`, press `l`, `w` and `q`. Give the mapping a version's name
+  with `cd o; mv mapping.json v1.json; ln -s v1.json mapping.json`. Start again, and press `w`.
+- Right: the write succeeds, or is refused with the folder untouched, as it is when the link leads out
+  of the folder. NOTES.md lets a write that's cut short leave files missing, but this one can never
+  succeed.
+- Seen: the run carries on from the mapping, and `w` then says `Not written: "o/mapping.json": access
+  is denied`. mapping.txt, converted.jsonl, converted.csv and held-back.jsonl are gone. Another `w`
+  fails the same way, and nothing says that the link is the reason.
+
+**4. A write makes private files readable by everyone.**
+
+- Input: with a umask of 022, press `l` and `w`, run `chmod 600 o/*`, and press `w` again.
+- Right: all five files stay private, as their owner set them.
+- Seen: mapping.json stays at 600. The other four, including every file of samples, become 644.
+
+**5. A conflict between kinds of hyphen shows values that look the same.**
+
+- Input: lift `c` in `{"b":[{"c":"Kohtla-Järve"},{"c":"Kohtla\u2011Järve"},{"c":"Kohtla\u2010Järve"}]}`.
+  U+2011 is the non-breaking hyphen, which comes with text that's copied from a document.
+- Right: the account tells them apart. README.md names just two things that can still look the same,
+  which are letters of different alphabets and a space where a line wraps.
+- Seen: `[1] "Kohtla-Järve"`, `[2] "Kohtla‑Järve"` and `[3] "Kohtla‐Järve"`, with no escapes.
+
+**6. Undoing a flatten of a wide record hides every panel.**
+
+- Input: the sample that this prints. Press `x`, End, ↑, `f` and `u`.
+
+      python3 -c 'import json; print(json.dumps({"x": 1,
+        "firms": [{**{f"registered_field_{i}": i for i in range(70)}, "br": [{"c": 1}]}]}))'
+
+- Right: the outline stays in view, and so does the sample's difference or a word that there's more
+  (rule 8).
+- Seen: the notice "Undone: Flatten br out of firms, copying …" fills all 23 rows under the verdict,
+  until the next key.
+
+### For the owner to decide
+- NOTES.md gives 12 s for selecting among groups that are named by an id. It grows with the square of
+  their number, and one sample is enough. With 20,000 members such as `"M1":{"name":"a","share":1}` in
+  one group (729 KB), a single ↓ takes 2 minutes. That makes bug 1 easy to meet.
+- If the way back stops, the account leaves out what else was lost. On
+  `{"email":"a@x","b":[{"k":"X"},{"k":"X"}]}`, delete `email`, lift `k` and delete `b`. The account
+  names only move 2, the harmless lift, and doesn't mention the email. The mapping blames moves 1 and 3.
+- If converted.csv is a link to a shared copy, `w` replaces the link and says "Written". The shared
+  copy keeps the old layout.
+- A group stays in the mapping as an unchanged field after its last field is lifted out, though no
+  converted sample has it.
+- `J` and then `K` leave a move that changes nothing, and it's written in the mapping.
+- Samples can't be piped in. `cat s.jsonl | reshape /dev/stdin` says "can't use the terminal", while
+  `reshape <(cat s.jsonl)` works.
+
+### What I tried, and found sound
+- 600 random sessions with all twelve kinds of move, on samples whose values name their own fields.
+  Every value was at the path that the mapping's `fields` give. Carrying on, undoing everything,
+  writing, redoing everything and writing again gave the same five files.
+- Names that repeat only once they're unescaped, an escaped backslash before `ud800`, NUL, U+2028 and
+  U+FFFF, a byte order mark on a later line, lone CRs, two arrays in a file, and `-` for the samples.
+- Ctrl-\, Ctrl-D, Ctrl-S, Ctrl-Q and Alt with a letter, Ctrl-Z and `fg`, and resizing in a dialog, each
+  with a move unwritten.
+- Wide characters where an account wraps, a difference of 200,000 items read to its end with `e`, and
+  keeping a name that has a tab and a line break in the rename dialog.
+- A write that meets a limit on file size. It leaves only the old mapping, and quitting then asks.
