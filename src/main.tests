@@ -41,11 +41,12 @@ test "Ctrl-C asks about unwritten moves whatever is open, and w then writes just
   expect output.saved_moves("reshaped").map(move => move.describe()) == ["Make name a list"]
 }
 
-test "Ctrl-C at the question ends the program, and writes nothing" {
+test "Ctrl-C at the question leaves it open, and d then ends the program and writes nothing" {
   run_as_written()
   Stdin.after(1s, "lm\x03")
   Stdin.after(2s, "\x03")
-  expect main() == 130 and Stdout.out.contains("aren't written") and not io.exists("reshaped")
+  Stdin.after(3s, "d")
+  expect main() == 0 and Stdout.out.contains("aren't written") and not io.exists("reshaped")
 }
 
 test "with nothing unwritten, Ctrl-C ends the program at once" {

@@ -15,7 +15,7 @@ import subprocess
 import termios
 
 COUNT = int(os.environ.get("SAMPLE_COUNT", 5000))
-DOWN, RIGHT, LEFT, HOME = "\x1b[B", "\x1b[C", "\x1b[D", "\x1b[H"
+DOWN, RIGHT, LEFT, HOME, CTRL_C = "\x1b[B", "\x1b[C", "\x1b[D", "\x1b[H", "\x03"
 
 
 def made_up_business(number, rng):
@@ -204,3 +204,8 @@ assert os.times().children_user - started < 1.5
 
 type_into_program(long_list, DOWN + "bs\rwq")
 assert read_lines("out/converted.jsonl") == [{"s": [{"code": code, "c": [{"n": 1}]} for code in codes]}]
+
+# Ctrl-C is pressed three times while a slow forecast holds up the screen, and the move is kept.
+by_id = [{"name": "X", "by_id": {f"G{number}": {"v": 1}}} for number in range(2000)]
+type_into_program(by_id, "l" + DOWN * 2 + CTRL_C * 3 + "w")
+assert read_lines("out/converted.jsonl") == [{**sample, "name": ["X"]} for sample in by_id]
