@@ -843,26 +843,45 @@ test "no keys make the view panic, on a screen of any size" (
 // `offered` picks one of the events that the screen listens for, so it reaches every dialog.
 type Input = offered(u8) | stroke(Key, Mods)
 
-test "no key ends the program with moves that the folder lacks, except at the question" (
+// Nothing but the discard key may end the program, unless the folder has the moves.
+fn Tester.expect_moves_are_kept(edit self, event: Event) {
+  is_discard = @render().contains("aren't written") and event is :key(:char('d'), :plain)
+  @session.send_event(event)
+  _ = @render()
+  if @session.has_quit() {
+    expect is_discard or output.saved_moves("out") == @app.draft.moves
+  }
+}
+
+test "no key but d at the question ends the program with moves that the folder lacks" (
   inputs: List<Input>,
   last_mods: Mods,
 ) {
   var tester = Tester()
-  var screen = tester.press("l")
-  for input in inputs.first_items(12)
-      + [:stroke(:char('c'), last_mods), :stroke(:char('c'), :ctrl)] {
+  tester.press("l")
+  interrupt = Input.stroke(:char('c'), :ctrl)
+  for input in inputs.first_items(12) + [:stroke(:char('c'), last_mods), interrupt, interrupt] {
     events = tester.session.active_events()
-    tester.session.send_event(match input {
+    tester.expect_moves_are_kept(match input {
       :offered(choice) => events[choice % events.size]
       :stroke(key, mods) => :key(key, mods)
     })
 
-    was_asked = screen.contains("aren't written")
-    screen = tester.render()
-    if tester.session.has_quit() {
-      expect was_asked or output.saved_moves("out") == tester.app.draft.moves
-      return
+    if tester.session.has_quit() { return }
+  }
+}
+
+test "whatever is open, no letter with any modifiers loses moves, however often it's pressed" {
+  opening = each("", "q", "r", "m", right)
+  mods = each(Mods.all)
+  for letter in "abcdefghijklmnopqrstuvwxyzCD".chars {
+    var tester = Tester(samples.parse(`{"x":1,"a":{},"b":{}}`))
+    tester.press("l" + opening)
+    for _ in 0..3 {
+      if not tester.session.has_quit() { tester.expect_moves_are_kept(:key(:char(letter), mods)) }
     }
+
+    io.remove_tree("out")
   }
 }
 
