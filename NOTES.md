@@ -15,7 +15,7 @@
 4. Every sample is accounted for: it's either converted, or held back with a reason.
 5. The written mapping tells the truth about the samples that are written beside it.
 6. The analyst's samples file is never changed, and undo gives back exactly what was there.
-7. No key ends the program with unwritten moves unless the analyst has been asked first.
+7. No key but `d` at the question ends the program with moves unwritten.
 8. On a terminal of 80 by 24 or more, every conflicting value and every difference of the shown
    sample can be read in full, and none is left out of view without the analyst being told.
 9. A write never erases moves that its own run hasn't shown.
@@ -88,8 +88,8 @@
 - Nothing is written until `w`. `q` and Ctrl-C ask first if there are unwritten moves, but a signal
   or a closed terminal loses them.
 - Ctrl-C asks whatever is open. It drops a half-typed name or an unconfirmed choice, and going back
-  shows the outline. At the question itself, or with nothing unwritten, it ends the program with
-  status 130 and writes nothing.
+  shows the outline. At the question itself, it leaves the question open. With nothing unwritten, it
+  ends the program with status 130.
 - The program doesn't start if the samples are one of the files that it would write, or if the
   folder's mapping can't be read or doesn't fit the samples. A mapping with no moves is ignored.
 - A folder's mapping can't be overruled from the screen. Move the file away, or choose another folder.

@@ -66,11 +66,10 @@ pub fn show(edit app: App, folder: Path) {
 }
 
 // Ctrl-C ends the program unless it's taken, and a shortcut wouldn't get it while a dialog is open.
-// Returns whether this was a Ctrl-C that has to ask first.
+// Returns whether this was a Ctrl-C that has to ask first. That includes one at the question, which
+// may have been typed before the question was drawn.
 fn take_interrupt(edit app: App, event: Event) -> Bool {
-  must_ask = event is :key(:char('c'), :ctrl)
-    and app.mode is not :confirming_quit
-    and app.has_unwritten_moves()
+  must_ask = event is :key(:char('c'), :ctrl) and app.has_unwritten_moves()
   if must_ask { app.mode = :confirming_quit }
   must_ask
 }

@@ -848,9 +848,7 @@ fn Tester.expect_moves_are_kept(edit self, event: Event) {
   is_discard = @render().contains("aren't written") and event is :key(:char('d'), :plain)
   @session.send_event(event)
   _ = @render()
-  if @session.has_quit() {
-    expect is_discard or output.saved_moves("out") == @app.draft.moves
-  }
+  expect not @session.has_quit() or is_discard or output.saved_moves("out") == @app.draft.moves
 }
 
 test "no key but d at the question ends the program with moves that the folder lacks" (
