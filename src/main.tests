@@ -1,4 +1,5 @@
 // These tests run the real main on a fake terminal. Time is simulated, so waiting takes no time.
+import file_details
 import json
 import random
 import sockets { FakeSignals }
@@ -250,6 +251,19 @@ test "carrying on keeps every move and field, and converts as the samples alone 
 
 // The drawn names have one letter each.
 fn top_name(path: Text?) -> Text { path?.first_bytes(1) else "" }
+
+test "w refuses a mapping.json that's a link and changes nothing, and works once it's a file again" {
+  expect run_on(`{"a":1,"b":2}`, "lwq") == 0
+  io.rename("reshaped/mapping.json", "reshaped/v1.json")
+  file_details.make_symlink("v1.json", "reshaped/mapping.json")
+  before = copy Fs.files
+  expect run_on(`{"a":1,"b":2}`, "wqd") == 0
+  expect Fs.files == before and file_details.link_target("reshaped/mapping.json") == "v1.json"
+  expect Stdout.out.contains("Not written: mapping.json is a symbolic link")
+
+  io.rename("reshaped/v1.json", "reshaped/mapping.json")
+  expect run_on(`{"a":1,"b":2}`, "xwq") == 0 and written("converted.jsonl") == `{"b":2}` + "\n"
+}
 
 test "a mapping with no moves is ignored" {
   expect run_on(`{"a":1}`, "wq") == 0 and run_on(`{"b":1}`, "wq") == 0
