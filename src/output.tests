@@ -1,3 +1,4 @@
+import file_details
 import sim
 import system { FakeDisk }
 import tasks
@@ -78,4 +79,38 @@ test "a write leaves a mapping alone if it can't read it" {
   Fs.files["out/mapping.json"] = copy `{"something":"else"}`.bytes
   expect write("out", draft_after([])) fails OtherMapping {}
   expect text_of("out/mapping.json") == `{"something":"else"}`
+}
+
+test "if any of the files is a link, wherever it leads, a write names it and changes nothing" {
+  write("out", draft_after([lift_x()]))
+  file = each(File.all)
+  io.copy_file(file.path("out"), "shared")
+  io.rename(file.path("out"), "out/v1")
+  target: Path = each("v1", "../shared", "gone", "../gone", ".", "mapping.txt")
+  file_details.make_symlink(target, file.path("out"))
+  before = copy Fs.files
+
+  var notice = ""
+  write("out", draft_after([delete("y")]), [[lift_x()]]) catch e { notice = "{e}" }
+  expect notice.starts_with("{file.file_name} is a symbolic link")
+  expect Fs.files == before and file_details.link_target(file.path("out")) == target.display()
+}
+
+test "a write names each of several links" {
+  io.make_folders("out")
+  for file in File.all { file_details.make_symlink("gone", file.path("out")) }
+
+  var notice = ""
+  write("out", draft_after([])) catch e { notice = "{e}" }
+  for file in File.all { expect notice.contains(file.file_name) }
+  expect Fs.files.is_empty()
+}
+
+test "the folder may be reached through a link, and may have links of other names" {
+  io.make_folders("real")
+  file_details.make_symlink("real", "out")
+  file_details.make_symlink("mapping.json", "real/latest.json")
+  write("out", draft_after([lift_x()]))
+  write("out", draft_after([delete("y")]), [[lift_x()]])
+  expect saved_moves("real") == [delete("y")]
 }
