@@ -92,6 +92,7 @@
   ends the program with status 130.
 - The program doesn't start if the samples are one of the files that it would write, or if the
   folder's mapping can't be read or doesn't fit the samples. A mapping with no moves is ignored.
+  A mapping.json that's a link can be read only if it leads to a file in the folder.
 - A folder's mapping can't be overruled from the screen. Move the file away, or choose another folder.
 - When the program carries on, the samples' fields keep the samples' order, and one that only the
   mapping has goes before the one that followed it in the original layout. A mapping with no
@@ -101,4 +102,5 @@
 - A field takes the wider of its shapes in the mapping and in the samples. But a group that had no
   fields is known to be a group only if a move goes into it, or a sample has it as one.
 - A write that's cut short may leave files missing, but never files from two mappings. So once a
-  write has failed, quitting asks first until one succeeds, whatever is undone meanwhile.
+  write has failed or been refused, quitting asks first until one succeeds, whatever is undone
+  meanwhile.

@@ -257,12 +257,31 @@ test "w refuses a mapping.json that's a link and changes nothing, and works once
   io.rename("reshaped/mapping.json", "reshaped/v1.json")
   file_details.make_symlink("v1.json", "reshaped/mapping.json")
   before = copy Fs.files
-  expect run_on(`{"a":1,"b":2}`, "wqd") == 0
+  Stdin.after(1s, "w")
+  Stdin.after(2s, "qd")
+  expect main() == 0
   expect Fs.files == before and file_details.link_target("reshaped/mapping.json") == "v1.json"
   expect Stdout.out.contains("Not written: mapping.json is a symbolic link")
 
   io.rename("reshaped/v1.json", "reshaped/mapping.json")
   expect run_on(`{"a":1,"b":2}`, "xwq") == 0 and written("converted.jsonl") == `{"b":2}` + "\n"
+}
+
+test "a link that can't be followed is called one, and stops the start only if it's the mapping" {
+  run_as_written()
+  file = each(output.File.all)
+  io.make_folders("reshaped")
+  file_details.make_symlink("loop", "reshaped/loop")
+  file_details.make_symlink("loop", file.path("reshaped"))
+  Fs.files["in.jsonl"] = copy `{"a":1}`.bytes
+  Env.arguments = ["in.jsonl"]
+  Stdin.after(1s, "w")
+  Stdin.after(2s, "qd")
+  if file is :mapping {
+    expect main() == 1 and Log.lines.any(line => line.contains("symbolic link"))
+  } else {
+    expect main() == 0 and Stdout.out.contains("{file.file_name} is a symbolic link")
+  }
 }
 
 test "a mapping with no moves is ignored" {

@@ -1,4 +1,5 @@
 // The folder that the mapping and the converted samples are written to.
+import file_details
 import io
 import json
 import ./draft { Draft }
@@ -30,6 +31,20 @@ pub OtherMapping is Shown {
   }
 }
 
+// Some of the folder's files are symbolic links, which a write would break or fail on.
+pub type LinkedFiles { files: List<File> }
+
+pub LinkedFiles is Shown {
+  fn text(self) -> Text {
+    names = @files.map(file => file.file_name).join(", ")
+    if @files.size == 1 {
+      "{names} is a symbolic link. Move or replace it, and press w again."
+    } else {
+      "{names} are symbolic links. Move or replace them, and press w again."
+    }
+  }
+}
+
 // `replaceable` has the lists of moves that the folder may lose.
 //
 // The other files are removed before the mapping is replaced, so a write that's cut short can leave
@@ -41,6 +56,9 @@ pub fn write(folder: Path, current: Draft, replaceable: [List<Move>] = []) {
   summary = mapping.of(current)
   io.make_folders(folder)
   _lock = io.lock("{folder}/", lock_wait)
+  links = File.all.filter(file => is_link(file.path(folder)))
+  if not links.is_empty() { fail LinkedFiles { files: links } }
+
   found = saved_moves(folder) catch json.Error(_) { fail OtherMapping {} }
   if not (found.is_empty() or found == current.moves or replaceable.has(found)) {
     fail OtherMapping {}
@@ -62,9 +80,13 @@ spec fn loses_no_other_moves(folder: Path, current: Draft, replaceable: [List<Mo
     and (found.is_empty() or found == current.moves or replaceable.has(found))
 }
 
+fn is_link(path: Path) -> Bool { file_details.metadata(path, follow: false)?.kind == :link }
+
 pub fn saved_mapping(folder: Path) -> mapping.Mapping? {
-  source = io.read(File.mapping.path(folder)) catch io.Error { reason: :missing, .. } {
-    return none
+  path = File.mapping.path(folder)
+  source = io.read(path) catch e {
+    if e.reason is :missing { return none }
+    fail if is_link(path) { io.error(path, :link) } else { e }
   }
 
   json.decode_saved<mapping.Mapping>(source)
@@ -93,5 +115,8 @@ fn held_back_lines(current: Draft) -> Text {
 
 // Returns whether a write to the folder would replace this file.
 pub fn would_replace(folder: Path, path: Path) -> Bool {
-  File.all.any(file => io.is_same_file(file.path(folder), path))
+  File.all.any(file => io.is_same_file(file.path(folder), path) catch e {
+    // A link that leads out of the folder can't be followed, and the write itself refuses it.
+    if is_link(file.path(folder)) { false } else { fail e }
+  })
 }
