@@ -124,6 +124,30 @@ fn write_telefax() {
   expect run_on(`[{"name":"A","fax":"1"}, {"name":"B"}]`, "\x1b[Br\x15telefax\rwq") == 0
 }
 
+const with_gaps =
+  `[{"code":1,"email":"a"}, {"code":2,"phone":"b"}, {"code":3,"email":"a","phone":"b"}]`
+
+fn table_rows() -> List<Text> {
+  written("converted.csv").trim_prefix("\u{feff}").lines().map(line => Text(line))
+}
+
+test "carrying on keeps the agreed order, and puts a new field after the one that it follows" {
+  expect run_on(`{"code":1,"email":"a","phone":"b"}`, "r2\rwq") == 0
+  expect run_on(with_gaps, "wq") == 0
+  expect output.saved_mapping("reshaped")?.original_fields == ["code", "email", "phone"]
+  expect written("converted.jsonl").lines()[2] == `{"code2":3,"email":"a","phone":"b"}`
+  expect table_rows() == ["#,code2,email,phone", "1,1,a,", "2,2,,b", "3,3,a,b"]
+
+  expect run_on(`{"phone":"b","code":3,"fax":"f","email":"a"}`, "wq") == 0
+  expect written("mapping.txt").starts_with("Lossless")
+  expect written("converted.jsonl") == `{"code2":3,"fax":"f","email":"a","phone":"b"}` + "\n"
+  expect table_rows()[0] == "#,code2,fax,email,phone"
+}
+
+test "a fresh start takes the order that every sample agrees with" {
+  expect run_on(with_gaps, "wq") == 0 and table_rows()[0] == "#,code,email,phone"
+}
+
 test "a mapping carries on if no sample has a field that it moves" {
   write_telefax()
   expect run_on(`{"name":"C"}`, "wq") == 0
