@@ -273,6 +273,32 @@ test "carrying on keeps every move and field, and converts as the samples alone 
   }
 }
 
+test "carrying on keeps the order of a mapping's fields, whichever version wrote it" (
+  seed: u64,
+  count: MoveCount,
+) {
+  var rng = random.new(seed)
+  agreed = drawn.after_any_moves(seed, count).draft
+  if agreed.moves.is_empty() or agreed.original_fields.is_empty() { return }
+  var before = mapping.of(agreed.value)
+  if each(false, true) { before.original_fields.clear() }
+  for _week in 0..3 {
+    source = agreed.samples.map(sample => thinned(edit rng, :group(sample)).json())
+      + ["\{\"{agreed.original_fields[0].name}\":null}"]
+    var app = App.new(resume.draft(samples.parse(source.join("\n")), before))
+    for _ in agreed.moves { app.undo() }
+    for _ in agreed.moves { app.redo() }
+
+    after = mapping.of(app.draft.value)
+    paths = before.fields.filter_map(pair => pair.to)
+    expect after.fields.filter_map(pair => pair.to).filter(path => paths.has(path)) == paths
+    expect app.rows.map(row => row.path).filter(path => paths.has(path)) == paths
+    expect after.original_fields.filter(path => before.original_fields.has(path))
+      == before.original_fields
+    before = after
+  }
+}
+
 // The drawn names have one letter each.
 fn top_name(path: Text?) -> Text { path?.first_bytes(1) else "" }
 

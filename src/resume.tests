@@ -1,3 +1,4 @@
+import random
 import ./helpers { delete, flatten_with, sink_x }
 import ./moves { Ordering }
 import ./outline
@@ -29,6 +30,30 @@ test "a field in no sample keeps its place, so the others are written in the agr
 test "a field that only the new samples have goes after the one that it follows there" {
   expect paths(resumed(`{"a":1,"b":2,"c":3}`, [delete("c")], `{"a":1,"new":2}`).fields)
     == ["a", "new", "b"]
+}
+
+test "whatever the samples' order, a new field goes just after the one that it follows" (
+  seed: u64,
+) {
+  var rng = random.new(seed), sources = List<Text>(), with_new = List<Text>()
+  (opening, closing) = each(("", ""), (`{"g":`, "}"), (`{"g":[`, "]}"))
+  place = rng.below(3)
+  for at in 0..3 {
+    var names: List<Text> = ["a", "b", "c"]
+    if at == place { names += ["x", "y", "z"] }
+    rng.shuffle(edit names)
+    if at == place { with_new = names }
+    sources.push(opening + "\{" + names.map(name => "\"{name}\":1").join(",") + "}" + closing)
+  }
+
+  found = resumed(opening + `{"a":1,"b":1,"c":1}` + closing, [], sources.join("\n")).fields
+  order = (if opening == "" { found } else { found[0].fields }).map(field => field.name)
+  expect order.filter(name => name < "x") == ["a", "b", "c"]
+  for at, name in with_new {
+    if name < "x" { continue }
+    expect order.find(name)
+      == if at == 0 { 0 } else { order.find(with_new[at - 1]).map(i => i + 1) }
+  }
 }
 
 test "a field takes the wider of its old and new shapes" {
