@@ -1,6 +1,9 @@
 # Notes
 
 ## Open questions about the spec
+- Should a new field go along when a move takes away the one that it follows? It doesn't now: it's
+  placed in the original layout, and then the moves are made. After "Put code last", a new `fax` that
+  follows `code` in the samples stays where `code` was.
 - Is it right that converted.csv shows every blank? By the ticket's words, an empty text would be an
   empty cell, as a missing field is, and so would a `null` or `{}` in a group's place. Rule 3 outranks
   that, so they're written as `""`, `null` and `{}`, and the group gets a column of its own for them.
@@ -20,9 +23,10 @@
    sample can be read in full, and none is left out of view without the analyst being told.
 9. A write never erases moves that its own run hasn't shown.
 10. Every place where a move stops a sample is in that sample's account.
-11. Carrying on from a mapping never drops one of its moves or fields.
+11. Carrying on from a mapping never drops one of its moves or fields, and never changes the order of
+    its fields among themselves.
 12. For the same samples and moves, the verdict, the marks and the written samples are the same,
-    whatever other fields a mapping brings to the outline.
+    apart from their fields' order, whatever other fields a mapping brings to the outline.
 13. Neither bundling nor flattening drops or duplicates an item of the flat list, and each item stays
     with its own values. Two items share a bundle just when their values are exactly the same.
 14. The table has just the samples of converted.jsonl, in the same order, and each value is under its
@@ -94,9 +98,9 @@
   folder's mapping can't be read or doesn't fit the samples. A mapping with no moves is ignored.
   A mapping.json that's a link can be read only if it leads to a file in the folder.
 - A folder's mapping can't be overruled from the screen. Move the file away, or choose another folder.
-- When the program carries on, the samples' fields keep the samples' order, and one that only the
-  mapping has goes before the one that followed it in the original layout. A mapping with no
-  `original_fields` doesn't have that order, so the new layout's stands in for it.
+- A mapping with no `original_fields` doesn't have the original layout's order, so the new layout's
+  stands in for it. That shows if one of its moves is undone.
+- An account quotes a value with its fields in the order that the sample has them.
 - A mapping carries on if new samples have a text or a number in place of its group or list. The
   verdict shows any harm.
 - A field takes the wider of its shapes in the mapping and in the samples. But a group that had no

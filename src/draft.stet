@@ -6,12 +6,17 @@ import ./round_trip { Outcome, is_outcome_of, judge }
 import ./route { survives }
 import ./value { Group }
 
+// The moves of a mapping that's being carried on, and the new layout that it lists. The original
+// layout and the moves aren't enough to give that order, since an older mapping lacks the first's.
+pub data Agreement { moves: List<Move> = [], fields: List<Field> = [] }
+
 pub type Draft {
   pub readonly samples: Frozen<List<Group>>,
   pub readonly original_fields: List<Field>,
   pub readonly moves: List<Move>,
   pub readonly fields: List<Field>,
   pub readonly outcomes: List<Outcome>,
+  agreed: Agreement,
 }
   // Every sample has an outcome, and it's never that of an earlier list of moves.
   claim @outcomes.size == @samples.size
@@ -28,11 +33,22 @@ pub fn Draft.new(take samples: List<Group>) -> Draft {
 }
 
 // `fields` has every field of the samples, and may have more.
-pub fn Draft.with_layout(take samples: List<Group>, take fields: List<Field>) -> Draft {
+pub fn Draft.with_layout(
+  take samples: List<Group>,
+  take fields: List<Field>,
+  take agreed: Agreement = Agreement {},
+) -> Draft {
   claim identical(result.samples.value, samples) and result.moves.is_empty()
 
   outcomes = judge_all(samples, [])
-  Draft { samples: Frozen.of(samples), original_fields: fields, moves: [], fields, outcomes }
+  Draft {
+    samples: Frozen.of(samples),
+    original_fields: fields,
+    moves: [],
+    fields,
+    outcomes,
+    agreed,
+  }
 }
 
 // Returns the draft that these moves lead to, in place of this one's. It starts again from the
@@ -43,9 +59,20 @@ pub fn Draft.with_moves(self, take new_moves: List<Move>) -> Draft {
   }
 
   var fields = @original_fields
-  for move in new_moves { rearrange.apply(edit fields, move) }
+  for at, move in new_moves {
+    rearrange.apply(edit fields, move)
+    if new_moves[..=at] == @agreed.moves { fields = layout.in_agreed_order(fields, @agreed.fields) }
+  }
+
   outcomes = judge_all(@samples, new_moves)
-  Draft { samples: @samples, original_fields: @original_fields, moves: new_moves, fields, outcomes }
+  Draft {
+    samples: @samples,
+    original_fields: @original_fields,
+    moves: new_moves,
+    fields,
+    outcomes,
+    agreed: @agreed,
+  }
 }
 
 fn judge_all(samples: [Group], moves: [Move]) -> List<Outcome> {

@@ -2,6 +2,7 @@
 // are groups or repeat.
 import json
 import unicode
+import ./placement
 import ./sameness { same_value }
 import ./value { Group, Value }
 
@@ -13,12 +14,12 @@ pub data Field {
   origin: List<Text>? = none,  // The names that led to it in the original layout, if it was there.
 }
 
-// Returns the fields that any of the samples has, and the `known` ones. Where those disagree, a
-// field takes the wider shape, so one that's a list in any sample repeats.
+// Returns the fields that any of the samples has, and the `known` ones, which keep their order.
+// Where those disagree, a field takes the wider shape, so one that's a list in any sample repeats.
 pub fn infer(samples: [Group], known: [Field] = []) -> List<Field> {
-  var fields = List<Field>()
-  for sample in samples { add_fields(edit fields, sample) }
-  add_known(edit fields, known)
+  var groups = List<read Group>()
+  for sample in samples { groups.push(sample) }
+  var fields = fields_of(groups, known)
   record_origins(edit fields, [])
   fields
 }
@@ -31,45 +32,44 @@ fn record_origins(edit fields: List<Field>, within: [Text]) {
   }
 }
 
-// A new field goes after the one that it follows in this group.
-fn add_fields(edit fields: List<Field>, group: Group) {
-  var next: Size = 0
-  for name, value in group {
-    at = position(fields, name) else {
-      fields.insert(next, Field { name })
-      next
-    }
+// A field as far as it's known, with the groups that the samples have in it.
+type Finding { field: Field, inner: List<read Group> = [] }
 
-    fields[at].widen(value, 0)
-    next = at + 1
+fn fields_of(groups: [read Group], known: [Field]) -> List<Field> {
+  names = placement.order(known.map(field => field.name), groups)
+  var found = Map.of(names, name => (name, Finding { field: Field { name } }))
+  for field in known { found[field.name].field = field }
+  for group in groups {
+    for name, value in group {
+      edit finding = found[name]
+      finding.field.list_depth = max(finding.field.list_depth, list_depth_of(value))
+      finding.inner.append(value.groups())
+    }
   }
+
+  found.map((_, Finding { field, inner }) => {
+    if inner.is_empty() { return field }
+    Field { ..field, is_group: true, fields: fields_of(inner, field.fields) }
+  })
 }
 
-// The samples' fields keep their order. One that they lack goes before the known one that follows
-// it.
-fn add_known(edit fields: List<Field>, known: [Field]) {
-  var next = fields.size
-  for other in reverse known {
-    next = position(fields, other.name) else {
-      fields.insert(next, Field { name: other.name })
-      next
-    }
-
-    edit field = fields[next]
-    field.list_depth = max(field.list_depth, other.list_depth)
-    field.is_group = field.is_group or other.is_group
-    add_known(edit field.fields, other.fields)
-  }
+fn list_depth_of(value: Value) -> Size {
+  :list(items) = value else return 0
+  var deepest: Size = 0
+  for item in items { deepest = max(deepest, list_depth_of(item)) }
+  deepest + 1
 }
 
-fn Field.widen(edit self, value: Value, depth: Size) {
-  if value is :group(group) {
-    @is_group = true
-    add_fields(edit @fields, group)
-  } else if value is :list(items) {
-    @list_depth = max(@list_depth, depth + 1)
-    for item in items { @widen(item, depth + 1) }
-  }
+// Returns the fields in the order of their namesakes in `agreed`, at every depth. Each of the
+// others stays after the one that it follows.
+pub fn in_agreed_order(fields: [Field], agreed: [Field]) -> List<Field> {
+  by_name = Map.of(fields, field => (field.name, field))
+  agreed_inside = Map.of(agreed, field => (field.name, field.fields))
+  groups: List<read Map<Text, Field>> = [by_name]
+  placement.order(agreed_inside.keys(), groups).filter_map(name => {
+    field = try by_name.get(name)
+    some(Field { ..field, fields: in_agreed_order(field.fields, agreed_inside.get(name) else []) })
+  })
 }
 
 pub fn position(fields: [Field], name: Str) -> Size? {

@@ -1,4 +1,5 @@
 import random
+import ./samples
 
 // Returns a group with some of these fields, in this order. A few hold more groups of that kind.
 fn some_of(edit rng: random.Rng, names: [Text], depth: Int) -> Group {
@@ -23,4 +24,23 @@ test "if one order agrees with every sample, the layout changes no sample's orde
   for sample in drawn {
     expect in_order(:group(sample), fields).json() == Value.group(sample).json()
   }
+}
+
+fn names_from(source: Str, agreed: [Str] = []) -> Text {
+  known = agreed.map(name => Field { name })
+  infer(samples.parse(source), known).map(field => field.name).join(" ")
+}
+
+test "where the samples leave a choice, a field goes just after the last one that it follows" {
+  expect names_from(`[{"a":1,"b":1}, {"a":1,"c":1}, {"d":1}]`) == "d a c b"
+  expect names_from(`[{"a":1,"n":1}, {"b":1,"n":1}, {"c":1}]`, ["a", "b", "c"]) == "a b n c"
+  expect names_from(`[{"a":1,"x":1}, {"a":1,"y":1}, {"x":1,"y":1}]`, ["a", "b"]) == "a x y b"
+}
+
+test "where the samples contradict each other, the field that appears first stays first" {
+  expect names_from(`[{"a":1,"b":1,"c":1}, {"c":1,"b":1,"a":1}]`) == "a b c"
+  expect names_from(`[{"a":1,"b":1}, {"b":1,"c":1}, {"c":1,"a":1}]`) == "a b c"
+
+  // That doesn't upset the fields that they agree on.
+  expect names_from(`[{"a":1,"b":1,"x":1}, {"b":1,"a":1,"y":1}, {"x":1,"y":1}]`) == "a b x y"
 }

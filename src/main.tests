@@ -222,8 +222,9 @@ fn thinned(edit rng: random.Rng, value: Value) -> Value {
   }
 }
 
-fn converted_lines(current: Draft) -> List<Text> {
-  current.converted().map(sample => layout.in_order(:group(sample), current.fields).json())
+// `==` on these ignores only the order of their fields.
+fn written_samples(current: Draft) -> List<Value> {
+  current.converted().map(sample => layout.in_order(:group(sample), current.fields))
 }
 
 test "carrying on keeps every move and field, and converts as the samples alone would" (
@@ -269,7 +270,7 @@ test "carrying on keeps every move and field, and converts as the samples alone 
 
     plain = alone.with_moves(agreed.moves) catch _ { continue }
     expect resumed.outcomes == plain.outcomes
-    expect converted_lines(resumed.value) == converted_lines(plain)
+    expect written_samples(resumed.value) == written_samples(plain)
   }
 }
 

@@ -1,6 +1,6 @@
 // Carries on from a written mapping, on samples that may lack any of its fields.
 import json
-import ./draft { Draft }
+import ./draft { Agreement, Draft }
 import ./layout { Field }
 import ./mapping { Mapping }
 import ./moves { Move }
@@ -14,15 +14,25 @@ pub fn draft(take samples: List<Group>, saved: Mapping) -> Draft {
     identical(result.samples.value, samples) and result.moves == saved.steps.map(step => step.move)
   }
 
-  var listed = List<Field>()
-  for path in saved.original_paths() { add_path(edit listed, path) }
+  listed = layout_of(saved.original_paths())
   if not samples.any(sample => listed.any(field => sample.has(field.name))) {
     fail Misfit { reason: "they have none of its top-level fields" }
   }
 
   var fields = layout.infer(samples, listed)
   mark_groups(edit fields, saved.moves())
-  Draft.with_layout(samples, fields).with_moves(saved.moves())
+  agreed = Agreement {
+    moves: saved.moves(),
+    fields: layout_of(saved.fields.filter_map(pair => pair.to)),
+  }
+
+  Draft.with_layout(samples, fields, agreed).with_moves(saved.moves())
+}
+
+fn layout_of(paths: [Text]) -> List<Field> {
+  var fields = List<Field>()
+  for path in paths { add_path(edit fields, path) }
+  fields
 }
 
 // Adds the field of a path such as branches[].address."a.b", and the groups that lead to it.
