@@ -1121,6 +1121,17 @@ test "a later sample with another outer field is held back, until the flatten is
   expect report_lines().has("c[].z → b[].z")
 }
 
+test "a bundle isn't blamed for a sample that comes back exactly from it and the flatten before" {
+  branches = `"branches":[{"city":"Tartu"},{"city":"Võru"}]`
+  sample = `{"note":"x","firms":[{"name":"A",LIST},{"name":"B",LIST}]}`.replace("LIST", branches)
+  var tester = Tester(samples.parse(sample))
+  expect forecast_in(tester.press(down.repeat(3) + "f" + down + down), "b").ends_with("✗ harms 1")
+  expect tester.press("bcities\r").contains("✓ Lossless on 1 sample") and tester.app.notice == ""
+
+  tester.press(home + "xw")
+  expect written_mapping().steps.map(step => step.harms_samples) == [[], [], [1]]
+}
+
 test "bundling 20,000 different values is forecast as lossless" {
   items = List.filled_by(20_000, at => `{"n":1,"code":"` + "{at + 1}" + `"}`)
   var tester = Tester(samples.parse(`{"c":[` + items.join(",") + "]}"))
