@@ -128,6 +128,9 @@ pub fn judge(sample: Group, moves: [Move]) -> Outcome {
 
 // Returns the positions of the moves that harm the sample, each judged on what it's given.
 pub fn harmful_moves(sample: Group, moves: [Move]) -> List<Size> {
+  // No move is blamed for a sample that comes back exactly from the moves up to and including it.
+  claim every at in result { at < moves.size and not survives(sample, moves[..at + 1]) }
+
   var found = List<Size>(), current = sample
   for at in 0..moves.size {
     outcome = judge(current, moves[at..at + 1])
