@@ -82,12 +82,14 @@ pub fn App.request(edit self, kind: Kind) {
   }
 }
 
-// Makes the move, and turns to a sample that it harms.
+// Makes the move, and turns to a sample that it harms. The forecast judged the move alone, so it
+// may have counted samples that come back exactly from all of the moves together.
 pub fn App.accept(edit self, offer: Offer) {
   @make(offer.move)
-  if offer.harmed.first() is some(first) {
-    if not offer.harmed.has(@shown_sample) { @shown_sample = first }
-    @notice = "That harms {offer.harmed.size.with_noun("sample", "samples")}. Press u to undo it."
+  harmed = offer.harmed.filter(at => @draft.outcomes[at] is not :exact(_))
+  if harmed.first() is some(first) {
+    if not harmed.has(@shown_sample) { @shown_sample = first }
+    @notice = "That harms {harmed.size.with_noun("sample", "samples")}. Press u to undo it."
   }
 }
 

@@ -126,7 +126,8 @@ pub fn judge(sample: Group, moves: [Move]) -> Outcome {
   }
 }
 
-// Returns the positions of the moves that harm the sample, each judged on what it's given.
+// Returns the positions of the moves that harm the sample, each judged on what it's given. One that
+// seems to may do no harm after all, if the way back through the earlier moves makes up for it.
 pub fn harmful_moves(sample: Group, moves: [Move]) -> List<Size> {
   // No move is blamed for a sample that comes back exactly from the moves up to and including it.
   claim every at in result { at < moves.size and not survives(sample, moves[..at + 1]) }
@@ -134,7 +135,10 @@ pub fn harmful_moves(sample: Group, moves: [Move]) -> List<Size> {
   var found = List<Size>(), current = sample
   for at in 0..moves.size {
     outcome = judge(current, moves[at..at + 1])
-    if outcome is not :exact(_) { found.push(at) }
+    if outcome is not :exact(_) and judge(sample, moves[..at + 1]) is not :exact(_) {
+      found.push(at)
+    }
+
     current = outcome.converted() else break
   }
 
