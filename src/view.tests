@@ -1174,6 +1174,37 @@ test "the table quotes the cells and headings that need it" {
   expect_table([`#,name,note,"""reg.nr"""`, `1,"Kadakas, ""Pojad"" TÜ",` + "\"one\ntwo\",01620"])
 }
 
+test "in the table, a text that reads like a blank gets an apostrophe" {
+  source = """
+    \{"a":null}
+    \{"a":"null"}
+    \{"a":"'null"}
+    \{"a":""}
+    \{"a":"\\"\\""}
+    \{"a":"\{}"}
+    \{"a":"[]"}
+    \{"a":"nullid"}
+    \{"a":"'x"}
+    \{}
+    """
+  var tester = Tester(samples.parse(source))
+  tester.press("w")
+  expect converted_lines().join("\n") == source
+  expect_table([
+    "#,a",
+    "1,null",
+    "2,'null",
+    "3,''null",
+    `4,""""""`,
+    `5,"'"""""`,
+    `6,'{}`,
+    "7,'[]",
+    "8,nullid",
+    "9,'x",
+    "10,",
+  ])
+}
+
 test "the table leaves out a sample that's held back, and the others keep their numbers" {
   var tester = Tester(samples.parse("""
     \{"b":[\{"k":"X","n":1},\{"k":"X","n":2}]}
