@@ -78,6 +78,16 @@ fn cell(sample: Value, column: Column) -> Text {
   if value is :text(text) and not text.is_empty() { text } else { value.json() }
 }
 
+// In one column, a text never gets the same cell as a blank, a missing field or a different text.
+pub proof fn texts_stand_out(sample: Value, other: Value, column: Column) {
+  claim if field_at(sample, column.names) is some(:text(text)) {
+    found = field_at(other, column.names)
+    if cell(sample, column) == cell(other, column) {
+      if found is some(:text(other_text)) { other_text == text } else { blank_of(found) is none }
+    }
+  }
+}
+
 fn value_at(value: Value, names: [Text]) -> read Value? {
   claim identical(result, field_at(value, names))
 
