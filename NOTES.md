@@ -4,11 +4,6 @@
 - Should a new field go along when a move takes away the one that it follows? It doesn't now: it's
   placed in the original layout, and then the moves are made. After "Put code last", a new `fax` that
   follows `code` in the samples stays where `code` was.
-- Is it right that converted.csv shows every blank? By the ticket's words, an empty text would be an
-  empty cell, as a missing field is, and so would a `null` or `{}` in a group's place. Rule 3 outranks
-  that, so they're written as `""`, `null` and `{}`, and the group gets a column of its own for them.
-- Should the table tell a text that reads `null`, `""`, `{}` or `[]` from the blank itself? It doesn't
-  now: such a text is written plainly, as a text of digits is. converted.jsonl tells them apart.
 
 ## Rules that must always hold
 1. A change is called lossless only if converting back reproduces every sample exactly. Converting
@@ -31,6 +26,8 @@
     with its own values. Two items share a bundle just when their values are exactly the same.
 14. The table has just the samples of converted.jsonl, in the same order, and each value is under its
     own field's heading. Writing it changes nothing in the other four files.
+15. In one column of the table, a text never gets the same cell as a blank, a missing field or a
+    different text.
 
 ## Other rules that a user would notice
 - "Exactly" means the same fields, the same list items in the same order, the same characters in each

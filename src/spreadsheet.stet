@@ -1,6 +1,6 @@
 // The converted samples as a table, for people who review a layout in a spreadsheet.
 import csv
-import ./blanks { blank_of }
+import ./blanks { Blank, blank_of }
 import ./draft { Draft }
 import ./layout { Field }
 import ./value { Group, Value }
@@ -13,7 +13,7 @@ data Column {
 
 const byte_order_mark = "\u{feff}"
 
-// The cells are written as they are, without the ' that `csv.Writer.for_people` would add to some.
+// `csv.Writer.for_people` isn't used, since it would put a ' before a text such as +372.
 pub fn csv_text(current: Draft) -> Text {
   columns = columns_of(current.fields, current.converted(), [], "")
   var text = Text(byte_order_mark)
@@ -68,14 +68,37 @@ fn cell(sample: Value, column: Column) -> Text {
 
   // No two blanks look the same.
   claim if found is not none and blank_of(found) is some(blank) { result == blank.spelling }
-  claim if found is some(:text(text)) and text.size > 0 { result == text }
+  claim if found is some(:text(text)) and text.size > 0 {
+    result == if is_like_blank(text) { "'" + text } else { text }
+  }
+
   claim if found is some(:number(digits)) { result == digits }
 
   value = value_at(sample, column.names) else return ""
   if column.is_spread and not needs_own_cell(value) { return "" }
 
   // An empty text keeps its quotes, since an empty cell stands for a missing field.
-  if value is :text(text) and not text.is_empty() { text } else { value.json() }
+  if value is :text(text) and not text.is_empty() { text_cell(text) } else { value.json() }
+}
+
+// A text that reads like a blank gets an apostrophe, and so does one that reads like such a cell.
+fn text_cell(text: Str) -> Text {
+  claim result == if is_like_blank(text) { "'" + text } else { text }
+
+  var rest = text
+  while rest.strip_prefix("'") is some(shorter) {
+    invariant is_like_blank(rest) == is_like_blank(text)
+
+    rest = shorter
+  }
+
+  if rest is "null" | `""` | `{}` | "[]" { "'" + text } else { text }
+}
+
+// The text is a blank's spelling, after any number of apostrophes.
+spec fn is_like_blank(text: [u8]) -> Bool {
+  if text.size > 0 and text[0] == '\'' { return is_like_blank(text[1..]) }
+  any blank: Blank { blank is not :missing and text == blank.spelling.bytes }
 }
 
 // In one column, a text never gets the same cell as a blank, a missing field or a different text.

@@ -22,6 +22,19 @@ test "a text is written as it is, even if a spreadsheet would take it for someth
   expect rows_of("\{\"a\":{Value.text(text).json()}}") == ["#,a", "1,{text}"]
 }
 
+test "a text gets an apostrophe just if it's a blank's spelling after any apostrophes" {
+  lead = "'".repeat(each(0..4))
+  for text in ["null", `""`, `{}`, "[]"] { expect text_cell(lead + text) == "'{lead}{text}" }
+  for text in ["'", "missing", "NULL", " null", "null'", `"`, "[ ]", "[[]]"] {
+    expect text_cell(lead + text) == lead + text
+  }
+}
+
+test "that goes for a text in a group's or a list's place too, and not for one in a list" {
+  expect rows_of(`[{"g":{"x":"null"},"l":["null"]}, {"g":"{}","l":"[]"}]`)
+    == ["#,g,g.x,l[]", `1,,'null,"[""null""]"`, `2,'{},,'[]`]
+}
+
 test "a comma, a double quote, a CR or an LF puts a cell in double quotes" {
   expect rows_of(`{"a":",","b":"\"","c":"\r","d":"\n"}`)
     == ["#,a,b,c,d", "1,\",\",\"\"\"\",\"\r\",\"\n\""]
