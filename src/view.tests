@@ -1139,6 +1139,18 @@ test "bundling 20,000 different values is forecast as lossless" {
   expect tester.selected_path() == "c[].code"
 }
 
+test "the verdict writes all of its counts with commas, on the screen and in the mapping" {
+  (keys, verdict) = each(
+    (down + left, "Not lossless: 2,000 held back and 0 with losses, of 4,000 samples"),
+    ("x", "Not lossless: 0 held back and 4,000 with losses, of 4,000 samples"),
+  )
+  source = (`{"b":[{"k":1},{"k":1}]}` + "\n").repeat(2000)
+    + (`{"b":[{"k":1},{"k":2}]}` + "\n").repeat(2000)
+  var tester = Tester(samples.parse(source))
+  expect tester.press(keys + "w").lines()[0].contains(verdict)
+  expect written_mapping().verdict == verdict and report_lines()[0] == verdict
+}
+
 fn expect_table(rows: [Str]) {
   expect io.read_text("out/converted.csv") == "\u{feff}" + rows.join("\r\n") + "\r\n"
 }
