@@ -144,6 +144,7 @@ pub fn Draft.verdict(self) -> Text {
 
   total = @samples.size.with_noun("sample", "samples")
   if @is_lossless() { return "Lossless on {total}" }
-  lossy = @outcomes.count(outcome => outcome is :lossy(_, _))
-  "Not lossless: {@held_back_count()} held back and {lossy} with losses, of {total}"
+  held_back = @held_back_count().with_commas()
+  lossy = @outcomes.count(outcome => outcome is :lossy(_, _)).with_commas()
+  "Not lossless: {held_back} held back and {lossy} with losses, of {total}"
 }
