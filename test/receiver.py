@@ -9,9 +9,11 @@ import json
 import os
 import pty
 import random
+import resource
 import shutil
 import struct
 import subprocess
+import sys
 import termios
 
 COUNT = int(os.environ.get("SAMPLE_COUNT", 5000))
@@ -209,3 +211,27 @@ assert read_lines("out/converted.jsonl") == [{"s": [{"code": code, "c": [{"n": 1
 by_id = [{"name": "X", "by_id": {f"G{number}": {"v": 1}}} for number in range(2000)]
 type_into_program(by_id, "l" + DOWN * 2 + CTRL_C * 3 + "w")
 assert read_lines("out/converted.jsonl") == [{**sample, "name": ["X"]} for sample in by_id]
+
+
+def check_cost(sample, keys, seconds):
+    """The peak is that of the largest run so far."""
+    started = os.times().children_user
+    type_into_program([sample], keys)
+    peak = resource.getrusage(resource.RUSAGE_CHILDREN).ru_maxrss
+    megabytes = peak / (1e6 if sys.platform == "darwin" else 1e3)
+    assert megabytes < 500, megabytes
+    assert os.times().children_user - started < seconds
+
+
+def members(count):
+    return [{"id": number, "name": f"M{number}"} for number in range(count)]
+
+
+def shares(count):
+    return [{"nr": number, "value": 10} for number in range(count)]
+
+
+# A long list is selected beside another. The smaller sizes come first, so that a fault shows before
+# it can use up the machine's memory.
+for count in (500, 1500, 20_000):
+    check_cost({"name": "X", "members": members(count), "shares": shares(count)}, DOWN + "q", 3)
