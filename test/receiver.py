@@ -235,3 +235,14 @@ def shares(count):
 # it can use up the machine's memory.
 for count in (500, 1500, 20_000):
     check_cost({"name": "X", "members": members(count), "shares": shares(count)}, DOWN + "q", 3)
+
+# The same goes for every row, whatever is large, and whichever move would copy it for each item.
+items = shares(1500)
+for large in (members(1500), {"in": members(1500)}, [0] * 6000, "x" * 400_000, {"x" * 400_000: 1}):
+    for sample in (
+        {"large": large, "items": items},
+        {"large": large, "items": [[item] for item in items]},
+        {"firms": [{"large": large, "items": items}]},
+        {"group": {"large": large, "items": items}},
+    ):
+        check_cost(sample, DOWN * 8 + "q", 5)
