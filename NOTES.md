@@ -1,6 +1,8 @@
 # Notes
 
 ## Open questions about the spec
+- Is it right to refuse a move that would add over 10,000,000 values to a sample? The ticket only lets
+  it go untried. But making it could run out of memory, and rule 7 forbids a key that loses moves.
 - Should a new field go along when a move takes away the one that it follows? It doesn't now: it's
   placed in the original layout, and then the moves are made. After "Put code last", a new `fax` that
   follows `code` in the samples stays where `code` was.
@@ -62,6 +64,10 @@
   harmless move is marked "no new harm" and never "lossless".
 - Selecting a field tries a move into each group beside it, on every sample. That takes 2 seconds
   among 100 groups on 200 samples, and 12 seconds if 5,000 samples each name a group by an id.
+- If a move is too large to try on one sample, it's tried on none. Among several groups it counts as
+  not safe, and if none was tried, their one row says "not tried".
+- The limits on a move's size go by one sample, and not by all of them together. They don't apply to
+  the moves of a mapping that's carried on.
 - A lift out of a group that doesn't repeat is always on demand. A move into one is on demand only if
   some sample has the field and lacks the group. No move creates an item of a list.
 - A moved field whose name is taken gets another, such as `branches_address` or `address_2`.

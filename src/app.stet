@@ -2,6 +2,7 @@
 // the screen.
 import ./draft { Draft }
 import ./explain { Explanation }
+import ./growth
 import ./layout
 import ./mapping
 import ./moves { Change, Move, Nesting, Ordering, Renaming }
@@ -85,8 +86,17 @@ pub fn App.request(edit self, kind: Kind) {
 // Makes the move, and turns to a sample that it harms. The forecast judged the move alone, so it
 // may have counted samples that come back exactly from all of the moves together.
 pub fn App.accept(edit self, offer: Offer) {
+  // Running out of memory would lose the unwritten moves.
+  if offer.harmed is none and growth.of(@draft.value, offer.move) > growth.most_to_make {
+    limit = growth.most_to_make.with_commas()
+    @notice = "That move is too large to make: it would add over {limit} values to a sample."
+    @mode = :outline
+    return
+  }
+
+  forecast = offer.harmed else @draft.harmed_by(offer.move)
   @make(offer.move)
-  harmed = offer.harmed.filter(at => @draft.outcomes[at] is not :exact(_))
+  harmed = forecast.filter(at => @draft.outcomes[at] is not :exact(_))
   if harmed.first() is some(first) {
     if not harmed.has(@shown_sample) { @shown_sample = first }
     @notice = "That harms {harmed.size.with_noun("sample", "samples")}. Press u to undo it."

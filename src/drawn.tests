@@ -56,12 +56,13 @@ pub fn make_any_move(edit app: App, edit rng: random.Rng) {
   }
 
   offer = copy app.offers[rng.below(app.offers.size)]
+  harmed = offer.harmed else panic("the drawn samples are small enough to try")
   before = copy app.draft
   app.accept(offer)
 
   // A sample is never harmed without warning.
   for at, outcome in app.draft.outcomes {
-    if before.outcomes[at] is :exact(_) and not offer.harmed.has(at) { expect outcome is :exact(_) }
+    if before.outcomes[at] is :exact(_) and not harmed.has(at) { expect outcome is :exact(_) }
   }
 }
 

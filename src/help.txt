@@ -19,6 +19,8 @@ MOVING THE SELECTED FIELD
   K J        Move it up or down.
   u y        Undo, or redo.
 
+  not tried  The move would copy too much to be tried beforehand.
+
 THE SAMPLES
   n p        Show the next or the previous sample.
   Tab        Show the next sample that doesn't convert back.

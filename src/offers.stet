@@ -1,5 +1,6 @@
 // The moves that can be made with one field, each tried on the samples beforehand.
 import ./draft { Draft }
+import ./growth
 import ./layout { Field }
 import ./moves { Bundling, Change, Move, SharedField, Target, Transfer }
 import ./outline { Row }
@@ -16,12 +17,18 @@ pub table Kind | verb: Str | when_impossible: Str {
   delete       | "delete"  | "There's no field."
 }
 
-// `harmed` has the positions of the samples that wouldn't survive the move.
-pub data Offer { kind: Kind, title: Text, move: Move, harmed: List<Size> }
+// `harmed` has the positions of the samples that wouldn't survive the move, or is none if the move
+// is too large to try.
+pub data Offer { kind: Kind, title: Text, move: Move, harmed: List<Size>? }
 
 pub spec fn are_for(current: Draft, offered: [Offer]) -> Bool {
-  every found in offered { current.is_forecast(found.move, found.harmed) }
+  every found in offered {
+    if found.harmed is some(harmed) { current.is_forecast(found.move, harmed) }
+  }
 }
+
+// A move that wasn't tried isn't safe.
+pub fn Offer.is_safe(self) -> Bool { @harmed is some([]) }
 
 pub fn for_row(current: Draft, row: Row) -> List<Offer> {
   claim are_for(current, result)
@@ -31,6 +38,10 @@ pub fn for_row(current: Draft, row: Row) -> List<Offer> {
 
 fn offer(current: Draft, kind: Kind, title: Str, within: [Text], change: Change) -> Offer {
   move = Move { within, change }
+  if growth.of(current, move) > growth.most_to_try {
+    return Offer { kind, title, move, harmed: none }
+  }
+
   Offer { kind, title, move, harmed: current.harmed_by(move) }
 }
 

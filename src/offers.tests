@@ -8,7 +8,7 @@ fn offered(json: Str, path: Str, kind: Kind) -> List<Text> {
   row = rows.first_where(each_row => each_row.path == path) else panic("no such field")
   for_row(start, row)
     .filter(each_offer => each_offer.kind == kind)
-    .map(found => "{found.move.describe()} {found.harmed}")
+    .map(found => "{found.move.describe()} {found.harmed else panic("it's small enough to try")}")
 }
 
 test "a field can go into each group beside it, and not into itself" {

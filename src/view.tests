@@ -602,7 +602,7 @@ test "after any moves, no forecast or mapping passes over a sample in silence" (
     for offer in tester.app.offers { expect screen.contains("│{key_for(offer.kind).1} ") }
     is_any_harmless = Kind.all.any(kind => {
       offered = tester.app.offers_of(kind)
-      not offered.is_empty() and offered.all(offer => offer.harmed.is_empty())
+      not offered.is_empty() and offered.all(offer => offer.harmed is some([]))
     })
 
     expect tester.green_forecasts().is_empty() == (held > 0 or not is_any_harmless)
@@ -1137,6 +1137,55 @@ test "bundling 20,000 different values is forecast as lossless" {
   var tester = Tester(samples.parse(`{"c":[` + items.join(",") + "]}"))
   expect forecast_in(tester.press(down + down), "b").ends_with("✓ lossless")
   expect tester.selected_path() == "c[].code"
+}
+
+// Returns a list of that many items, each of which is `item` with its number in place of #.
+fn numbered(count: Size, item: Str) -> Text {
+  "[" + List.filled_by(count, at => item.replace("#", "{at}")).join(",") + "]"
+}
+
+fn members_and_shares(count: Size) -> List<Group> {
+  members = numbered(count, `{"id":#,"name":"M#"}`)
+  shares = numbered(count, `{"nr":#,"value":10}`)
+  samples.parse("\{\"name\":\"X\",\"members\":{members},\"shares\":{shares}}")
+}
+
+test "a move of one list into another is forecast, unless it's too large to try" {
+  (count, said, greens) = each((3, "✓ lossless", 2), (20_000, "not tried", 1))
+  var tester = Tester(members_and_shares(count))
+  screen = tester.press(down)
+  expect forecast_in(screen, "→") == "→ move into shares[] {said}"
+  expect forecast_in(screen, "d") == "d deal into shares[] ✓ lossless"
+  expect tester.green_forecasts().size == greens
+}
+
+test "a move that's too large to make is refused, and the other moves stay" {
+  var tester = Tester(members_and_shares(2000))
+  expect tester.press("l" + down + right).contains("That move is too large to make")
+  expect tester.app.draft.moves.size == 1 and tester.app.mode is :outline
+}
+
+// Each copy of this text counts as over 10,000 values, and yet is quick to make.
+fn with_long_text(others: Str) -> Text { "\{\"x\":\"{"x".repeat(1_000_000)}\",{others}}" }
+
+test "a move that isn't tried is never counted as safe among several" {
+  (second, said, row) = each((1, "1 of 2 safe", "✓lossless"), (101, "not tried", "nottried"))
+  var tester = Tester(
+    samples.parse(with_long_text("\"a\":{numbered(101, `{}`)},\"b\":{numbered(second, `{}`)}"))
+  )
+  expect forecast_in(tester.press(""), "→") == "→ move into… {said}"
+  expect tester.green_forecasts().all(text => not text.contains(said))
+  screen = unspaced(tester.press(right))
+  expect screen.contains("moveintoa[]nottried") and screen.contains("moveintob[]{row}")
+}
+
+test "a move that wasn't tried can be made, and then says what it harms" {
+  source = with_long_text("\"a\":{numbered(101, `{}`)}") + "\n" + `{"x":1,"a":[]}`
+  var app = App.new(Draft.new(samples.parse(source)))
+  expect app.offers_of(:sink)[0].harmed is none
+  app.request(:sink)
+  expect app.notice.starts_with("That harms 1 sample.") and app.shown_sample == 1
+  expect app.draft.outcomes[0] is :exact(_)
 }
 
 test "the verdict writes all of its counts with commas, on the screen and in the mapping" {
