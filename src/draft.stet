@@ -6,8 +6,8 @@ import ./round_trip { Outcome, is_outcome_of, judge }
 import ./route { survives }
 import ./value { Group }
 
-// The moves of a mapping that's being carried on, and the new layout that it lists. The original
-// layout and the moves aren't enough to give that order, since an older mapping lacks the first's.
+// The moves of a mapping that's being carried on, and the new layout that it lists. An older
+// mapping lacks the original layout's order, so making its moves again may not give that layout's.
 pub data Agreement { moves: List<Move> = [], fields: List<Field> = [] }
 
 pub type Draft {

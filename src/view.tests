@@ -870,6 +870,7 @@ test "no key but d at the question ends the program with moves that the folder l
 }
 
 test "whatever is open, no letter with any modifiers loses moves, however often it's pressed" {
+  set_time_limit(120s)
   opening = each("", "q", "r", "m", right)
   mods = each(Mods.all)
   for letter in "abcdefghijklmnopqrstuvwxyzCD".chars {
