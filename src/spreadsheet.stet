@@ -86,11 +86,7 @@ fn text_cell(text: Str) -> Text {
   claim result == if is_like_blank(text) { "'" + text } else { text }
 
   var rest = text
-  while rest.strip_prefix("'") is some(shorter) {
-    invariant is_like_blank(rest) == is_like_blank(text)
-
-    rest = shorter
-  }
+  while rest.strip_prefix("'") is some(shorter) { rest = shorter }
 
   if rest is "null" | `""` | `{}` | "[]" { "'" + text } else { text }
 }
