@@ -1,12 +1,7 @@
 import random
-import ./explain
-import ./helpers { bundle_by, delete, flatten_with, message }
+import ./helpers { account_of, bundle_by, delete, flatten_with, message }
 import ./moves { Move }
 import ./round_trip { judge }
-
-fn account(json: Str, moves: [Move]) -> List<Text> {
-  explain.outcome(message(json), judge(message(json), moves)).lines()
-}
 
 test "each move is the other's way back, at any depth" {
   (flat, nested) = each(
@@ -29,7 +24,7 @@ test "each move is the other's way back, at any depth" {
 test "an account has every value and item that stops a flatten, in the sample's order" {
   sample = `{"a":[{"c":[{"b":null},7,{"y":1,"b":[[{}],{"k":1},"x"],"z":2},{"b":[{}]},{"b":{}},{}]},`
     + `{"c":[]},{"c":""}]}`
-  expect account(sample, [Move { ..flatten_with(["k"]), within: ["a"] }]) == [
+  expect account_of(sample, [Move { ..flatten_with(["k"]), within: ["a"] }]) == [
     "Held back at move 1: a[1].c[1] has nowhere to go, as a[1].c[1].b is null",
     "Also, a[1].c[2] is 7, which isn't an object",
     "Also, a[1].c[3].y has nowhere to go, as the move doesn't copy it",
@@ -44,7 +39,9 @@ test "an account has every value and item that stops a flatten, in the sample's 
 }
 
 test "an account has every value and item that stops a bundle, in the sample's order" {
-  expect account(`{"a":[{"b":[[],{},1]},{"b":{}}]}`, [Move { ..bundle_by(["k"]), within: ["a"] }])
+  expect account_of(`{"a":[{"b":[[],{},1]},{"b":{}}]}`, [
+    Move { ..bundle_by(["k"]), within: ["a"] },
+  ])
     == [
       "Held back at move 1: a[1].b[1] is [], which isn't an object",
       "Also, a[1].b[3] is 1, which isn't an object",
@@ -53,14 +50,14 @@ test "an account has every value and item that stops a bundle, in the sample's o
 }
 
 test "neither move puts its list over another field" {
-  expect account(`{"b":[],"c":1}`, [bundle_by(["k"])])
+  expect account_of(`{"b":[],"c":1}`, [bundle_by(["k"])])
     == ["Held back at move 1: there's already a field called c"]
-  expect account(`{"b":1,"c":[]}`, [flatten_with(["k"])])
+  expect account_of(`{"b":1,"c":[]}`, [flatten_with(["k"])])
     == ["Held back at move 1: there's already a field called b"]
 }
 
 test "bundles that have lost their items can't be converted back" {
-  expect account(`{"b":[{"k":1},{}]}`, [bundle_by(["k"]), Move { ..delete("b"), within: ["c"] }])
+  expect account_of(`{"b":[{"k":1},{}]}`, [bundle_by(["k"]), Move { ..delete("b"), within: ["c"] }])
     == [
       "Can't be converted back through move 1: c[1] has nowhere to go, as c[1].b is missing",
       "Also, c[2] has nowhere to go, as c[2].b is missing",
@@ -69,9 +66,9 @@ test "bundles that have lost their items can't be converted back" {
 
 test "the way back from a flatten goes by all of the copied fields together, even if there are none" {
   sample = `{"c":[{"j":1,"k":1,"b":[{}]},{"j":1,"b":[{}]},{"k":1,"b":[{}]},{"b":[{}]}]}`
-  expect account(sample, [flatten_with(["j", "k"])]) == ["Converts back exactly"]
-  expect account(`{"c":[{"b":[{},{}]}]}`, [flatten_with([])]) == ["Converts back exactly"]
-  expect account(`{"c":[{"b":[{}]},{"b":[{}]}]}`, [flatten_with([])])[1]
+  expect account_of(sample, [flatten_with(["j", "k"])]) == ["Converts back exactly"]
+  expect account_of(`{"c":[{"b":[{},{}]}]}`, [flatten_with([])]) == ["Converts back exactly"]
+  expect account_of(`{"c":[{"b":[{}]},{"b":[{}]}]}`, [flatten_with([])])[1]
     == `c was [{"b":[{}]}, {"b":[{}]}], and comes back [{"b":[{}, {}]}]`
 }
 

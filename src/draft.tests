@@ -1,10 +1,6 @@
-import ./helpers { bundle_by, flatten_with, lift_x, nest_x, rename_x, single_x, sink_x }
+import ./helpers { bundle_by, draft_of, flatten_with, lift_x, nest_x, rename_x, single_x, sink_x }
 import ./outline
 import ./samples
-
-fn draft_of(json: Str, moves: List<Move> = []) -> Draft {
-  Draft.new(samples.parse(json)).with_moves(moves)
-}
 
 fn Draft.paths(self) -> List<Text> { outline.rows(@fields, @converted()).map(row => row.path) }
 

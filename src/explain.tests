@@ -2,10 +2,9 @@ import json
 import random
 import unicode
 import ./helpers {
-  bundle_by, collect_x, deal_x, delete, flatten_with, lift_x, message, single_x, sink_x,
+  account_of, bundle_by, collect_x, deal_x, delete, flatten_with, lift_x, message, single_x, sink_x,
 }
 import ./moves { Move }
-import ./round_trip { judge }
 
 // Returns the characters that have any of these Unicode properties.
 fn chars_of(properties: [Str]) -> List<Char> {
@@ -44,10 +43,7 @@ fn accounts_with(text: Str) -> List<Text> {
     (`{"b":T}`, bundle_by(["k"])),
     (`{"b":[T]}`, bundle_by(["k"])),
     (`{"c":[{T:1,"b":[{}]}]}`, flatten_with([])),
-  ].map(((template, move)) => {
-    sample = message(template.replace("T", quoted))
-    outcome(sample, judge(sample, [move])).lines().join(" ")
-  })
+  ].map(((template, move)) => account_of(template.replace("T", quoted), [move]).join(" "))
 }
 
 test "a character that can't be seen is written as its JSON escape, in every kind of account" {

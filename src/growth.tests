@@ -1,10 +1,9 @@
 import ./drawn { MoveCount, after_any_moves }
-import ./helpers { flatten_with, sink_x }
+import ./helpers { draft_of, flatten_with, sink_x }
 import ./offers
 import ./round_trip
-import ./samples
 
-fn growth_of(source: Str, move: Move) -> Int { of(Draft.new(samples.parse(source)), move) }
+fn growth_of(source: Str, move: Move) -> Int { of(draft_of(source), move) }
 
 test "each copy after the first counts, with all that's in it, in the sample that gains most" {
   expect growth_of(`{"x":[1,2],"g":{}}`, sink_x()) == 0

@@ -1,9 +1,22 @@
-// What several modules' tests share.
+// The samples, drafts and moves that several modules' tests start from.
+import ./draft { Draft }
+import ./explain
 import ./moves { Bundling, Move, Nesting, Renaming, SharedField, Target, Transfer }
+import ./round_trip
 import ./samples
 import ./value { Group }
 
 pub fn message(json: Str) -> Group { samples.parse(json)[0] }
+
+pub fn draft_of(source: Str, made: List<Move> = []) -> Draft {
+  Draft.new(samples.parse(source)).with_moves(made)
+}
+
+// Returns the lines that say what the moves do to one sample.
+pub fn account_of(json: Str, made: [Move]) -> List<Text> {
+  sample = message(json)
+  explain.outcome(sample, round_trip.judge(sample, made)).lines()
+}
 
 // The field x, into or out of the group g.
 pub fn x_and_g(is_on_demand: Bool = false) -> Transfer {

@@ -6,6 +6,7 @@ import sockets { FakeSignals }
 import system { FakeDisk, FakeEnv, FakeLog, FakeStdin, FakeStdout }
 import unix { FakeTerminal }
 import ./drawn { MoveCount }
+import ./helpers { draft_of }
 import ./layout
 import ./mapping
 import ./value { Value }
@@ -243,7 +244,7 @@ test "carrying on keeps every move and field, and converts as the samples alone 
       .map(sample => thinned(edit rng, :group(sample)).json())
       .join("\n")
     Fs.files["in.jsonl"] = copy source.bytes
-    alone = Draft.new(samples.parse(source))
+    alone = draft_of(source)
     options = cli.read<Options>("reshape")
     if alone.fields.all(field => before.fields.all(pair => top_name(pair.from) != field.name)) {
       expect start(options, "reshaped") fails StartFailure { .. }

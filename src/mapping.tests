@@ -1,10 +1,9 @@
-import ./helpers { delete, flatten_with, lift_x }
-import ./samples
+import ./helpers { delete, draft_of, flatten_with, lift_x }
 
 test "the report follows each field, and names each harmed sample and the move that harms it" {
   source = `[{"g":[{"x":{"a":1}}],"y":""}, {"g":[{"x":{"a":1}},{"x":{}}],"y":1}, {"g":[]}]`
   nest = Move { within: [], change: :nest(moves.Nesting { field: "x", group: "h" }) }
-  found = of(Draft.new(samples.parse(source)).with_moves([delete("y"), lift_x(), nest]))
+  found = of(draft_of(source, [delete("y"), lift_x(), nest]))
   expect not found.is_lossless and found.converted_samples == [1, 3]
   expect found.report().join("\n") == """
     Not lossless: 1 held back and 1 with losses, of 3 samples
@@ -34,8 +33,7 @@ test "the report follows each field, and names each harmed sample and the move t
 }
 
 test "with no moves, the report just lists the fields" {
-  expect of(Draft.new(samples.parse(`{"a.b":1}`))).report()
-    == ["Lossless on 1 sample", "", "FIELDS", `  "a.b"`]
+  expect of(draft_of(`{"a.b":1}`)).report() == ["Lossless on 1 sample", "", "FIELDS", `  "a.b"`]
 }
 
 test "the report tells a flattened list and a field with nowhere to go from what's deleted" {
@@ -47,7 +45,7 @@ test "the report tells a flattened list and a field with nowhere to go from what
     flatten_with(["k"]),
     Move { ..delete("k"), within: ["b"] },
   ].map(move => Move { ..move, within: ["a"] + move.within })
-  expect of(Draft.new(samples.parse(source)).with_moves(made)).report().join("\n").contains("""
+  expect of(draft_of(source, made)).report().join("\n").contains("""
     FIELDS
       a
       a.old[].b[]    →  a.b[]
@@ -62,8 +60,7 @@ test "the report tells a flattened list and a field with nowhere to go from what
 }
 
 test "a field has a fate in the JSON only if a flatten took it away" {
-  found = of(Draft.new(samples.parse(`{"c":[{"b":[{}]}],"x":1}`))
-    .with_moves([flatten_with([]), delete("x")]))
+  found = of(draft_of(`{"c":[{"b":[{}]}],"x":1}`, [flatten_with([]), delete("x")]))
   expect json.parse(json.encode(found)).at("fields").json()
     == `[{"from":"c[].b[]","to":"b[]"},{"from":"c[]","fate":"flattened"},{"from":"x"}]`
 }

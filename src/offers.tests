@@ -1,9 +1,9 @@
+import ./helpers { draft_of }
 import ./outline
-import ./samples
 
 // Describes each move of one kind that's offered for a field, with the samples that it would harm.
 fn offered(json: Str, path: Str, kind: Kind) -> List<Text> {
-  start = Draft.new(samples.parse(json))
+  start = draft_of(json)
   rows = outline.rows(start.fields, start.converted())
   row = rows.first_where(each_row => each_row.path == path) else panic("no such field")
   for_row(start, row)

@@ -1,8 +1,7 @@
-import ./draft { Draft }
-import ./samples
+import ./helpers { draft_of }
 
 fn outline_of(source: Str) -> List<Text> {
-  start = Draft.new(samples.parse(source))
+  start = draft_of(source)
   rows(start.fields, start.converted()).map(row => "{row.path}: {row.summary()}")
 }
 

@@ -2,15 +2,12 @@ import file_details
 import sim
 import system { FakeDisk }
 import tasks
-import ./helpers { delete, lift_x }
-import ./samples
+import ./helpers { delete, draft_of, lift_x }
 
 with Fs, Disk, FileInfo, FileControl = FakeDisk.new()
 
 const source =
   `[{"y":1.0,"g":[{"x":null},{"x":null}]}, {"g":[{"x":1},{"x":2}],"y":""}, {"g":[],"y":[]}]`
-
-fn draft_after(moves: List<Move>) -> Draft { Draft.new(samples.parse(source)).with_moves(moves) }
 
 fn text_of(name: Str) -> Text? { Fs.files.get(name)?.utf8_lossy() }
 
@@ -23,7 +20,7 @@ fn is_part_of(folder: Str) -> Bool {
 }
 
 test "each sample is written once, converted in the layout's order or held back as it was" {
-  write("out", draft_after([lift_x()]))
+  write("out", draft_of(source, [lift_x()]))
   expect text_of("out/converted.jsonl")
     == `{"y":1.0,"g":[{},{}],"x":null}` + "\n" + `{"y":[],"g":[]}` + "\n"
   expect text_of("out/held-back.jsonl") == `{"g":[{"x":1},{"x":2}],"y":""}` + "\n"
@@ -34,14 +31,14 @@ test "each sample is written once, converted in the layout's order or held back 
 }
 
 test "whenever a write is cut short, the folder has files of one mapping only" {
-  write("old", draft_after([lift_x()]))
-  write("out", draft_after([lift_x()]))
-  write("new", draft_after([delete("y")]))
+  write("old", draft_of(source, [lift_x()]))
+  write("out", draft_of(source, [lift_x()]))
+  write("new", draft_of(source, [delete("y")]))
   always(
     () => Fs.files.has("out/mapping.json") and (is_part_of("old") or is_part_of("new")),
     () => {
       simulate(() => sim.with_crashes(() => {
-        write("out", draft_after([delete("y")]), [[lift_x()]]) catch _ {}
+        write("out", draft_of(source, [delete("y")]), [[lift_x()]]) catch _ {}
       }))
 
       Disk.restart(Sim.below(9))
@@ -50,7 +47,7 @@ test "whenever a write is cut short, the folder has files of one mapping only" {
 }
 
 test "two runs that write at once don't mix their files" {
-  drafts = [draft_after([lift_x()]), draft_after([delete("y")])]
+  drafts = [draft_of(source, [lift_x()]), draft_of(source, [delete("y")])]
   write("first", drafts[0])
   write("second", drafts[1])
   simulate(() => {
@@ -64,7 +61,7 @@ test "two runs that write at once don't mix their files" {
 }
 
 test "of two new runs that write at once, one that's told it has written keeps its moves" {
-  drafts = [draft_after([lift_x()]), draft_after([delete("y")])]
+  drafts = [draft_of(source, [lift_x()]), draft_of(source, [delete("y")])]
   are_written = simulate(() => tasks.map(drafts, current => {
     write("out", current) catch _ { return false }
     true
@@ -77,12 +74,12 @@ test "of two new runs that write at once, one that's told it has written keeps i
 
 test "a write leaves a mapping alone if it can't read it" {
   Fs.files["out/mapping.json"] = copy `{"something":"else"}`.bytes
-  expect write("out", draft_after([])) fails OtherMapping {}
+  expect write("out", draft_of(source)) fails OtherMapping {}
   expect text_of("out/mapping.json") == `{"something":"else"}`
 }
 
 test "if any of the files is a link, wherever it leads, a write names it and changes nothing" {
-  write("out", draft_after([lift_x()]))
+  write("out", draft_of(source, [lift_x()]))
   file = each(File.all)
   io.copy_file(file.path("out"), "shared")
   io.rename(file.path("out"), "out/v1")
@@ -91,7 +88,7 @@ test "if any of the files is a link, wherever it leads, a write names it and cha
   before = copy Fs.files
 
   var notice = ""
-  write("out", draft_after([delete("y")]), [[lift_x()]]) catch e { notice = "{e}" }
+  write("out", draft_of(source, [delete("y")]), [[lift_x()]]) catch e { notice = "{e}" }
   expect notice.starts_with("{file.file_name} is a symbolic link")
   expect Fs.files == before and file_details.link_target(file.path("out")) == target.display()
 }
@@ -101,7 +98,7 @@ test "a write names each of several links" {
   for file in File.all { file_details.make_symlink("gone", file.path("out")) }
 
   var notice = ""
-  write("out", draft_after([])) catch e { notice = "{e}" }
+  write("out", draft_of(source)) catch e { notice = "{e}" }
   for file in File.all { expect notice.contains(file.file_name) }
   expect Fs.files.is_empty()
 }
@@ -110,7 +107,7 @@ test "the folder may be reached through a link, and may have links of other name
   io.make_folders("real")
   file_details.make_symlink("real", "out")
   file_details.make_symlink("mapping.json", "real/latest.json")
-  write("out", draft_after([lift_x()]))
-  write("out", draft_after([delete("y")]), [[lift_x()]])
+  write("out", draft_of(source, [lift_x()]))
+  write("out", draft_of(source, [delete("y")]), [[lift_x()]])
   expect saved_moves("real") == [delete("y")]
 }

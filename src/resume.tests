@@ -1,12 +1,12 @@
 import random
-import ./helpers { delete, flatten_with, sink_x }
+import ./helpers { delete, draft_of, flatten_with, sink_x }
 import ./moves { Ordering }
 import ./outline
 import ./samples
 import ./value { Value }
 
 fn resumed(first: Str, moves: List<Move>, second: Str) -> Draft {
-  draft(samples.parse(second), mapping.of(Draft.new(samples.parse(first)).with_moves(moves)))
+  draft(samples.parse(second), mapping.of(draft_of(first, moves)))
 }
 
 fn paths(fields: [Field]) -> List<Text> { outline.rows(fields, []).map(row => row.path) }
@@ -66,7 +66,7 @@ test "a group that had no fields is still one when the move into it is undone" {
 }
 
 test "a damaged path is refused" {
-  saved = mapping.of(Draft.new(samples.parse(`{"a":1}`)))
+  saved = mapping.of(draft_of(`{"a":1}`))
   path = each(`"a`, `"a\`, `"\x"`, `"a"b`, "a[", "a[]b")
   expect draft(samples.parse(`{"a":1}`), Mapping {
     ..saved,

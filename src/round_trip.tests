@@ -1,17 +1,12 @@
 import random
-import ./explain
 import ./helpers {
-  collect_x, deal_x, delete, lift_x, message, nest_x, rename_x, repeat_x, single_x, sink_x,
-}
-
-fn verdict(json: Str, moves: [Move]) -> Text {
-  explanation = explain.outcome(message(json), judge(message(json), moves))
-  ([explanation.summary] + explanation.details).join(" | ")
+  account_of, collect_x, deal_x, delete, lift_x, message, nest_x, rename_x, repeat_x, single_x,
+  sink_x,
 }
 
 test "a lift out of items that agree converts back exactly, whatever the order of their fields" {
-  expect verdict(`{"g":[{"x":{"a":1,"b":2},"y":3},{"y":4,"x":{"b":2,"a":1}}]}`, [lift_x()])
-    == "Converts back exactly"
+  expect account_of(`{"g":[{"x":{"a":1,"b":2},"y":3},{"y":4,"x":{"b":2,"a":1}}]}`, [lift_x()])
+    == ["Converts back exactly"]
 }
 
 test "each kind of move has a way back, at any depth and for any value" {
@@ -33,14 +28,17 @@ test "each kind of move has a way back, at any depth and for any value" {
 }
 
 test "a field that comes back where there was none is a difference too" {
-  expect verdict(`{"g":{"x":1}}`, [sink_x()])
-    == "Converts back with 2 differences | g.x was 1, and comes back missing | x was missing, and comes back 1"
+  expect account_of(`{"g":{"x":1}}`, [sink_x()]) == [
+    "Converts back with 2 differences",
+    "g.x was 1, and comes back missing",
+    "x was missing, and comes back 1",
+  ]
 }
 
 test "an empty group that can't be told from a missing one afterward is a loss" {
   expect judge(message(`{"x":1}`), [sink_x(true)]) == :exact(message(`{"g":{"x":1}}`))
-  expect verdict(`{"x":1,"g":{}}`, [sink_x(true)])
-    == "Converts back with 1 difference | g was \{}, and comes back missing"
+  expect account_of(`{"x":1,"g":{}}`, [sink_x(true)])
+    == ["Converts back with 1 difference", "g was \{}, and comes back missing"]
 }
 
 test "moves are taken back in reverse order" {
@@ -54,8 +52,8 @@ test "moves are taken back in reverse order" {
 }
 
 test "a sample that's held back names the move that stopped it" {
-  expect verdict(`{"g":[{"x":1},{"x":2}]}`, [sink_x(), lift_x()])
-    == "Held back at move 2: the items of g disagree on x | [1] 1 | [2] 2"
+  expect account_of(`{"g":[{"x":1},{"x":2}]}`, [sink_x(), lift_x()])
+    == ["Held back at move 2: the items of g disagree on x", "[1] 1", "[2] 2"]
 }
 
 // A group that a move is made in, and what the account says if the move stops there. An @ stands
@@ -80,7 +78,8 @@ fn expect_every_stop(seed: u64, move: Move, opening: Str, hosts: [Host]) {
   var rng = random.new(seed), said = List<Text>()
   items =
     List.filled_by(4, at => "\{\"b\":{any_hosts(edit rng, hosts, "a[{at + 1}].b", edit said)}}")
-  expect verdict("\{\"a\":[{items.join(",")}]}", [Move { ..move, within: ["a", "b"] }])
+  account = account_of("\{\"a\":[{items.join(",")}]}", [Move { ..move, within: ["a", "b"] }])
+  expect account.join(" | ")
     == if said.is_empty() { "Converts back exactly" } else { opening + said.join(" | Also, ") }
 }
 
@@ -131,23 +130,24 @@ test "an account has every place where the way back stops too" (seed: u64) {
 }
 
 test "a sample that can't make the way back isn't exact" {
-  expect verdict(`{"g":[{"x":1},{"x":2}]}`, [sink_x()])
+  expect account_of(`{"g":[{"x":1},{"x":2}]}`, [sink_x()])[0]
     .starts_with("Can't be converted back through move 1")
 }
 
 test "deleting even an empty value is a loss, and deleting what's missing isn't" {
   empty = each("null", `""`, "[]", "\{}")
-  expect verdict("\{\"x\":{empty}}", [delete("x")])
-    .ends_with("x was {empty}, and comes back missing")
-  expect verdict("\{}", [delete("x")]) == "Converts back exactly"
+  expect account_of("\{\"x\":{empty}}", [delete("x")])
+    == ["Converts back with 1 difference", "x was {empty}, and comes back missing"]
+  expect account_of("\{}", [delete("x")]) == ["Converts back exactly"]
 }
 
 test "a list of equal items can become one value, but its length is lost" {
-  expect verdict(`{"x":[1,1]}`, [single_x()]).ends_with("x was [1, 1], and comes back [1]")
+  expect account_of(`{"x":[1,1]}`, [single_x()])
+    == ["Converts back with 1 difference", "x was [1, 1], and comes back [1]"]
 }
 
 test "a group can be deleted with no loss once its fields are out, unless it repeats" {
-  expect verdict(`{"g":{"x":1}}`, [lift_x(true), delete("g")]) == "Converts back exactly"
-  expect verdict(`{"g":[{"x":1}]}`, [lift_x(), delete("g")])
-    == "Can't be converted back through move 1: x has nowhere to go, as g is missing"
+  expect account_of(`{"g":{"x":1}}`, [lift_x(true), delete("g")]) == ["Converts back exactly"]
+  expect account_of(`{"g":[{"x":1}]}`, [lift_x(), delete("g")])
+    == ["Can't be converted back through move 1: x has nowhere to go, as g is missing"]
 }

@@ -1,8 +1,8 @@
-import ./samples
+import ./helpers { draft_of }
 
 // Returns the rows of these samples' table, after no moves.
 fn rows_of(source: Str) -> List<Text> {
-  text = csv_text(Draft.new(samples.parse(source)))
+  text = csv_text(draft_of(source))
   expect text.starts_with("\u{feff}#") and text.ends_with("\r\n")
   text[3..text.size - 2].split_text("\r\n").map(row => Text(row))
 }

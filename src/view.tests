@@ -6,6 +6,7 @@ import system { FakeDisk }
 import extra/tui { Mods }
 import ./draft { Draft }
 import ./explain
+import ./helpers { draft_of }
 import ./layout
 import ./mapping { Mapping }
 import ./moves { Move }
@@ -1182,7 +1183,7 @@ test "a move that isn't tried is never counted as safe among several" {
 
 test "a move that wasn't tried can be made, and then says what it harms" {
   source = with_long_text("\"a\":{numbered(101, `{}`)}") + "\n" + `{"x":1,"a":[]}`
-  var app = App.new(Draft.new(samples.parse(source)))
+  var app = App.new(draft_of(source))
   expect app.offers_of(:sink)[0].harmed is none
   app.request(:sink)
   expect app.notice.starts_with("That harms 1 sample.") and app.shown_sample == 1
