@@ -1,7 +1,6 @@
 // Makes random moves on random samples, and looks for the harm that must never happen. Most of
 // these checks don't convert anything back, so they don't share a mistake with the verdict.
 import csv
-import io
 import json
 import random
 import system { FakeDisk }
@@ -13,6 +12,7 @@ import ./rearrange
 import ./round_trip
 import ./samples
 import ./value { Group, Value }
+import ./written
 
 // Adds each null, text and number in the value, with the original field that the layout says it's
 // from.
@@ -106,38 +106,38 @@ test "what's written reads back the same" (seed: u64, count: MoveCount) {
     expect samples.parse(layout.in_order(:group(sample), current.fields).json()) == [copy sample]
   }
 
-  written = mapping.of(current.value)
-  expect json.decode_saved<mapping.Mapping>(json.encode(written)) == written
-  expect written.harmed_samples.is_empty() == written.is_lossless
-  for harm in written.harmed_samples {
-    expect written.steps.any(step => step.harms_samples.has(harm.sample))
+  saved = mapping.of(current.value)
+  expect json.decode_saved<mapping.Mapping>(json.encode(saved)) == saved
+  expect saved.harmed_samples.is_empty() == saved.is_lossless
+  for harm in saved.harmed_samples {
+    expect saved.steps.any(step => step.harms_samples.has(harm.sample))
   }
 }
 
 test "the written mapping tells the truth about the files beside it" (seed: u64, count: MoveCount)
     with Fs, Disk, FileInfo, FileControl = FakeDisk.new() {
   current = after_any_moves(seed, count).draft
-  output.write("out", current.value)
-  written = json.decode_saved<mapping.Mapping>(Fs.files["out/mapping.json"])
-  written_moves = written.steps.map(step => step.move)
-  expect written_moves == current.moves
+  output.write(written.folder, current.value)
+  saved = written.decoded_mapping()
+  saved_moves = saved.steps.map(step => step.move)
+  expect saved_moves == current.moves
 
-  held = written.harmed_samples.filter(harm => harm.is_held_back).map(harm => harm.sample)
-  expect (held + written.converted_samples).sorted() == [1, 2, 3, 4, 5, 6]
-  expect samples_in("out/held-back.jsonl") == held.map(number => copy current.samples[number - 1])
+  held = saved.harmed_samples.filter(harm => harm.is_held_back).map(harm => harm.sample)
+  expect (held + saved.converted_samples).sorted() == [1, 2, 3, 4, 5, 6]
+  expect samples_in("held-back.jsonl") == held.map(number => copy current.samples[number - 1])
 
-  converted = samples_in("out/converted.jsonl")
-  expect converted.size == written.converted_samples.size
-  for line, number in written.converted_samples {
+  converted = samples_in("converted.jsonl")
+  expect converted.size == saved.converted_samples.size
+  for line, number in saved.converted_samples {
     expect current.outcomes[number - 1].converted() is some(shown) and converted[line] == shown
     comes_back =
-      round_trip.backward(converted[line], written_moves) == :arrived(current.samples[number - 1])
-    expect comes_back == written.harmed_samples.all(harm => harm.sample != number)
+      round_trip.backward(converted[line], saved_moves) == :arrived(current.samples[number - 1])
+    expect comes_back == saved.harmed_samples.all(harm => harm.sample != number)
   }
 }
 
-fn samples_in(path: Path) -> List<Group> {
-  io.read_text(path).lines().map(line => helpers.message(line))
+fn samples_in(file_name: Str) -> List<Group> {
+  written.text(file_name).lines().map(line => helpers.message(line))
 }
 
 // Adds what a table has to show of the group, by heading. The drawn names need no quotes.
@@ -158,18 +158,18 @@ test "the table has just the values of converted.jsonl, each under its own field
   seed: u64,
   count: MoveCount,
 ) with Fs, Disk, FileInfo, FileControl = FakeDisk.new() {
-  output.write("out", after_any_moves(seed, count).draft.value)
-  written = json.decode_saved<mapping.Mapping>(Fs.files["out/mapping.json"])
-  paths = written.fields.filter_map(pair => pair.to)
-  rows = csv.rows(io.read_text("out/converted.csv"), ',')
+  output.write(written.folder, after_any_moves(seed, count).draft.value)
+  saved = written.decoded_mapping()
+  paths = saved.fields.filter_map(pair => pair.to)
+  rows = csv.rows(written.text("converted.csv"), ',')
   headings = rows[0]
   expect headings == [Text("#")] + paths.filter(path => headings.has(path))
 
-  converted = samples_in("out/converted.jsonl")
+  converted = samples_in("converted.jsonl")
   expect rows.size == converted.size + 1
   for line, sample in converted {
     var expected = Map<Text, Text>(), found = Map<Text, Text>()
-    expected["#"] = "{written.converted_samples[line]}"
+    expected["#"] = "{saved.converted_samples[line]}"
     add_cells(edit expected, sample, "", paths)
     for at, cell in rows[line + 1] {
       if not cell.is_empty() { found[headings[at]] = cell }

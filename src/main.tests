@@ -1,6 +1,5 @@
 // These tests run the real main on a fake terminal. Time is simulated, so waiting takes no time.
 import file_details
-import json
 import random
 import sockets { FakeSignals }
 import system { FakeDisk, FakeEnv, FakeLog, FakeStdin, FakeStdout }
@@ -10,6 +9,7 @@ import ./helpers { draft_of }
 import ./layout
 import ./mapping
 import ./value { Value }
+import ./written
 
 with Env = FakeEnv.new(),
   Fs, Disk, FileInfo, FileControl = FakeDisk.new(),
@@ -40,7 +40,7 @@ test "Ctrl-C asks about unwritten moves whatever is open, and w then writes just
   Stdin.after(2s, "\x03")
   Stdin.after(3s, "w")
   expect main() == 0
-  expect output.saved_moves("reshaped").map(move => move.describe()) == ["Make name a list"]
+  expect written.saved_moves().map(move => move.describe()) == ["Make name a list"]
 }
 
 test "Ctrl-C at the question leaves it open, and d then ends the program and writes nothing" {
@@ -99,12 +99,12 @@ test "a second run carries on from the mapping, and judges it on the samples tha
   Fs.files["in.jsonl"] = copy `{"a":[1]}`.bytes
   Env.arguments = ["in.jsonl"]
   Stdin.after(1s, "lwq")
-  expect main() == 0 and Fs.files["reshaped/mapping.txt"].starts_with("Lossless")
+  expect main() == 0 and written.text("mapping.txt").starts_with("Lossless")
 
   Fs.files["in.jsonl"] = copy `[{"a":[1]}, {"a":[1,2]}]`.bytes
   Stdin.after(1s, "wq")
   expect main() == 0 and Stdout.out.contains("Carrying on from 1 move")
-  expect Fs.files["reshaped/mapping.txt"].starts_with("Not lossless: 1 held back")
+  expect written.text("mapping.txt").starts_with("Not lossless: 1 held back")
 
   Fs.files["in.jsonl"] = copy `{"b":1}`.bytes
   expect main() == 1 and Log.lines.any(line => line.contains("none of its top-level fields"))
@@ -119,8 +119,6 @@ fn run_on(source: Str, keys: Str = "") -> u8 {
   main()
 }
 
-fn written(name: Str) -> Text { io.read_text("reshaped/{name}") }
-
 fn write_telefax() {
   expect run_on(`[{"name":"A","fax":"1"}, {"name":"B"}]`, "\x1b[Br\x15telefax\rwq") == 0
 }
@@ -128,32 +126,28 @@ fn write_telefax() {
 const with_gaps =
   `[{"code":1,"email":"a"}, {"code":2,"phone":"b"}, {"code":3,"email":"a","phone":"b"}]`
 
-fn table_rows() -> List<Text> {
-  written("converted.csv").trim_prefix("\u{feff}").lines().map(line => Text(line))
-}
-
 test "carrying on keeps the agreed order, and puts a new field after the one that it follows" {
   expect run_on(`{"code":1,"email":"a","phone":"b"}`, "r2\rwq") == 0
   expect run_on(with_gaps, "wq") == 0
-  expect output.saved_mapping("reshaped")?.original_fields == ["code", "email", "phone"]
-  expect written("converted.jsonl").lines()[2] == `{"code2":3,"email":"a","phone":"b"}`
-  expect table_rows() == ["#,code2,email,phone", "1,1,a,", "2,2,,b", "3,3,a,b"]
+  expect written.decoded_mapping().original_fields == ["code", "email", "phone"]
+  expect written.text("converted.jsonl").lines()[2] == `{"code2":3,"email":"a","phone":"b"}`
+  expect written.table_rows() == ["#,code2,email,phone", "1,1,a,", "2,2,,b", "3,3,a,b"]
 
   expect run_on(`{"phone":"b","code":3,"fax":"f","email":"a"}`, "wq") == 0
-  expect written("mapping.txt").starts_with("Lossless")
-  expect written("converted.jsonl") == `{"code2":3,"fax":"f","email":"a","phone":"b"}` + "\n"
-  expect table_rows()[0] == "#,code2,fax,email,phone"
+  expect written.text("mapping.txt").starts_with("Lossless")
+  expect written.text("converted.jsonl") == `{"code2":3,"fax":"f","email":"a","phone":"b"}` + "\n"
+  expect written.table_rows()[0] == "#,code2,fax,email,phone"
 }
 
 test "a fresh start takes the order that every sample agrees with" {
-  expect run_on(with_gaps, "wq") == 0 and table_rows()[0] == "#,code,email,phone"
+  expect run_on(with_gaps, "wq") == 0 and written.table_rows()[0] == "#,code,email,phone"
 }
 
 test "a mapping carries on if no sample has a field that it moves" {
   write_telefax()
   expect run_on(`{"name":"C"}`, "wq") == 0
   expect Stdout.out.contains("Carrying on from 1 move") and Stdout.out.contains("in no sample")
-  expect written("mapping.txt") == """
+  expect written.text("mapping.txt") == """
     Lossless on 1 sample
 
     FIELDS
@@ -164,7 +158,7 @@ test "a mapping carries on if no sample has a field that it moves" {
       1. Rename fax to telefax
 
     """
-  expect written("converted.jsonl") == `{"name":"C"}` + "\n"
+  expect written.text("converted.jsonl") == `{"name":"C"}` + "\n"
 }
 
 test "a mapping is refused on unrelated samples, and on those with a name that a move needs" {
@@ -174,17 +168,18 @@ test "a mapping is refused on unrelated samples, and on those with a name that a
     (`{"name":"C","telefax":"2"}`, "there's already a field called telefax"),
   )
   write_telefax()
-  before = output.File.all.map(file => written(file.file_name))
+  before = output.File.all.map(file => written.text(file.file_name))
   expect run_on(source) == 1 and Log.lines.any(line => line.contains(reason))
-  expect output.File.all.map(file => written(file.file_name)) == before
+  expect output.File.all.map(file => written.text(file.file_name)) == before
 }
 
 test "a mapping carries on if the samples have a group only as a blank" {
   expect run_on(`{"name":"A","branches":[{"city":"Tartu"}]}`, "\x1b[B\x1b[B\x1b[Dwq") == 0
   sample = `{"name":"C","branches":BLANK}`.replace("BLANK", each("[]", "\{}", "null"))
-  expect run_on(sample, "wq") == 0 and written("mapping.txt").starts_with("Lossless on 1 sample")
-  expect written("mapping.txt").contains("branches[].city  →  city")
-  expect written("converted.jsonl") == sample + "\n"
+  expect run_on(sample, "wq") == 0
+    and written.text("mapping.txt").starts_with("Lossless on 1 sample")
+  expect written.text("mapping.txt").contains("branches[].city  →  city")
+  expect written.text("converted.jsonl") == sample + "\n"
 }
 
 test "a mapping that the first version wrote carries on, even into a group that had no fields" {
@@ -196,7 +191,7 @@ test "a mapping that the first version wrote carries on, even into a group that 
     "converted_samples":[1],"harmed_samples":[]}
     """.bytes
   expect run_on(`{"y":1}`, "wq") == 0
-  expect written("mapping.txt").contains("  g[]\n  x    →  g[].x\n  y\n")
+  expect written.text("mapping.txt").contains("  g[]\n  x    →  g[].x\n  y\n")
 }
 
 // Returns the value with some of its fields left out, and some made blank. The others may change
@@ -239,7 +234,7 @@ test "carrying on keeps every move and field, and converts as the samples alone 
   output.write("reshaped", agreed.value)
   Env.arguments = ["in.jsonl"]
   for _week in 0..3 {
-    before = json.decode_saved<mapping.Mapping>(written("mapping.json"))
+    before = written.decoded_mapping()
     source = agreed.samples.first_items(1 + rng.below(6))
       .map(sample => thinned(edit rng, :group(sample)).json())
       .join("\n")
@@ -253,7 +248,7 @@ test "carrying on keeps every move and field, and converts as the samples alone 
 
     var app = start(options, "reshaped")
     output.write("reshaped", app.draft.value)
-    after = json.decode_saved<mapping.Mapping>(written("mapping.json"))
+    after = written.decoded_mapping()
     expect after.steps.map(step => step.move) == agreed.moves
     for pair in before.fields {
       expect after.fields.has(pair)
@@ -316,7 +311,7 @@ test "w refuses a mapping.json that's a link and changes nothing, and works once
   expect Stdout.out.contains("Not written: mapping.json is a symbolic link")
 
   io.rename("reshaped/v1.json", "reshaped/mapping.json")
-  expect run_on(`{"a":1,"b":2}`, "xwq") == 0 and written("converted.jsonl") == `{"b":2}` + "\n"
+  expect run_on(`{"a":1,"b":2}`, "xwq") == 0 and written.text("converted.jsonl") == `{"b":2}` + "\n"
 }
 
 test "a link that can't be followed is called one, and stops the start only if it's the mapping" {
@@ -338,7 +333,7 @@ test "a link that can't be followed is called one, and stops the start only if i
 
 test "a mapping with no moves is ignored" {
   expect run_on(`{"a":1}`, "wq") == 0 and run_on(`{"b":1}`, "wq") == 0
-  expect written("mapping.txt").ends_with("FIELDS\n  b\n")
+  expect written.text("mapping.txt").ends_with("FIELDS\n  b\n")
 }
 
 test "a mapping that can't be read is left alone" {

@@ -1,11 +1,8 @@
 import ./helpers { draft_of }
+import ./written
 
 // Returns the rows of these samples' table, after no moves.
-fn rows_of(source: Str) -> List<Text> {
-  text = csv_text(draft_of(source))
-  expect text.starts_with("\u{feff}#") and text.ends_with("\r\n")
-  text[3..text.size - 2].split_text("\r\n").map(row => Text(row))
-}
+fn rows_of(source: Str) -> List<Text> { written.rows_in(csv_text(draft_of(source))) }
 
 test "a group is spread out at any depth, after a column for what stands in its place" {
   expect rows_of(`[{"a":{"b":{"c":1},"d":2}}, {"a":{"b":true}}, {"a":1.50}, {}]`)

@@ -8,12 +8,12 @@ import ./draft { Draft }
 import ./explain
 import ./helpers { draft_of }
 import ./layout
-import ./mapping { Mapping }
 import ./moves { Move }
 import ./problem { shown }
 import ./resume
 import ./samples
 import ./value { Group, Value }
+import ./written
 
 with Fs, Disk, FileInfo, FileControl = FakeDisk.new()
 
@@ -31,11 +31,11 @@ const ctrl_c = "\x03"
 const to_email = down.repeat(3)
 const to_address = down.repeat(13)
 
-type Tester { app: App, session: ui.Session, folder: Path = "out" }
+type Tester { app: App, session: ui.Session, folder: Path = written.folder }
 
 // A run that starts as main does, with the moves that the folder has.
 fn Tester.carrying_on(take start: List<Group>) -> Tester {
-  resumed = if output.saved_mapping("out") is some(saved) {
+  resumed = if output.saved_mapping(written.folder) is some(saved) {
     resume.draft(start, saved)
   } else {
     Draft.new(start)
@@ -286,8 +286,6 @@ test "a long conflict shows the value that differs, and e shows them all" {
   expect tester.press(escape).contains(" 1 move") and tester.selected_path() == "address"
 }
 
-fn written_mapping() -> Mapping { json.decode_saved<Mapping>(io.read("out/mapping.json")) }
-
 // The only sample has this account under e and m, and in both mapping files.
 fn Tester.expect_account(edit self, lines: [Str]) {
   whole = unspaced(lines.join(""))
@@ -298,8 +296,9 @@ fn Tester.expect_account(edit self, lines: [Str]) {
   expect @read_page().ends_with("Sample1.{whole}")
   @press(escape)
   @press("w")
-  expect io.read_text("out/mapping.txt").ends_with("Sample 1. {lines.join("\n    ")}\n")
-  expect written_mapping().harmed_samples.map(harm => ([harm.reason] + harm.details).join("\n"))
+  expect written.text("mapping.txt").ends_with("Sample 1. {lines.join("\n    ")}\n")
+  expect written.decoded_mapping().harmed_samples
+      .map(harm => ([harm.reason] + harm.details).join("\n"))
     == [lines.join("\n")]
 }
 
@@ -316,7 +315,7 @@ test "each company whose branches disagree is in the account, and the sample is 
     `[1] "Narva"`,
     "[2] missing",
   ])
-  expect io.read_text("out/held-back.jsonl") == sample + "\n"
+  expect written.text("held-back.jsonl") == sample + "\n"
 }
 
 test "each place where a value has nowhere to go is in the account" {
@@ -350,7 +349,7 @@ test "values that only look alike are told apart in the account, and written as 
     `[3] "Võ\u200bru"`,
     `[4] "Võru\u00a0"`,
   ])
-  expect io.read_text("out/held-back.jsonl")
+  expect written.text("held-back.jsonl")
     == sample.replace(`\u0303`, "\u{303}").replace(`\u200b`, "\u{200b}").replace(`\u00a0`, "\u{a0}")
       + "\n"
 }
@@ -557,7 +556,7 @@ test "a forecast says how many samples weren't tried, and the mapping says which
          Not tried on samples: 2, 6, 7
     """
   expect tester.read_page().contains(unspaced(moves.lines().join("")))
-  expect io.read_text("out/mapping.txt").contains(moves)
+  expect written.text("mapping.txt").contains(moves)
   expect untried_in_mapping() == ["[]", "[2,6,7]"]
 
   undone = tester.press("quu" + home + down.repeat(12))
@@ -565,9 +564,9 @@ test "a forecast says how many samples weren't tried, and the mapping says which
 }
 
 fn untried_in_mapping() -> List<Text> {
-  written = json.parse(Fs.files["out/mapping.json"])
-  List.filled_by(written_mapping().steps.size, at => {
-    Text(written.at("steps").item(at).at("untried_samples").json())
+  parsed = json.parse(written.text("mapping.json"))
+  List.filled_by(written.decoded_mapping().steps.size, at => {
+    Text(parsed.at("steps").item(at).at("untried_samples").json())
   })
 }
 
@@ -718,7 +717,7 @@ test "quitting asks first if there are moves that aren't written" {
   expect tester.press("l" + each("q", ctrl_c)).contains("aren't written")
     and not tester.session.has_quit()
   tester.press(escape)
-  expect tester.press("w").contains("Written to out. Lossless on 8 samples.")
+  expect tester.press("w").contains("Written to reshaped. Lossless on 8 samples.")
   tester.press("q")
   expect tester.session.has_quit()
 }
@@ -752,14 +751,14 @@ test "after a write that fails, the moves that were written before aren't taken 
   var tester = Tester()
   tester.press("lwx")
   Fs.free_bytes = 0
-  expect tester.press("w").contains("Not written") and not Fs.files.has("out/converted.jsonl")
+  expect tester.press("w").contains("Not written") and not written.has("converted.jsonl")
   expect tester.press("uq").contains("aren't written") and not tester.session.has_quit()
 }
 
 test "a first write that fails late leaves its mapping, so undoing its move doesn't settle it" {
   var tester = Tester(samples.parse(`{"a":1,"b":"` + "b".repeat(20_000) + `"}`))
   Fs.free_bytes = 10_000  // There's room for the mapping, and not for the converted sample.
-  expect tester.press("xw").contains("Not written") and output.saved_moves("out").size == 1
+  expect tester.press("xw").contains("Not written") and written.saved_moves().size == 1
   expect tester.press("uq").contains("aren't written") and not tester.session.has_quit()
 }
 
@@ -777,8 +776,8 @@ test "however a write fails, the program ends unasked only if the folder has all
   _ = simulate(() => tester.press("w"))
   tester.press(way_back + "q")
   if tester.session.has_quit() {
-    expect output.saved_moves("out") == tester.app.draft.moves
-    expect output.File.all.all(file => io.exists(file.path("out")))
+    expect written.saved_moves() == tester.app.draft.moves
+    expect output.File.all.all(file => written.has(file.file_name))
   }
 }
 
@@ -786,12 +785,12 @@ test "a write doesn't erase the moves that another run wrote after this one star
   var first = Tester(), second = Tester()
   expect first.press("lw").contains("Written")
   expect second.press("xw").contains("Not written")
-  expect output.saved_moves("out") == first.app.draft.moves
+  expect written.saved_moves() == first.app.draft.moves
   expect second.press("qw").contains("aren't written") and not second.session.has_quit()
 
-  io.rename("out/mapping.json", "first.json")
+  io.rename("{written.folder}/mapping.json", "first.json")
   second.press("w")
-  expect second.session.has_quit() and output.saved_moves("out") == second.app.draft.moves
+  expect second.session.has_quit() and written.saved_moves() == second.app.draft.moves
 }
 
 test "however runs take turns, a write replaces only moves that its own run has shown" (seed: u64) {
@@ -804,18 +803,18 @@ test "however runs take turns, a write replaces only moves that its own run has 
   var last_saved = List.filled_by(3, _ => List<Move>())
   for _ in 0..16 {
     at = rng.below(3)
-    before = output.saved_moves("out")
+    before = written.saved_moves()
     seen[at].push(runs[at].app.draft.moves)
     match rng.below(5) {
       0 => (runs[at], seen[at], last_saved[at]) = (Tester.carrying_on(start), [], before)
       1 | 2 => runs[at].press(["l", "x", "u", "J"][rng.below(4)])
       else => if runs[at].press("w").contains("Written to") {
         expect before.is_empty() or seen[at].has(before)
-        expect output.saved_moves("out") == runs[at].app.draft.moves
+        expect written.saved_moves() == runs[at].app.draft.moves
         last_saved[at] = runs[at].app.draft.moves
       } else {
         expect before != last_saved[at] and not before.is_empty()
-        expect output.saved_moves("out") == before and runs[at].app.has_unwritten_moves()
+        expect written.saved_moves() == before and runs[at].app.has_unwritten_moves()
       }
     }
   }
@@ -849,7 +848,7 @@ fn Tester.expect_moves_are_kept(edit self, event: Event) {
   is_discard = @render().contains("aren't written") and event is :key(:char('d'), :plain)
   @session.send_event(event)
   _ = @render()
-  expect not @session.has_quit() or is_discard or output.saved_moves("out") == @app.draft.moves
+  expect not @session.has_quit() or is_discard or written.saved_moves() == @app.draft.moves
 }
 
 test "no key but d at the question ends the program with moves that the folder lacks" (
@@ -881,7 +880,7 @@ test "whatever is open, no letter with any modifiers loses moves, however often 
       if not tester.session.has_quit() { tester.expect_moves_are_kept(:key(:char(letter), mods)) }
     }
 
-    io.remove_tree("out")
+    io.remove_tree(written.folder)
   }
 }
 
@@ -903,22 +902,13 @@ fn forecast_in(screen: Str, key: Str) -> Text {
   line.split_text("│").list()[1].words().list().join(" ")
 }
 
-fn converted_lines() -> List<Text> {
-  io.read_text("out/converted.jsonl").lines().map(line => Text(line))
-}
-
-// Returns the lines of the mapping for people, without the spaces that line them up.
-fn report_lines() -> List<Text> {
-  io.read_text("out/mapping.txt").lines().map(line => line.words().list().join(" "))
-}
-
 test "b gives each address once, with its branches under it" {
   var tester = Tester()
   expect forecast_in(tester.press(to_address), "b") == "b bundle branches[] by it ✓ lossless"
   expect tester.press("bsites\rw").contains("✓ Lossless on 8 samples")
   expect tester.selected_path() == "sites[].address"
 
-  lines = converted_lines()
+  lines = written.converted_lines()
   expect lines[0].ends_with(
     `"sites":[{"address":{"street":"Saha tee 4","city":"Võru"},`
       + `"branches":[{"title":"Saeveski","staff":14},{"title":"Ladu","staff":3}]}]}`
@@ -933,7 +923,7 @@ test "b gives each address once, with its branches under it" {
     "branches[].title → sites[].branches[].title",
     "1. Bundle branches by address, in a new list, sites",
   ] {
-    expect report_lines().has(line)
+    expect written.report_lines().has(line)
   }
 
   tester.press("u")
@@ -963,7 +953,7 @@ test "a field that's named as its list gets another name in a bundle" {
   var tester = Tester(samples.parse(`{"b":[{"b":1}],"bundles":2}`))
   expect forecast_in(tester.press(down), "b").ends_with("✓ lossless")
   expect tester.press("bs\rw").contains("✓ Lossless")
-  expect converted_lines() == [`{"s":[{"b_b":1,"b":[{}]}],"bundles":2}`]
+  expect written.converted_lines() == [`{"s":[{"b_b":1,"b":[{}]}],"bundles":2}`]
 }
 
 test "bundling A, B, A loses the order" {
@@ -975,8 +965,9 @@ test "bundling A, B, A loses the order" {
     "Converts back with 1 difference",
     "b comes back in another order: 1, 3, 2",
   ])
-  expect converted_lines() == [`{"s":[{"k":"A","b":[{"n":1},{"n":3}]},{"k":"B","b":[{"n":2}]}]}`]
-  expect written_mapping().steps[0].harms_samples == [1]
+  expect written.converted_lines()
+    == [`{"s":[{"k":"A","b":[{"n":1},{"n":3}]},{"k":"B","b":[{"n":2}]}]}`]
+  expect written.decoded_mapping().steps[0].harms_samples == [1]
 }
 
 test "a bundle tells every kind of blank apart, and holds back what isn't a list of objects" {
@@ -988,13 +979,13 @@ test "a bundle tells every kind of blank apart, and holds back what isn't a list
     )
   )
   expect tester.press(down + "bs\rw").contains("✓1 ✓2 ✓3 ✗4 ✗5")
-  expect converted_lines() == [
+  expect written.converted_lines() == [
     `{"s":[{"b":[{}]},{"k":null,"b":[{}]},{"k":"","b":[{}]},{"k":[],"b":[{}]},`
       + `{"k":{},"b":[{}]},{"k":1,"b":[{}]},{"k":1.0,"b":[{}]}]}`,
     `{"s":[{"k":{"x":1,"y":2},"b":[{},{}]}]}`,
     `{"s":null}`,
   ]
-  expect report_lines().last_items(3) == [
+  expect written.report_lines().last_items(3) == [
     `Sample 4. Held back at move 1: b isn't a list, but {"k":1}`,
     "Sample 5. Held back at move 1: b[1] is null, which isn't an object",
     `Also, b[3] is "x", which isn't an object`,
@@ -1010,7 +1001,7 @@ test "f makes one list of every firm's branches" {
   )
   expect forecast_in(tester.press(down.repeat(3)), "f") == "f flatten out of firms[] ✓ lossless"
   expect tester.press("fw").contains("✓ Lossless") and tester.selected_path() == "branches[]"
-  expect converted_lines() == [
+  expect written.converted_lines() == [
     `{"branches":[{"firms_name":"A","vat":null,"name":"Pood"},`
       + `{"firms_name":"A","vat":null,"name":"Ladu"},{"firms_name":"B","name":"Tehas"}]}`,
   ]
@@ -1020,10 +1011,10 @@ test "f makes one list of every firm's branches" {
     "firms[] → (flattened)",
     "1. Flatten branches out of firms, copying name as firms_name, vat",
   ] {
-    expect report_lines().has(line)
+    expect written.report_lines().has(line)
   }
 
-  expect json.parse(Fs.files["out/mapping.json"]).at("steps").item(0).at("move").at("change").json()
+  expect json.parse(written.text("mapping.json")).at("steps").item(0).at("move").at("change").json()
     == `{"type":"flatten","flat":"branches","outer":"firms","inner":"branches",`
       + `"fields":[{"flat":"firms_name","outer":"name"},{"flat":"vat","outer":"vat"}]}`
 
@@ -1041,7 +1032,8 @@ test "a flatten renames just the fields and the list whose names are taken" {
     ),
   )
   var tester = Tester(samples.parse(sample))
-  expect tester.press(down + "fw").contains("✓ Lossless") and converted_lines() == [converted]
+  expect tester.press(down + "fw").contains("✓ Lossless")
+    and written.converted_lines() == [converted]
 }
 
 test "f says why it doesn't apply to anything but a repeating group directly in another" {
@@ -1078,8 +1070,8 @@ test "a mapping with a bundle carries on, and f takes the bundle apart again" {
 
   screen = tester.press("u" + home + down.repeat(16) + "fw")
   expect screen.contains("✓ Lossless on 8 samples") and screen.contains(" 2 moves")
-  expect samples.parse(converted_lines().join("\n")) == samples.built_in()
-  expect converted_lines()[0].contains(`"branches":[{"address":`)
+  expect samples.parse(written.converted_lines().join("\n")) == samples.built_in()
+  expect written.converted_lines()[0].contains(`"branches":[{"address":`)
   expect tester.press(home + "b").contains("This field isn't directly in a repeating group.")
   expect tester.press("f").contains("That needs a repeating group")
     and tester.app.draft.moves.size == 2
@@ -1092,8 +1084,8 @@ test "a flatten holds back outer items with no inner ones, and can't tell equal 
   var tester = Tester(samples.parse(uneven_firms))
   expect forecast_in(tester.press(down + down), "f").ends_with("✗ harms 2")
   expect tester.press("fw").contains("✗1 ≠2 ✓3")
-  expect converted_lines() == [`{"b":[{"x":1,"y":1},{"x":1,"y":2}]}`, `{"b":[]}`]
-  expect report_lines().last_items(4) == [
+  expect written.converted_lines() == [`{"b":[{"x":1,"y":1},{"x":1,"y":2}]}`, `{"b":[]}`]
+  expect written.report_lines().last_items(4) == [
     "Sample 1. Held back at move 1: c[1] has nowhere to go, as c[1].b is []",
     "Also, c[3] has nowhere to go, as c[3].b is missing",
     "Sample 2. Converts back with 1 difference",
@@ -1110,17 +1102,17 @@ test "a later sample with another outer field is held back, until the flatten is
   screen = tester.press("w")
   expect screen.contains(" 1 move\n") and screen.contains("✗1 ✓2")
   expect account_in(screen).contains(unspaced("c[1].z has nowhere to go"))
-  expect converted_lines() == [`{"b":[{"y":1,"w":2}]}`]
-  expect report_lines().has("c[].z → (nowhere to go)")
+  expect written.converted_lines() == [`{"b":[{"y":1,"w":2}]}`]
+  expect written.report_lines().has("c[].z → (nowhere to go)")
 
   // The field stays in the mapping, even when no sample has it.
   tester = Tester.carrying_on(samples.parse(uneven_firms))
   tester.press("w")
-  expect report_lines().has("c[].z → (nowhere to go)")
+  expect written.report_lines().has("c[].z → (nowhere to go)")
 
   tester = Tester.carrying_on(later)
   expect tester.press("uy").contains("✗1 ✓2") and tester.press("ufw").contains("✓ Lossless")
-  expect report_lines().has("c[].z → b[].z")
+  expect written.report_lines().has("c[].z → b[].z")
 }
 
 test "a bundle isn't blamed for a sample that comes back exactly from it and the flatten before" {
@@ -1131,7 +1123,7 @@ test "a bundle isn't blamed for a sample that comes back exactly from it and the
   expect tester.press("bcities\r").contains("✓ Lossless on 1 sample") and tester.app.notice == ""
 
   tester.press(home + "xw")
-  expect written_mapping().steps.map(step => step.harms_samples) == [[], [], [1]]
+  expect written.decoded_mapping().steps.map(step => step.harms_samples) == [[], [], [1]]
 }
 
 test "bundling 20,000 different values is forecast as lossless" {
@@ -1199,11 +1191,7 @@ test "the verdict writes all of its counts with commas, on the screen and in the
     + (`{"b":[{"k":1},{"k":2}]}` + "\n").repeat(2000)
   var tester = Tester(samples.parse(source))
   expect tester.press(keys + "w").lines()[0].contains(verdict)
-  expect written_mapping().verdict == verdict and report_lines()[0] == verdict
-}
-
-fn expect_table(rows: [Str]) {
-  expect io.read_text("out/converted.csv") == "\u{feff}" + rows.join("\r\n") + "\r\n"
+  expect written.decoded_mapping().verdict == verdict and written.report_lines()[0] == verdict
 }
 
 test "w writes a table, whose columns follow the layout through moves and into a later run" {
@@ -1212,29 +1200,31 @@ test "w writes a table, whose columns follow the layout through moves and into a
     \{"name":"Udusulg OÜ","active":false}
     """))
   tester.press("w")
-  expect_table([
+  expect written.table_rows() == [
     "#,name,capital.amount,capital.currency,active",
     "1,Põhjala Puit OÜ,2500.00,EUR,true",
     "2,Udusulg OÜ,,,false",
-  ])
+  ]
 
   tester.press(down + "gmoney\r" + home + down.repeat(5) + "x" + home + "Jw")
-  expect_table([
+  expect written.table_rows() == [
     "#,money.capital.amount,money.capital.currency,name",
     "1,2500.00,EUR,Põhjala Puit OÜ",
     "2,,,Udusulg OÜ",
-  ])
+  ]
 
   tester = Tester.carrying_on(samples.parse(`{"name":"Saare Sõudjad MTÜ"}`))
   expect tester.press("w").contains(" 3 moves\n")
-  expect_table(["#,money.capital.amount,money.capital.currency,name", "1,,,Saare Sõudjad MTÜ"])
+  expect written.table_rows()
+    == ["#,money.capital.amount,money.capital.currency,name", "1,,,Saare Sõudjad MTÜ"]
 }
 
 test "the table quotes the cells and headings that need it" {
   var tester =
     Tester(samples.parse(`{"name":"Kadakas, \"Pojad\" TÜ","note":"one\ntwo","reg.nr":"01620"}`))
   tester.press("w")
-  expect_table([`#,name,note,"""reg.nr"""`, `1,"Kadakas, ""Pojad"" TÜ",` + "\"one\ntwo\",01620"])
+  expect written.table_rows()
+    == [`#,name,note,"""reg.nr"""`, `1,"Kadakas, ""Pojad"" TÜ",` + "\"one\ntwo\",01620"]
 }
 
 test "in the table, a text that reads like a blank gets an apostrophe" {
@@ -1252,8 +1242,8 @@ test "in the table, a text that reads like a blank gets an apostrophe" {
     """
   var tester = Tester(samples.parse(source))
   tester.press("w")
-  expect converted_lines().join("\n") == source
-  expect_table([
+  expect written.converted_lines().join("\n") == source
+  expect written.table_rows() == [
     "#,a",
     "1,null",
     "2,'null",
@@ -1265,7 +1255,7 @@ test "in the table, a text that reads like a blank gets an apostrophe" {
     "8,nullid",
     "9,'x",
     "10,",
-  ])
+  ]
 }
 
 test "the table leaves out a sample that's held back, and the others keep their numbers" {
@@ -1275,38 +1265,38 @@ test "the table leaves out a sample that's held back, and the others keep their 
     \{"b":[\{"k":"Z","n":5}]}
     """))
   tester.press(down + left + "w")
-  expect_table(["#,b[],k", `1,"[{""n"":1},{""n"":2}]",X`, `3,"[{""n"":5}]",Z`])
+  expect written.table_rows() == ["#,b[],k", `1,"[{""n"":1},{""n"":2}]",X`, `3,"[{""n"":5}]",Z`]
 }
 
 test "the table has only its headings once every sample is held back" {
   var tester = Tester(samples.parse(`{"codes":[1,2]}`))
   tester.press("w")
-  expect_table(["#,codes[]", `1,"[1,2]"`])
+  expect written.table_rows() == ["#,codes[]", `1,"[1,2]"`]
   tester.press("lw")
-  expect_table(["#,codes"])
+  expect written.table_rows() == ["#,codes"]
 }
 
 test "the table has a sample that has lost something" {
   var tester = Tester(samples.parse(`{"name":"Udusulg OÜ","email":"post@udusulg.example"}`))
   expect tester.press(down + "xw").contains("≠1")
-  expect_table(["#,name", "1,Udusulg OÜ"])
+  expect written.table_rows() == ["#,name", "1,Udusulg OÜ"]
 }
 
 test "a group has a column of its own only while a converted sample has a text in its place" {
   var tester = Tester(samples.parse(`[{"address":{"city":"Tartu"}}, {"address":"Võru"}]`))
   tester.press("w")
-  expect_table(["#,address,address.city", "1,,Tartu", "2,Võru,"])
+  expect written.table_rows() == ["#,address,address.city", "1,,Tartu", "2,Võru,"]
 
   tester = Tester(samples.parse(`[{"n":[1],"a":{"b":2}}, {"n":[],"a":"Võru"}]`))
   tester.press("lw")
-  expect_table(["#,n,a.b", "1,1,2"])
+  expect written.table_rows() == ["#,n,a.b", "1,1,2"]
 }
 
 test "a write that has no room for the table says so, and doesn't leave the old one" {
-  expect screen_after("w").contains("Written") and Fs.files.has("out/converted.csv")
+  expect screen_after("w").contains("Written") and written.has("converted.csv")
   var tester = Tester(samples.parse(`{"a":1,"b":"` + "b".repeat(100_000) + `"}`))
   Fs.free_bytes = 150_000  // There's room for the long text once, and not twice.
-  expect tester.press("xw").contains("Not written") and Fs.files.has("out/converted.jsonl")
-  expect not Fs.files.has("out/converted.csv")
+  expect tester.press("xw").contains("Not written") and written.has("converted.jsonl")
+  expect not written.has("converted.csv")
   expect tester.press("q").contains("aren't written") and not tester.session.has_quit()
 }
