@@ -6,6 +6,7 @@ import system { FakeDisk, FakeEnv, FakeLog, FakeStdin, FakeStdout }
 import unix { FakeTerminal }
 import ./drawn { MoveCount }
 import ./helpers { draft_of }
+import ./keys { ctrl_c, down, erase_line, left, right }
 import ./layout
 import ./mapping
 import ./value { Value }
@@ -19,42 +20,45 @@ with Env = FakeEnv.new(),
   Stdout, Console = FakeStdout.new(),
   Terminal = FakeTerminal.new()
 
+// Runs the program, types each burst of keys a second after the last, and returns its status.
+fn run_typing(bursts: [Str]) -> u8 {
+  run_as_written()  // If a key were lost, the program would rightly keep running.
+  for at, burst in bursts { Stdin.after(1s * (at + 1), burst) }
+  main()
+}
+
+// Later runs get these samples, in place of the built-in ones.
+fn give_samples(source: Str) {
+  Fs.files["in.jsonl"] = copy source.bytes
+  Env.arguments = ["in.jsonl"]
+}
+
+fn run_on(source: Str, typed: Str = "") -> u8 {
+  give_samples(source)
+  if typed.is_empty() { run_typing([]) } else { run_typing([typed]) }
+}
+
 test "q quits, and the terminal is put back" {
-  // If the q were lost, the program would rightly keep running.
-  run_as_written()
-  Stdin.after(1s, "n")
-  Stdin.after(2s, "q")
-  expect main() == 0 and Terminal.mode is :normal
+  expect run_typing(["n", "q"]) == 0 and Terminal.mode is :normal
   expect Stdout.out.contains("Sample")
 }
 
-test "Ctrl-C isn't a success" {
-  run_as_written()
-  Stdin.after(1s, "\x03")
-  expect main() == 130
-}
+test "Ctrl-C isn't a success" { expect run_typing([ctrl_c]) == 130 }
 
 test "Ctrl-C asks about unwritten moves whatever is open, and w then writes just those" {
-  run_as_written()
-  Stdin.after(1s, "l" + each("gabc", "m", "?", "\x1b[C"))
-  Stdin.after(2s, "\x03")
-  Stdin.after(3s, "w")
-  expect main() == 0
+  expect run_typing(["l" + each("gabc", "m", "?", right), ctrl_c, "w"]) == 0
   expect written.saved_moves().map(move => move.describe()) == ["Make name a list"]
 }
 
 test "Ctrl-C at the question leaves it open, and d then ends the program and writes nothing" {
-  run_as_written()
-  Stdin.after(1s, "lm\x03")
-  Stdin.after(2s, "\x03")
-  Stdin.after(3s, "d")
-  expect main() == 0 and Stdout.out.contains("aren't written") and not io.exists("reshaped")
+  expect run_typing(["lm" + ctrl_c, ctrl_c, "d"]) == 0
+    and Stdout.out.contains("aren't written")
+    and not io.exists("reshaped")
 }
 
 test "with nothing unwritten, Ctrl-C ends the program at once" {
-  run_as_written()
-  Stdin.after(1s, each("r", "lwm") + "\x03")
-  expect main() == 130 and not Stdout.out.contains("aren't written")
+  expect run_typing([each("r", "lwm") + ctrl_c]) == 130
+    and not Stdout.out.contains("aren't written")
 }
 
 test "the terminal is put back after SIGTERM" {
@@ -85,42 +89,27 @@ test "samples that a write would replace are refused" {
 }
 
 test "w writes to the folder that --out names, and leaves the samples alone" {
-  run_as_written()
-  Fs.files["in.jsonl"] = copy `{"a": 1}`.bytes
-  Env.arguments = ["in.jsonl", "--out", "new/layout"]
-  Stdin.after(1s, "lwq")
-  expect main() == 0
+  give_samples(`{"a": 1}`)
+  Env.arguments += ["--out", "new/layout"]
+  expect run_typing(["lwq"]) == 0
   expect Fs.files["new/layout/converted.jsonl"] == `{"a":[1]}` + "\n"
     and Fs.files["in.jsonl"] == `{"a": 1}`
 }
 
 test "a second run carries on from the mapping, and judges it on the samples that it's given" {
-  run_as_written()
-  Fs.files["in.jsonl"] = copy `{"a":[1]}`.bytes
-  Env.arguments = ["in.jsonl"]
-  Stdin.after(1s, "lwq")
-  expect main() == 0 and written.text("mapping.txt").starts_with("Lossless")
+  expect run_on(`{"a":[1]}`, "lwq") == 0 and written.text("mapping.txt").starts_with("Lossless")
 
-  Fs.files["in.jsonl"] = copy `[{"a":[1]}, {"a":[1,2]}]`.bytes
-  Stdin.after(1s, "wq")
-  expect main() == 0 and Stdout.out.contains("Carrying on from 1 move")
+  expect run_on(`[{"a":[1]}, {"a":[1,2]}]`, "wq") == 0
+    and Stdout.out.contains("Carrying on from 1 move")
   expect written.text("mapping.txt").starts_with("Not lossless: 1 held back")
 
-  Fs.files["in.jsonl"] = copy `{"b":1}`.bytes
-  expect main() == 1 and Log.lines.any(line => line.contains("none of its top-level fields"))
-}
-
-// Runs the program on these samples, types the keys, and returns its status.
-fn run_on(source: Str, keys: Str = "") -> u8 {
-  run_as_written()
-  Fs.files["in.jsonl"] = copy source.bytes
-  Env.arguments = ["in.jsonl"]
-  if not keys.is_empty() { Stdin.after(1s, keys) }
-  main()
+  expect run_on(`{"b":1}`) == 1
+    and Log.lines.any(line => line.contains("none of its top-level fields"))
 }
 
 fn write_telefax() {
-  expect run_on(`[{"name":"A","fax":"1"}, {"name":"B"}]`, "\x1b[Br\x15telefax\rwq") == 0
+  expect run_on(`[{"name":"A","fax":"1"}, {"name":"B"}]`, down + "r" + erase_line + "telefax\rwq")
+    == 0
 }
 
 const with_gaps =
@@ -174,7 +163,7 @@ test "a mapping is refused on unrelated samples, and on those with a name that a
 }
 
 test "a mapping carries on if the samples have a group only as a blank" {
-  expect run_on(`{"name":"A","branches":[{"city":"Tartu"}]}`, "\x1b[B\x1b[B\x1b[Dwq") == 0
+  expect run_on(`{"name":"A","branches":[{"city":"Tartu"}]}`, down + down + left + "wq") == 0
   sample = `{"name":"C","branches":BLANK}`.replace("BLANK", each("[]", "\{}", "null"))
   expect run_on(sample, "wq") == 0
     and written.text("mapping.txt").starts_with("Lossless on 1 sample")
@@ -232,13 +221,12 @@ test "carrying on keeps every move and field, and converts as the samples alone 
   agreed = drawn.after_any_moves(seed, count).draft
   if agreed.moves.is_empty() { return }
   output.write("reshaped", agreed.value)
-  Env.arguments = ["in.jsonl"]
   for _week in 0..3 {
     before = written.decoded_mapping()
     source = agreed.samples.first_items(1 + rng.below(6))
       .map(sample => thinned(edit rng, :group(sample)).json())
       .join("\n")
-    Fs.files["in.jsonl"] = copy source.bytes
+    give_samples(source)
     alone = draft_of(source)
     options = cli.read<Options>("reshape")
     if alone.fields.all(field => before.fields.all(pair => top_name(pair.from) != field.name)) {
@@ -304,9 +292,7 @@ test "w refuses a mapping.json that's a link and changes nothing, and works once
   io.rename("reshaped/mapping.json", "reshaped/v1.json")
   file_details.make_symlink("v1.json", "reshaped/mapping.json")
   before = copy Fs.files
-  Stdin.after(1s, "w")
-  Stdin.after(2s, "qd")
-  expect main() == 0
+  expect run_typing(["w", "qd"]) == 0
   expect Fs.files == before and file_details.link_target("reshaped/mapping.json") == "v1.json"
   expect Stdout.out.contains("Not written: mapping.json is a symbolic link")
 
@@ -320,14 +306,12 @@ test "a link that can't be followed is called one, and stops the start only if i
   io.make_folders("reshaped")
   file_details.make_symlink("loop", "reshaped/loop")
   file_details.make_symlink("loop", file.path("reshaped"))
-  Fs.files["in.jsonl"] = copy `{"a":1}`.bytes
-  Env.arguments = ["in.jsonl"]
-  Stdin.after(1s, "w")
-  Stdin.after(2s, "qd")
+  give_samples(`{"a":1}`)
+  status = run_typing(["w", "qd"])
   if file is :mapping {
-    expect main() == 1 and Log.lines.any(line => line.contains("symbolic link"))
+    expect status == 1 and Log.lines.any(line => line.contains("symbolic link"))
   } else {
-    expect main() == 0 and Stdout.out.contains("{file.file_name} is a symbolic link")
+    expect status == 0 and Stdout.out.contains("{file.file_name} is a symbolic link")
   }
 }
 

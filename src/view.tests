@@ -7,6 +7,9 @@ import extra/tui { Mods }
 import ./draft { Draft }
 import ./explain
 import ./helpers { draft_of }
+import ./keys {
+  ctrl_c, down, erase_line, escape, home, left, page_down, page_up, right, to_address, to_email,
+}
 import ./layout
 import ./moves { Move }
 import ./problem { shown }
@@ -16,20 +19,6 @@ import ./value { Group, Value }
 import ./written
 
 with Fs, Disk, FileInfo, FileControl = FakeDisk.new()
-
-const down = "\x1b[B"
-const right = "\x1b[C"
-const left = "\x1b[D"
-const page_up = "\x1b[5~"
-const page_down = "\x1b[6~"
-const home = "\x1b[H"
-const erase_line = "\x15"
-const escape = "\x1b"
-const ctrl_c = "\x03"
-
-// From the top of the built-in samples' outline.
-const to_email = down.repeat(3)
-const to_address = down.repeat(13)
 
 type Tester { app: App, session: ui.Session, folder: Path = written.folder }
 
