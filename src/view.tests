@@ -13,50 +13,16 @@ import ./keys {
 import ./layout
 import ./moves { Move }
 import ./problem { shown }
-import ./resume
 import ./samples
+import ./screens {
+  account_in, account_rows, first_row_of_choice, forecast_in, outline_row_in, outline_width_in,
+  page_rows, unspaced,
+}
+import ./testers { Tester, screen_after }
 import ./value { Group, Value }
 import ./written
 
 with Fs, Disk, FileInfo, FileControl = FakeDisk.new()
-
-type Tester { app: App, session: ui.Session, folder: Path = written.folder }
-
-// A run that starts as main does, with the moves that the folder has.
-fn Tester.carrying_on(take start: List<Group>) -> Tester {
-  resumed = if output.saved_mapping(written.folder) is some(saved) {
-    resume.draft(start, saved)
-  } else {
-    Draft.new(start)
-  }
-
-  Tester { app: App.new(resumed), session: ui.Session.new((80, 24)) }
-}
-
-fn Tester.new(take start: List<Group> = samples.built_in(), size: (Int, Int) = (80, 24)) -> Tester {
-  Tester { app: App.new(Draft.new(start)), session: ui.Session.new(size) }
-}
-
-// Returns the text on the screen after these keys are typed.
-fn Tester.press(edit self, keys: Str) -> ignorable Text {
-  @session.send_keys(keys)
-  _ = @render()
-  @session.advance(1s)
-  @render()
-}
-
-fn Tester.frame(edit self) -> tui.Frame {
-  @session.render((edit provider) => with ui.View = edit provider { show(edit @app, @folder) })
-}
-
-fn Tester.render(edit self) -> Text { @frame().text() }
-
-fn Tester.selected_path(self) -> Text { @app.row()?.path else "" }
-
-fn screen_after(keys: Str) -> Text {
-  var tester = Tester()
-  tester.press(keys)
-}
 
 test "n and p step through the samples, and go around" {
   expect screen_after("n").contains("Kolm Kringlit")
@@ -67,13 +33,6 @@ test "the outline marks what's optional and what repeats, beside the sample" {
   screen = screen_after("nn")
   expect screen.contains("branches[]?        7/8 list []")
   expect screen.contains("vat_number: missing") and screen.contains("branches: []")
-}
-
-// Returns the outline's width, with its border.
-fn outline_width_in(screen: Str) -> Size { screen.lines()[1].cut_text("╮").0.char_count() + 1 }
-
-fn outline_row_in(screen: Str, at: Size) -> Text {
-  Text(screen.lines()[2 + at].split_text("│").list()[1].replace("┃", "").trim_end())
 }
 
 test "the outline widens for a long name, and a name that's cut keeps its marks" {
@@ -224,39 +183,6 @@ fn twelve_branches() -> List<Group> {
   with_branches(List.filled(11, Text(in_voru)) + [Text(in_tartu)])
 }
 
-// Texts are compared without their spaces, so that it doesn't matter where they wrap.
-fn unspaced(text: Str) -> Text { text.replace(" ", "") }
-
-// Returns the rows of "There and back" that are below its strip of marks.
-fn account_rows(screen: Str) -> List<Text> {
-  lines = screen.lines()
-  top = lines.find_where(line => line.contains("╭ There and back")) else panic("it's always shown")
-  lines[top + 2..lines.size - 2].map(line => {
-    cells = line.split_text("│").list()
-    Text(cells[cells.size - 2].trim_end())
-  })
-}
-
-fn account_in(screen: Str) -> Text { unspaced(account_rows(screen).join("")) }
-
-fn page_rows(screen: Str) -> List<Text> {
-  lines = screen.lines()
-  lines[1..lines.size - 2].map(line => unspaced(line.replace("│", "").replace("┃", "")))
-}
-
-// Scrolls the open page to its end, a row at a time, and returns all that it showed, unspaced.
-fn Tester.read_page(edit self) -> Text {
-  var rows = page_rows(@render())
-  var text = rows.join("")
-  loop {
-    @session.send_keys(down)
-    next = page_rows(@render())
-    if next == rows { return text }
-    text.add(next[next.size - 1])
-    rows = next
-  }
-}
-
 const offer_of_more = "There's more. Press e to read it all."
 
 test "a long conflict shows the value that differs, and e shows them all" {
@@ -273,22 +199,6 @@ test "a long conflict shows the value that differs, and e shows them all" {
       + `[12] {"street":"Jahu 7", "city":"Tartu"}`
   )
   expect tester.press(escape).contains(" 1 move") and tester.selected_path() == "address"
-}
-
-// The only sample has this account under e and m, and in both mapping files.
-fn Tester.expect_account(edit self, lines: [Str]) {
-  whole = unspaced(lines.join(""))
-  @press("e")
-  expect @read_page() == whole
-  @press(escape)
-  @press("m")
-  expect @read_page().ends_with("Sample1.{whole}")
-  @press(escape)
-  @press("w")
-  expect written.text("mapping.txt").ends_with("Sample 1. {lines.join("\n    ")}\n")
-  expect written.decoded_mapping().harmed_samples
-      .map(harm => ([harm.reason] + harm.details).join("\n"))
-    == [lines.join("\n")]
 }
 
 test "each company whose branches disagree is in the account, and the sample is held back once" {
@@ -520,14 +430,6 @@ test "after a loss, no later move is called lossless" {
   expect screen.contains("no new harm") and not screen.contains("✓ lossless")
 }
 
-// Returns each forecast on the screen that's green.
-fn Tester.green_forecasts(edit self) -> List<Text> {
-  @frame()
-    .runs()
-    .flat_map(row => row.filter(run => run.style.color == :green).map(run => run.text))
-    .filter(text => ["lossless", "harm", "safe"].any(word => text.contains(word)))
-}
-
 test "a forecast says how many samples weren't tried, and the mapping says which" {
   var tester = Tester()
   screen = tester.press(to_address + left + home + down.repeat(12))
@@ -557,11 +459,6 @@ fn untried_in_mapping() -> List<Text> {
   List.filled_by(written.decoded_mapping().steps.size, at => {
     Text(parsed.at("steps").item(at).at("untried_samples").json())
   })
-}
-
-fn first_row_of_choice(screen: Str) -> Text {
-  lines = screen.lines()
-  lines[(lines.find_where(line => line.contains("Into which group?")) else panic("it's open")) + 1]
 }
 
 test "the choice of groups says how many samples weren't tried" {
@@ -882,13 +779,6 @@ test "? lists the keys, and the last line has room for quit" {
   }
 
   expect screen_after("").lines()[23].contains("quit")
-}
-
-// Returns the forecast panel's row for a key, or nothing if it has none.
-fn forecast_in(screen: Str, key: Str) -> Text {
-  panel = screen.cut_text("╭ If you move").1 else panic("it's always shown")
-  line = panel.lines().first_where(row => row.starts_with("│{key} ")) else return ""
-  line.split_text("│").list()[1].words().list().join(" ")
 }
 
 test "b gives each address once, with its branches under it" {
