@@ -8,10 +8,9 @@ import system
 import terminal
 import extra/term_ui as ui
 import ./app { App }
-import ./draft { Draft }
 import ./output
-import ./resume
 import ./samples
+import ./startup { StartFailure }
 import ./value { Group }
 import ./view
 
@@ -25,8 +24,6 @@ data Options {
 }
 
 Options is cli.Cli { samples as "SAMPLES", out as "-o --out FOLDER" }
-
-type StartFailure { message: Text }
 
 fn load_samples(file: cli.File?, folder: Path) -> List<Group> {
   claim if succeeds and file is some(named) {
@@ -50,27 +47,8 @@ fn load_samples(file: cli.File?, folder: Path) -> List<Group> {
   }
 }
 
-// Carries on from the folder's mapping, if it has one. A mapping that can't be used stops the
-// program, since the next write would erase it.
 fn start(options: Options, folder: Path) -> App {
-  given = load_samples(options.samples, folder)
-  saved = output.File.mapping.path(folder).display()
-  found = output.saved_mapping(folder) catch e {
-    fail StartFailure { message: "can't read {saved}: {e}" }
-  }
-
-  some(agreed) = found else return App.new(Draft.new(given))
-  if agreed.steps.is_empty() { return App.new(Draft.new(given)) }
-
-  resumed = resume.draft(given, agreed) catch e {
-    fail StartFailure {
-      message: "{saved} doesn't fit these samples ({e.reason}), so choose another folder with --out",
-    }
-  }
-
-  var app = App.new(resumed)
-  app.notice = "Carrying on from {agreed.steps.size.with_noun("move", "moves")} in {saved}."
-  app
+  startup.app_for(load_samples(options.samples, folder), folder)
 }
 
 // How long the program has to finish after a signal such as SIGTERM.

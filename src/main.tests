@@ -4,11 +4,13 @@ import random
 import sockets { FakeSignals }
 import system { FakeDisk, FakeEnv, FakeLog, FakeStdin, FakeStdout }
 import unix { FakeTerminal }
+import ./draft { Draft }
 import ./drawn { MoveCount }
 import ./helpers { draft_of }
 import ./keys { ctrl_c, down, erase_line, left, right }
 import ./layout
 import ./mapping
+import ./resume
 import ./value { Value }
 import ./written
 

@@ -4,16 +4,16 @@ import extra/tui
 import ./app { App }
 import ./draft { Draft }
 import ./keys { down, escape }
-import ./output
-import ./resume
 import ./samples
 import ./screens { page_rows, unspaced }
+import ./startup
 import ./value { Group }
 import ./view
 import ./written
 
 pub data Tester { app: App, session: ui.Session, folder: Path = written.folder }
 
+// A fresh start, whatever the folder has.
 pub fn Tester.new(
   take start: List<Group> = samples.built_in(),
   size: (Int, Int) = (80, 24),
@@ -23,13 +23,7 @@ pub fn Tester.new(
 
 // A run that starts as main does, with the moves that the folder has.
 pub fn Tester.carrying_on(take start: List<Group>) -> Tester {
-  resumed = if output.saved_mapping(written.folder) is some(saved) {
-    resume.draft(start, saved)
-  } else {
-    Draft.new(start)
-  }
-
-  Tester { app: App.new(resumed), session: ui.Session.new((80, 24)) }
+  Tester { app: startup.app_for(start, written.folder), session: ui.Session.new((80, 24)) }
 }
 
 // Returns the text on the screen after these keys are typed.
