@@ -1,16 +1,17 @@
+import system { FakeDisk }
+import ./app { App }
 import ./drawn { MoveCount, after_any_moves }
 import ./helpers { draft_of, flatten_with, sink_x }
+import ./keys { down, right }
 import ./offers
 import ./round_trip
+import ./samples
+import ./screens { forecast_in, unspaced }
+import ./testers { Tester }
+
+with Fs, Disk, FileInfo, FileControl = FakeDisk.new()
 
 fn growth_of(source: Str, move: Move) -> Int { of(draft_of(source), move) }
-
-test "each copy after the first counts, with all that's in it, in the sample that gains most" {
-  expect growth_of(`{"x":[1,2],"g":{}}`, sink_x()) == 0
-  expect growth_of(`[{"x":1,"g":[{},{}]}, {"x":[1,2],"g":[{},null,[{},{}]]}]`, sink_x()) == 6
-  expect growth_of(`{"c":[{"k":1,"b":[{},{},{}]},{"k":[1],"b":[{},{}]}]}`, flatten_with(["k"])) == 4
-  expect growth_of(`{"x":"TEXT","g":[{},{}]}`.replace("TEXT", "x".repeat(500)), sink_x()) == 6
-}
 
 // Counts the values that aren't lists or groups, since a move may add a list or a group of its own.
 fn count_leaves(value: Value) -> Int {
@@ -19,6 +20,27 @@ fn count_leaves(value: Value) -> Int {
     :group(fields) => fields.values().sum(inner => count_leaves(inner))
     else => 1
   }
+}
+
+// Returns a list of that many items, each of which is `item` with its number in place of #.
+fn numbered(count: Size, item: Str) -> Text {
+  "[" + List.filled_by(count, at => item.replace("#", "{at}")).join(",") + "]"
+}
+
+fn members_and_shares(count: Size) -> List<Group> {
+  members = numbered(count, `{"id":#,"name":"M#"}`)
+  shares = numbered(count, `{"nr":#,"value":10}`)
+  samples.parse("\{\"name\":\"X\",\"members\":{members},\"shares\":{shares}}")
+}
+
+// Each copy of this text counts as over 10,000 values, and yet is quick to make.
+fn with_long_text(others: Str) -> Text { "\{\"x\":\"{"x".repeat(1_000_000)}\",{others}}" }
+
+test "each copy after the first counts, with all that's in it, in the sample that gains most" {
+  expect growth_of(`{"x":[1,2],"g":{}}`, sink_x()) == 0
+  expect growth_of(`[{"x":1,"g":[{},{}]}, {"x":[1,2],"g":[{},null,[{},{}]]}]`, sink_x()) == 6
+  expect growth_of(`{"c":[{"k":1,"b":[{},{},{}]},{"k":[1],"b":[{},{}]}]}`, flatten_with(["k"])) == 4
+  expect growth_of(`{"x":"TEXT","g":[{},{}]}`.replace("TEXT", "x".repeat(500)), sink_x()) == 6
 }
 
 test "no move that's offered adds more values than were counted" (seed: u64, count: MoveCount) {
@@ -30,4 +52,46 @@ test "no move that's offered adds more values than were counted" (seed: u64, cou
       expect count_leaves(:group(moved)) - count_leaves(:group(sample)) <= counted
     }
   }
+}
+
+test "bundling 20,000 different values is forecast as lossless" {
+  items = List.filled_by(20_000, at => `{"n":1,"code":"` + "{at + 1}" + `"}`)
+  var tester = Tester(samples.parse(`{"c":[` + items.join(",") + "]}"))
+  expect forecast_in(tester.press(down + down), "b").ends_with("✓ lossless")
+  expect tester.selected_path() == "c[].code"
+}
+
+test "a move of one list into another is forecast, unless it's too large to try" {
+  (count, said, greens) = each((3, "✓ lossless", 2), (20_000, "not tried", 1))
+  var tester = Tester(members_and_shares(count))
+  screen = tester.press(down)
+  expect forecast_in(screen, "→") == "→ move into shares[] {said}"
+  expect forecast_in(screen, "d") == "d deal into shares[] ✓ lossless"
+  expect tester.green_forecasts().size == greens
+}
+
+test "a move that's too large to make is refused, and the other moves stay" {
+  var tester = Tester(members_and_shares(2000))
+  expect tester.press("l" + down + right).contains("That move is too large to make")
+  expect tester.app.draft.moves.size == 1 and tester.app.mode is :outline
+}
+
+test "a move that isn't tried is never counted as safe among several" {
+  (second, said, row) = each((1, "1 of 2 safe", "✓lossless"), (101, "not tried", "nottried"))
+  var tester = Tester(
+    samples.parse(with_long_text("\"a\":{numbered(101, `{}`)},\"b\":{numbered(second, `{}`)}"))
+  )
+  expect forecast_in(tester.press(""), "→") == "→ move into… {said}"
+  expect tester.green_forecasts().all(text => not text.contains(said))
+  screen = unspaced(tester.press(right))
+  expect screen.contains("moveintoa[]nottried") and screen.contains("moveintob[]{row}")
+}
+
+test "a move that wasn't tried can be made, and then says what it harms" {
+  source = with_long_text("\"a\":{numbered(101, `{}`)}") + "\n" + `{"x":1,"a":[]}`
+  var app = App.new(draft_of(source))
+  expect app.offers_of(:sink)[0].harmed is none
+  app.request(:sink)
+  expect app.notice.starts_with("That harms 1 sample.") and app.shown_sample == 1
+  expect app.draft.outcomes[0] is :exact(_)
 }

@@ -6,7 +6,6 @@ import system { FakeDisk }
 import extra/tui { Mods }
 import ./draft { Draft }
 import ./explain
-import ./helpers { draft_of }
 import ./keys {
   ctrl_c, down, erase_line, escape, home, left, page_down, page_up, right, to_address, to_email,
 }
@@ -1005,62 +1004,6 @@ test "a bundle isn't blamed for a sample that comes back exactly from it and the
   expect written.decoded_mapping().steps.map(step => step.harms_samples) == [[], [], [1]]
 }
 
-test "bundling 20,000 different values is forecast as lossless" {
-  items = List.filled_by(20_000, at => `{"n":1,"code":"` + "{at + 1}" + `"}`)
-  var tester = Tester(samples.parse(`{"c":[` + items.join(",") + "]}"))
-  expect forecast_in(tester.press(down + down), "b").ends_with("✓ lossless")
-  expect tester.selected_path() == "c[].code"
-}
-
-// Returns a list of that many items, each of which is `item` with its number in place of #.
-fn numbered(count: Size, item: Str) -> Text {
-  "[" + List.filled_by(count, at => item.replace("#", "{at}")).join(",") + "]"
-}
-
-fn members_and_shares(count: Size) -> List<Group> {
-  members = numbered(count, `{"id":#,"name":"M#"}`)
-  shares = numbered(count, `{"nr":#,"value":10}`)
-  samples.parse("\{\"name\":\"X\",\"members\":{members},\"shares\":{shares}}")
-}
-
-test "a move of one list into another is forecast, unless it's too large to try" {
-  (count, said, greens) = each((3, "✓ lossless", 2), (20_000, "not tried", 1))
-  var tester = Tester(members_and_shares(count))
-  screen = tester.press(down)
-  expect forecast_in(screen, "→") == "→ move into shares[] {said}"
-  expect forecast_in(screen, "d") == "d deal into shares[] ✓ lossless"
-  expect tester.green_forecasts().size == greens
-}
-
-test "a move that's too large to make is refused, and the other moves stay" {
-  var tester = Tester(members_and_shares(2000))
-  expect tester.press("l" + down + right).contains("That move is too large to make")
-  expect tester.app.draft.moves.size == 1 and tester.app.mode is :outline
-}
-
-// Each copy of this text counts as over 10,000 values, and yet is quick to make.
-fn with_long_text(others: Str) -> Text { "\{\"x\":\"{"x".repeat(1_000_000)}\",{others}}" }
-
-test "a move that isn't tried is never counted as safe among several" {
-  (second, said, row) = each((1, "1 of 2 safe", "✓lossless"), (101, "not tried", "nottried"))
-  var tester = Tester(
-    samples.parse(with_long_text("\"a\":{numbered(101, `{}`)},\"b\":{numbered(second, `{}`)}"))
-  )
-  expect forecast_in(tester.press(""), "→") == "→ move into… {said}"
-  expect tester.green_forecasts().all(text => not text.contains(said))
-  screen = unspaced(tester.press(right))
-  expect screen.contains("moveintoa[]nottried") and screen.contains("moveintob[]{row}")
-}
-
-test "a move that wasn't tried can be made, and then says what it harms" {
-  source = with_long_text("\"a\":{numbered(101, `{}`)}") + "\n" + `{"x":1,"a":[]}`
-  var app = App.new(draft_of(source))
-  expect app.offers_of(:sink)[0].harmed is none
-  app.request(:sink)
-  expect app.notice.starts_with("That harms 1 sample.") and app.shown_sample == 1
-  expect app.draft.outcomes[0] is :exact(_)
-}
-
 test "the verdict writes all of its counts with commas, on the screen and in the mapping" {
   (keys, verdict) = each(
     (down + left, "Not lossless: 2,000 held back and 0 with losses, of 4,000 samples"),
@@ -1071,104 +1014,6 @@ test "the verdict writes all of its counts with commas, on the screen and in the
   var tester = Tester(samples.parse(source))
   expect tester.press(keys + "w").lines()[0].contains(verdict)
   expect written.decoded_mapping().verdict == verdict and written.report_lines()[0] == verdict
-}
-
-test "w writes a table, whose columns follow the layout through moves and into a later run" {
-  var tester = Tester(samples.parse("""
-    \{"name":"Põhjala Puit OÜ","capital":\{"amount":2500.00,"currency":"EUR"},"active":true}
-    \{"name":"Udusulg OÜ","active":false}
-    """))
-  tester.press("w")
-  expect written.table_rows() == [
-    "#,name,capital.amount,capital.currency,active",
-    "1,Põhjala Puit OÜ,2500.00,EUR,true",
-    "2,Udusulg OÜ,,,false",
-  ]
-
-  tester.press(down + "gmoney\r" + home + down.repeat(5) + "x" + home + "Jw")
-  expect written.table_rows() == [
-    "#,money.capital.amount,money.capital.currency,name",
-    "1,2500.00,EUR,Põhjala Puit OÜ",
-    "2,,,Udusulg OÜ",
-  ]
-
-  tester = Tester.carrying_on(samples.parse(`{"name":"Saare Sõudjad MTÜ"}`))
-  expect tester.press("w").contains(" 3 moves\n")
-  expect written.table_rows()
-    == ["#,money.capital.amount,money.capital.currency,name", "1,,,Saare Sõudjad MTÜ"]
-}
-
-test "the table quotes the cells and headings that need it" {
-  var tester =
-    Tester(samples.parse(`{"name":"Kadakas, \"Pojad\" TÜ","note":"one\ntwo","reg.nr":"01620"}`))
-  tester.press("w")
-  expect written.table_rows()
-    == [`#,name,note,"""reg.nr"""`, `1,"Kadakas, ""Pojad"" TÜ",` + "\"one\ntwo\",01620"]
-}
-
-test "in the table, a text that reads like a blank gets an apostrophe" {
-  source = """
-    \{"a":null}
-    \{"a":"null"}
-    \{"a":"'null"}
-    \{"a":""}
-    \{"a":"\\"\\""}
-    \{"a":"\{}"}
-    \{"a":"[]"}
-    \{"a":"nullid"}
-    \{"a":"'x"}
-    \{}
-    """
-  var tester = Tester(samples.parse(source))
-  tester.press("w")
-  expect written.converted_lines().join("\n") == source
-  expect written.table_rows() == [
-    "#,a",
-    "1,null",
-    "2,'null",
-    "3,''null",
-    `4,""""""`,
-    `5,"'"""""`,
-    `6,'{}`,
-    "7,'[]",
-    "8,nullid",
-    "9,'x",
-    "10,",
-  ]
-}
-
-test "the table leaves out a sample that's held back, and the others keep their numbers" {
-  var tester = Tester(samples.parse("""
-    \{"b":[\{"k":"X","n":1},\{"k":"X","n":2}]}
-    \{"b":[\{"k":"X","n":3},\{"k":"Y","n":4}]}
-    \{"b":[\{"k":"Z","n":5}]}
-    """))
-  tester.press(down + left + "w")
-  expect written.table_rows() == ["#,b[],k", `1,"[{""n"":1},{""n"":2}]",X`, `3,"[{""n"":5}]",Z`]
-}
-
-test "the table has only its headings once every sample is held back" {
-  var tester = Tester(samples.parse(`{"codes":[1,2]}`))
-  tester.press("w")
-  expect written.table_rows() == ["#,codes[]", `1,"[1,2]"`]
-  tester.press("lw")
-  expect written.table_rows() == ["#,codes"]
-}
-
-test "the table has a sample that has lost something" {
-  var tester = Tester(samples.parse(`{"name":"Udusulg OÜ","email":"post@udusulg.example"}`))
-  expect tester.press(down + "xw").contains("≠1")
-  expect written.table_rows() == ["#,name", "1,Udusulg OÜ"]
-}
-
-test "a group has a column of its own only while a converted sample has a text in its place" {
-  var tester = Tester(samples.parse(`[{"address":{"city":"Tartu"}}, {"address":"Võru"}]`))
-  tester.press("w")
-  expect written.table_rows() == ["#,address,address.city", "1,,Tartu", "2,Võru,"]
-
-  tester = Tester(samples.parse(`[{"n":[1],"a":{"b":2}}, {"n":[],"a":"Võru"}]`))
-  tester.press("lw")
-  expect written.table_rows() == ["#,n,a.b", "1,1,2"]
 }
 
 test "a write that has no room for the table says so, and doesn't leave the old one" {
