@@ -1,8 +1,13 @@
 import file_details
+import random
 import sim
 import system { FakeDisk }
 import tasks
 import ./helpers { delete, draft_of, lift_x }
+import ./samples
+import ./screens { unspaced }
+import ./testers { Tester, screen_after }
+import ./written
 
 with Fs, Disk, FileInfo, FileControl = FakeDisk.new()
 
@@ -24,9 +29,9 @@ test "each sample is written once, converted in the layout's order or held back 
   expect text_of("out/converted.jsonl")
     == `{"y":1.0,"g":[{},{}],"x":null}` + "\n" + `{"y":[],"g":[]}` + "\n"
   expect text_of("out/held-back.jsonl") == `{"g":[{"x":1},{"x":2}],"y":""}` + "\n"
-  written = json.parse(Fs.files["out/mapping.json"])
-  expect not written.at("is_lossless").bool() and written.at("converted_samples").json() == "[1,3]"
-  expect written.at("steps").item(0).at("move").json()
+  parsed = json.parse(Fs.files["out/mapping.json"])
+  expect not parsed.at("is_lossless").bool() and parsed.at("converted_samples").json() == "[1,3]"
+  expect parsed.at("steps").item(0).at("move").json()
     == `{"within":[],"change":{"type":"lift","group":"g","inner":"x","outer":"x","is_on_demand":false}}`
 }
 
@@ -44,6 +49,66 @@ test "whenever a write is cut short, the folder has files of one mapping only" {
       Disk.restart(Sim.below(9))
     },
   )
+}
+
+test "a write that fails says so, and doesn't quit" {
+  var tester = Tester()
+  Fs.free_bytes = 0
+  expect tester.press("lqw").contains("Not written") and not tester.session.has_quit()
+  tester.press("d")
+  expect tester.session.has_quit()
+}
+
+test "the reason that a write failed can be read, however long the folder's name is" {
+  var tester = Tester()
+  for _ in 0..each(0..12) { tester.folder = "{tester.folder}/agreed-layout" }
+  Fs.free_bytes = 0
+  screen = tester.press("w")
+  expect tester.app.notice.starts_with("Not written")
+  expect unspaced(screen.lines().join("")).ends_with(unspaced(tester.app.notice))
+}
+
+test "after a write that fails, the moves that were written before aren't taken to be there" {
+  var tester = Tester()
+  tester.press("lwx")
+  Fs.free_bytes = 0
+  expect tester.press("w").contains("Not written") and not written.has("converted.jsonl")
+  expect tester.press("uq").contains("aren't written") and not tester.session.has_quit()
+}
+
+test "a first write that fails late leaves its mapping, so undoing its move doesn't settle it" {
+  var tester = Tester(samples.parse(`{"a":1,"b":"` + "b".repeat(20_000) + `"}`))
+  Fs.free_bytes = 10_000  // There's room for the mapping, and not for the converted sample.
+  expect tester.press("xw").contains("Not written") and written.saved_moves().size == 1
+  expect tester.press("uq").contains("aren't written") and not tester.session.has_quit()
+}
+
+test "however a write fails, the program ends unasked only if the folder has all of its moves" {
+  (start, change, way_back) = each(
+    ("lw", "x", "u"),
+    ("lw", "u", "y"),
+    ("lw", "", ""),
+    ("w", "x", "u"),
+    ("w", "", ""),
+    ("", "x", "u"),
+  )
+  var tester = Tester(samples.parse(`{"a":1}`))
+  tester.press(start + change)
+  _ = simulate(() => tester.press("w"))
+  tester.press(way_back + "q")
+  if tester.session.has_quit() {
+    expect written.saved_moves() == tester.app.draft.moves
+    expect File.all.all(file => written.has(file.file_name))
+  }
+}
+
+test "a write that has no room for the table says so, and doesn't leave the old one" {
+  expect screen_after("w").contains("Written") and written.has("converted.csv")
+  var tester = Tester(samples.parse(`{"a":1,"b":"` + "b".repeat(100_000) + `"}`))
+  Fs.free_bytes = 150_000  // There's room for the long text once, and not twice.
+  expect tester.press("xw").contains("Not written") and written.has("converted.jsonl")
+  expect not written.has("converted.csv")
+  expect tester.press("q").contains("aren't written") and not tester.session.has_quit()
 }
 
 test "two runs that write at once don't mix their files" {
@@ -69,6 +134,45 @@ test "of two new runs that write at once, one that's told it has written keeps i
 
   for at, is_written in are_written {
     if is_written { expect saved_moves("out") == drafts[at].moves }
+  }
+}
+
+test "a write doesn't erase the moves that another run wrote after this one started" {
+  var first = Tester(), second = Tester()
+  expect first.press("lw").contains("Written")
+  expect second.press("xw").contains("Not written")
+  expect written.saved_moves() == first.app.draft.moves
+  expect second.press("qw").contains("aren't written") and not second.session.has_quit()
+
+  io.rename("{written.folder}/mapping.json", "first.json")
+  second.press("w")
+  expect second.session.has_quit() and written.saved_moves() == second.app.draft.moves
+}
+
+test "however runs take turns, a write replaces only moves that its own run has shown" (seed: u64) {
+  var rng = random.new(seed)
+  start = samples.parse(`{"a":1,"b":2,"c":3}`)
+  var runs = List.filled_by(3, _ => Tester.carrying_on(start))
+
+  // For each run, every list of moves that it has shown, and the one that it last read or wrote.
+  var seen = List.filled_by(3, _ => List<List<Move>>())
+  var last_saved = List.filled_by(3, _ => List<Move>())
+  for _ in 0..16 {
+    at = rng.below(3)
+    before = written.saved_moves()
+    seen[at].push(runs[at].app.draft.moves)
+    match rng.below(5) {
+      0 => (runs[at], seen[at], last_saved[at]) = (Tester.carrying_on(start), [], before)
+      1 | 2 => runs[at].press(["l", "x", "u", "J"][rng.below(4)])
+      else => if runs[at].press("w").contains("Written to") {
+        expect before.is_empty() or seen[at].has(before)
+        expect written.saved_moves() == runs[at].app.draft.moves
+        last_saved[at] = runs[at].app.draft.moves
+      } else {
+        expect before != last_saved[at] and not before.is_empty()
+        expect written.saved_moves() == before and runs[at].app.has_unwritten_moves()
+      }
+    }
   }
 }
 

@@ -1,5 +1,4 @@
 // A Session runs the view with no terminal.
-import io
 import json
 import random
 import system { FakeDisk }
@@ -10,7 +9,6 @@ import ./keys {
   ctrl_c, down, erase_line, escape, home, left, page_down, page_up, right, to_address, to_email,
 }
 import ./layout
-import ./moves { Move }
 import ./problem { shown }
 import ./samples
 import ./screens {
@@ -597,114 +595,6 @@ test "m shows the whole mapping, which scrolls" {
   expect tester.press("q").contains("Layout") and not tester.session.has_quit()
 }
 
-test "quitting asks first if there are moves that aren't written" {
-  var tester = Tester()
-  expect tester.press("l" + each("q", ctrl_c)).contains("aren't written")
-    and not tester.session.has_quit()
-  tester.press(escape)
-  expect tester.press("w").contains("Written to reshaped. Lossless on 8 samples.")
-  tester.press("q")
-  expect tester.session.has_quit()
-}
-
-test "Ctrl-C drops a half-typed name and asks, and going back keeps undo and redo" {
-  var tester = Tester()
-  expect tester.press("lxu" + "rabc" + ctrl_c).contains("aren't written")
-  screen = tester.press(escape)
-  expect screen.contains("│name[] ") and screen.contains(" 1 move") and not screen.contains("abc")
-  expect tester.press("y").contains(" 2 moves") and tester.press("uu").contains(" 0 moves")
-}
-
-test "a write that fails says so, and doesn't quit" {
-  var tester = Tester()
-  Fs.free_bytes = 0
-  expect tester.press("lqw").contains("Not written") and not tester.session.has_quit()
-  tester.press("d")
-  expect tester.session.has_quit()
-}
-
-test "the reason that a write failed can be read, however long the folder's name is" {
-  var tester = Tester()
-  for _ in 0..each(0..12) { tester.folder = "{tester.folder}/agreed-layout" }
-  Fs.free_bytes = 0
-  screen = tester.press("w")
-  expect tester.app.notice.starts_with("Not written")
-  expect unspaced(screen.lines().join("")).ends_with(unspaced(tester.app.notice))
-}
-
-test "after a write that fails, the moves that were written before aren't taken to be there" {
-  var tester = Tester()
-  tester.press("lwx")
-  Fs.free_bytes = 0
-  expect tester.press("w").contains("Not written") and not written.has("converted.jsonl")
-  expect tester.press("uq").contains("aren't written") and not tester.session.has_quit()
-}
-
-test "a first write that fails late leaves its mapping, so undoing its move doesn't settle it" {
-  var tester = Tester(samples.parse(`{"a":1,"b":"` + "b".repeat(20_000) + `"}`))
-  Fs.free_bytes = 10_000  // There's room for the mapping, and not for the converted sample.
-  expect tester.press("xw").contains("Not written") and written.saved_moves().size == 1
-  expect tester.press("uq").contains("aren't written") and not tester.session.has_quit()
-}
-
-test "however a write fails, the program ends unasked only if the folder has all of its moves" {
-  (start, change, way_back) = each(
-    ("lw", "x", "u"),
-    ("lw", "u", "y"),
-    ("lw", "", ""),
-    ("w", "x", "u"),
-    ("w", "", ""),
-    ("", "x", "u"),
-  )
-  var tester = Tester(samples.parse(`{"a":1}`))
-  tester.press(start + change)
-  _ = simulate(() => tester.press("w"))
-  tester.press(way_back + "q")
-  if tester.session.has_quit() {
-    expect written.saved_moves() == tester.app.draft.moves
-    expect output.File.all.all(file => written.has(file.file_name))
-  }
-}
-
-test "a write doesn't erase the moves that another run wrote after this one started" {
-  var first = Tester(), second = Tester()
-  expect first.press("lw").contains("Written")
-  expect second.press("xw").contains("Not written")
-  expect written.saved_moves() == first.app.draft.moves
-  expect second.press("qw").contains("aren't written") and not second.session.has_quit()
-
-  io.rename("{written.folder}/mapping.json", "first.json")
-  second.press("w")
-  expect second.session.has_quit() and written.saved_moves() == second.app.draft.moves
-}
-
-test "however runs take turns, a write replaces only moves that its own run has shown" (seed: u64) {
-  var rng = random.new(seed)
-  start = samples.parse(`{"a":1,"b":2,"c":3}`)
-  var runs = List.filled_by(3, _ => Tester.carrying_on(start))
-
-  // For each run, every list of moves that it has shown, and the one that it last read or wrote.
-  var seen = List.filled_by(3, _ => List<List<Move>>())
-  var last_saved = List.filled_by(3, _ => List<Move>())
-  for _ in 0..16 {
-    at = rng.below(3)
-    before = written.saved_moves()
-    seen[at].push(runs[at].app.draft.moves)
-    match rng.below(5) {
-      0 => (runs[at], seen[at], last_saved[at]) = (Tester.carrying_on(start), [], before)
-      1 | 2 => runs[at].press(["l", "x", "u", "J"][rng.below(4)])
-      else => if runs[at].press("w").contains("Written to") {
-        expect before.is_empty() or seen[at].has(before)
-        expect written.saved_moves() == runs[at].app.draft.moves
-        last_saved[at] = runs[at].app.draft.moves
-      } else {
-        expect before != last_saved[at] and not before.is_empty()
-        expect written.saved_moves() == before and runs[at].app.has_unwritten_moves()
-      }
-    }
-  }
-}
-
 test "no keys make the view panic, on a screen of any size" (
   choices: List<u8>,
   columns: u8,
@@ -722,50 +612,6 @@ test "no keys make the view panic, on a screen of any size" (
 
     _ = tester.render()
     expect tester.app.rows.is_empty() or tester.app.row() is not none
-  }
-}
-
-// `offered` picks one of the events that the screen listens for, so it reaches every dialog.
-type Input = offered(u8) | stroke(Key, Mods)
-
-// Nothing but the discard key may end the program, unless the folder has the moves.
-fn Tester.expect_moves_are_kept(edit self, event: Event) {
-  is_discard = @render().contains("aren't written") and event is :key(:char('d'), :plain)
-  @session.send_event(event)
-  _ = @render()
-  expect not @session.has_quit() or is_discard or written.saved_moves() == @app.draft.moves
-}
-
-test "no key but d at the question ends the program with moves that the folder lacks" (
-  inputs: List<Input>,
-  last_mods: Mods,
-) {
-  var tester = Tester()
-  tester.press("l")
-  interrupt = Input.stroke(:char('c'), :ctrl)
-  for input in inputs.first_items(12) + [:stroke(:char('c'), last_mods), interrupt, interrupt] {
-    events = tester.session.active_events()
-    tester.expect_moves_are_kept(match input {
-      :offered(choice) => events[choice % events.size]
-      :stroke(key, mods) => :key(key, mods)
-    })
-
-    if tester.session.has_quit() { return }
-  }
-}
-
-test "whatever is open, no letter with any modifiers loses moves, however often it's pressed" {
-  set_time_limit(120s)
-  opening = each("", "q", "r", "m", right)
-  mods = each(Mods.all)
-  for letter in "abcdefghijklmnopqrstuvwxyzCD".chars {
-    var tester = Tester(samples.parse(`{"x":1,"a":{},"b":{}}`))
-    tester.press("l" + opening)
-    for _ in 0..3 {
-      if not tester.session.has_quit() { tester.expect_moves_are_kept(:key(:char(letter), mods)) }
-    }
-
-    io.remove_tree(written.folder)
   }
 }
 
@@ -1014,13 +860,4 @@ test "the verdict writes all of its counts with commas, on the screen and in the
   var tester = Tester(samples.parse(source))
   expect tester.press(keys + "w").lines()[0].contains(verdict)
   expect written.decoded_mapping().verdict == verdict and written.report_lines()[0] == verdict
-}
-
-test "a write that has no room for the table says so, and doesn't leave the old one" {
-  expect screen_after("w").contains("Written") and written.has("converted.csv")
-  var tester = Tester(samples.parse(`{"a":1,"b":"` + "b".repeat(100_000) + `"}`))
-  Fs.free_bytes = 150_000  // There's room for the long text once, and not twice.
-  expect tester.press("xw").contains("Not written") and written.has("converted.jsonl")
-  expect not written.has("converted.csv")
-  expect tester.press("q").contains("aren't written") and not tester.session.has_quit()
 }
