@@ -8,6 +8,11 @@ import ./value { Group }
 
 pub fn message(json: Str) -> Group { samples.parse(json)[0] }
 
+// Returns one sample, whose only field is this list.
+pub fn with_branches(branches: List<Text>) -> List<Group> {
+  samples.parse(`{"branches":[` + branches.join(",") + "]}")
+}
+
 pub fn draft_of(source: Str, made: List<Move> = []) -> Draft {
   Draft.new(samples.parse(source)).with_moves(made)
 }

@@ -1,5 +1,9 @@
 // Picks the parts out of a screen's text, for several modules' tests.
 
+// The sizes of screen that the tests draw.
+pub type Columns = Int where 80 <= it <= 160
+pub type Rows = Int where 24 <= it <= 40
+
 // Texts are compared without their spaces, so that it doesn't matter where they wrap.
 pub fn unspaced(text: Str) -> Text { text.replace(" ", "") }
 

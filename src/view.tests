@@ -4,27 +4,19 @@ import random
 import system { FakeDisk }
 import extra/tui { Mods }
 import ./draft { Draft }
-import ./explain
 import ./keys {
   ctrl_c, down, erase_line, escape, home, left, page_down, page_up, right, to_address, to_email,
 }
 import ./layout
-import ./problem { shown }
 import ./samples
 import ./screens {
-  account_in, account_rows, first_row_of_choice, forecast_in, outline_row_in, outline_width_in,
-  page_rows, unspaced,
+  Columns, account_in, account_rows, first_row_of_choice, forecast_in, outline_row_in,
+  outline_width_in, page_rows, unspaced,
 }
 import ./testers { Tester, screen_after }
-import ./value { Group, Value }
 import ./written
 
 with Fs, Disk, FileInfo, FileControl = FakeDisk.new()
-
-test "n and p step through the samples, and go around" {
-  expect screen_after("n").contains("Kolm Kringlit")
-  expect screen_after("p").contains("Sample 8 of 8")
-}
 
 test "the outline marks what's optional and what repeats, beside the sample" {
   screen = screen_after("nn")
@@ -158,267 +150,12 @@ test "a new move discards what was undone" {
   expect screen_after(to_address + left + "u" + down + left + "y").contains("nothing to redo")
 }
 
-test "every sample whose branches disagree is marked, and Tab goes from one to the next" {
-  var tester = Tester()
-  screen = tester.press(to_address + left)
-  expect screen.contains("✓1 ✗2 ✓3 ✓4 ✓5 ✗6 ✗7 ✓8")
-  expect screen.contains("Jahu 7") and screen.contains("Kringli 2") and screen.contains("Liiva 1")
-  expect tester.press("\t").contains("[2] missing")
-  expect tester.press("\t").contains("Sample 7 of 8")
-    and tester.press("\t").contains("Sample 2 of 8")
-  expect tester.press("u\t").contains("Every sample converts back exactly.")
-}
-
-const in_voru = `{"address":{"street":"Saha tee 4","city":"Võru"}}`
-const in_tartu = `{"address":{"street":"Jahu 7","city":"Tartu"}}`
-
-fn with_branches(branches: List<Text>) -> List<Group> {
-  samples.parse(`{"branches":[` + branches.join(",") + "]}")
-}
-
-fn twelve_branches() -> List<Group> {
-  with_branches(List.filled(11, Text(in_voru)) + [Text(in_tartu)])
-}
-
-const offer_of_more = "There's more. Press e to read it all."
-
-test "a long conflict shows the value that differs, and e shows them all" {
-  var tester = Tester(twelve_branches(), each((120, 36), (80, 24)))
-  screen = tester.press(down + left)
-  expect account_in(screen).contains(unspaced(`[1] {"street":"Saha tee 4", "city":"Võru"}`))
-  expect account_in(screen).contains(unspaced(`[12] {"street":"Jahu 7", "city":"Tartu"}`))
-  expect screen.contains(offer_of_more)
-
-  tester.press("e")
-  expect tester.read_page() == unspaced(
-    "Held back at move 1: the items of branches disagree on address"
-      + List.filled_by(11, at => "[{at + 1}]" + `{"street":"Saha tee 4", "city":"Võru"}`).join("")
-      + `[12] {"street":"Jahu 7", "city":"Tartu"}`
-  )
-  expect tester.press(escape).contains(" 1 move") and tester.selected_path() == "address"
-}
-
-test "each company whose branches disagree is in the account, and the sample is held back once" {
-  sample = `{"companies":[{"branches":[{"city":"Tartu"},{"city":"Võru"}]},`
-    + `{"branches":[{"city":"Elva"}]},{"branches":[{"city":"Narva"},{}]}]}`
-  var tester = Tester(samples.parse(sample))
-  expect tester.press(down + down + left).contains("1 held back and 0 with losses")
-  tester.expect_account([
-    "Held back at move 1: the items of companies[1].branches disagree on city",
-    `[1] "Tartu"`,
-    `[2] "Võru"`,
-    "Also, the items of companies[3].branches disagree on city",
-    `[1] "Narva"`,
-    "[2] missing",
-  ])
-  expect written.text("held-back.jsonl") == sample + "\n"
-}
-
-test "each place where a value has nowhere to go is in the account" {
-  var tester = Tester(samples.parse(`{"c":[{"x":1,"b":[]},{"x":2,"b":[{"y":1}]},{"x":3}]}`))
-  tester.press(down + right)
-  tester.expect_account([
-    "Held back at move 1: x has nowhere to go, as c[1].b is []",
-    "Also, x has nowhere to go, as c[3].b is missing",
-  ])
-}
-
-test "with more places than fit, the panel begins with the first and says that there's more" {
-  company = `{"b":[{"x":1},{"x":1},{"x":2}]}`
-  var tester = Tester(samples.parse(`{"c":[` + List.filled(9, Text(company)).join(",") + "]}"))
-  screen = tester.press(down + down + left)
-  expect account_in(screen).starts_with(
-    unspaced("Held back at move 1: the items of c[1].b disagree on x [1] 1 [2] 1 [3] 2")
-  )
-  expect account_rows(screen).has(offer_of_more)
-}
-
-test "values that only look alike are told apart in the account, and written as they were" {
-  sample =
-    `{"b":[{"city":"Võru"},{"city":"Vo\u0303ru"},{"city":"Võ\u200bru"},{"city":"Võru\u00a0"}]}`
-  var tester = Tester(samples.parse(sample))
-  expect account_rows(tester.press(down + left)).has(`[2] "Vo\u0303ru"`)
-  tester.expect_account([
-    "Held back at move 1: the items of b disagree on city",
-    `[1] "Võru"`,
-    `[2] "Vo\u0303ru"`,
-    `[3] "Võ\u200bru"`,
-    `[4] "Võru\u00a0"`,
-  ])
-  expect written.text("held-back.jsonl")
-    == sample.replace(`\u0303`, "\u{303}").replace(`\u200b`, "\u{200b}").replace(`\u00a0`, "\u{a0}")
-      + "\n"
-}
-
-test "a conflicting value has the number that the sample's panel gives its item" {
-  var tester = Tester(with_branches(["null", `{"city":"Tartu"}`, `{"city":"Võru"}`]))
-  screen = tester.press(down + left)
-  expect screen.contains("[1]: null")
-  expect account_rows(screen).last_items(2) == [`[2] "Tartu"`, `[3] "Võru"`]
-}
-
-test "a list's objects aren't passed off as all of its items" {
-  var tester = Tester(samples.parse(`{"x":[1,2,3],"g":[null,{},{}]}`))
-  expect account_in(tester.press("d")).ends_with(unspaced("g has 2 objects, but x is [1, 2, 3]"))
-}
-
-test "a long conflict shows the item that lacks the field" {
-  branches = List.filled_by(30, at => Text(if at == 19 { "\{}" } else { `{"city":"Tartu"}` }))
-  var tester = Tester(with_branches(branches))
-  rows = account_rows(tester.press(down + left))
-  expect rows.has(`[1] "Tartu"`) and rows.has("[20] missing")
-}
-
-test "differences that don't fit are counted, and e shows each to its end" {
-  var tester = Tester(twelve_branches())
-  screen = tester.press(down + "x")
-  expect screen.contains("12 differences") and screen.contains(offer_of_more)
-  expect account_in(screen).contains(unspaced("and comes back missing"))
-
-  tester.press("e")
-  page = tester.read_page()
-  expect page.count(unspaced("and comes back missing")) == 12
-  expect page.ends_with(
-    unspaced(`[12].address was {"street":"Jahu 7", "city":"Tartu"}, and comes back missing`)
-  )
-}
-
-test "an account that fits is shown whole, with no word of more" {
-  var tester = Tester(size: (120, 36))
-  expect account_rows(tester.press(to_address + left)) == [
-    "Held back at move 1: the items of branches disagree on address",
-    `[1] {"street":"Jahu 7", "city":"Tartu"}`,
-    `[2] {"street":"Kringli 2", "city":"Tartu"}`,
-    `[3] {"street":"Liiva 1", "city":"Pärnu"}`,
-  ]
-}
-
-// Returns a text that's usually short, but may be taller than the panel or even the screen.
-fn any_text(edit rng: random.Rng) -> Text {
-  count = [1, 1, 1, 1, 1, 4, 12, 250][rng.below(8)]
-  List.filled_by(count, _ => "{rng.below(100_000)}").join([" ", "õ", "字"][rng.below(3)])
-}
-
-// Returns the value of a field in each of a list's items. Most of them agree, though some of those
-// have their own fields in another order.
-fn any_values(edit rng: random.Rng) -> List<Value?> {
-  text = any_text(edit rng)
-  members: List<(Text, Value)> = [("a", :text(text)), ("b", :null)]
-  usual: List<Value?> = [:group(Map.of_pairs(members)), :group(Map.of_pairs(members.reversed()))]
-  count = 2 + rng.below(if text.size > 100 { 2 } else { 14 })
-  var values = List.filled_by(count, _ => usual[rng.below(2)])
-  for _ in 0..=rng.below(3) {
-    odd: List<Value?> = [none, :null, :text(any_text(edit rng))]
-    values[rng.below(values.size)] = odd[rng.below(3)]
-  }
-
-  values
-}
-
-type Columns = Int where 80 <= it <= 160
-type Rows = Int where 24 <= it <= 40
-
-test "any account is whole or says that there's more, shows its conflict, and can be read" (
-  seed: u64,
-  columns: Columns,
-  rows: Rows,
-) {
-  var rng = random.new(seed)
-  name = Text(any_text(edit rng).first_bytes(300))
-  var values = any_values(edit rng), sample = Map<Text, Value>()
-
-  // These lift, collect, delete, make a list single and deal.
-  keys = [down + left, down + "c", down + "x", "l", "d"][rng.below(5)]
-  if keys.starts_with(down) {
-    sample["g"] = :list(values.map(found => {
-      var item = Map<Text, Value>()
-      if found is some(value) { item[name] = value }
-      Value.group(item)
-    }))
-  } else {
-    values.retain(found => found is not none)
-    sample[name] = :list(values.filter_map(found => found))
-    sample["g"] = :list([:group(Map())])
-  }
-
-  var tester = Tester([sample], (columns, rows))
-  screen = tester.press(keys)
-  before = copy tester.app.draft
-  account = explain.outcome(before.samples[0], before.outcomes[0])
-  lines = [account.summary] + account.details
-  if lines.sum(line => tui.wrap([Run { text: line }], columns - outline_width_in(screen) - 2).size)
-      <= 10 {
-    expect account_in(screen) == unspaced(lines.join(""))
-  } else {
-    expect account_rows(screen).has(offer_of_more)
-  }
-
-  if before.outcomes[0] is :held_back(_) and keys != "d" and not values.is_empty() {
-    differing = values.find_where(value => value != values[0])
-    gap = if keys.ends_with("c") { values.find(none) } else { none }
-    for at in [some(0), differing, gap].filter_map(found => found) {
-      expect account_in(screen).contains("[{at + 1}]" + unspaced(shown(values[at])).first_bytes(6))
-    }
-  }
-
-  page = tester.press("e")
-  expect page.contains("┃") or page_rows(page).join("") == unspaced(lines.join(""))
-  expect tester.read_page() == unspaced(lines.join(""))
-  tester.press(escape)
-  expect tester.app.mode is :outline and tester.app.draft.moves == before.moves
-}
-
-test "a wide screen shows both forms of a sample, and v switches between them on a narrow one" {
-  var wide = Tester(size: (130, 40))
-  screen = wide.press("")
-  expect screen.contains("1 of 8, original") and screen.contains("1 of 8, converted")
-  expect not screen_after("").contains("original") and screen_after("v").contains("original")
-}
-
-test "the sample scrolls to the selected field, and by the page" {
-  var tester = Tester(size: (80, 18))
-  expect not tester.press("").contains("Saha tee") and tester.press(to_address).contains("Saha tee")
-  expect tester.press(home).contains("Põhjala")
-  expect tester.press(page_down).contains("Saha tee") and tester.app.selected_row == 0
-}
-
-test "a page down starts where the last page ended, even above a long account" {
-  var tester = Tester(with_branches(List.filled_by(30, at => `{"city":` + "{at}}")))
-  expect tester.press(down + left).contains("city: 2")
-  expect tester.press(page_down).contains("  [4]:")
-}
-
-test "paging either way shows every line of a sample, on any screen and above any account" {
-  count = each(3, 12, 25)
-  branches = with_branches(List.filled_by(count, at => `{"city":` + "{at}}"))
-  var tester = Tester(branches, (each(80, 130), each(20, 24, 25, 40)))
-  var screen = tester.press(each("", down + left, down + "x") + "v")
-  for key in [page_down, page_up] {
-    var seen = copy screen
-    loop {
-      next = tester.press(key)
-      if next == screen { break }
-      seen.add(next)
-      screen = next
-    }
-
-    for at in 0..count {
-      expect seen.contains("  [{at + 1}]:") and seen.contains("city: {at} ")
-    }
-  }
-}
-
 test "c keeps every branch's title, where a lift couldn't" {
   var tester = Tester()
   screen = tester.press(down.repeat(12) + "c")
   expect screen.contains("✓ Lossless") and screen.contains(`title: ["Saeveski", "Ladu"]`)
   expect tester.selected_path() == "title[]"
   expect tester.press("d").contains("✓ Lossless") and tester.selected_path() == "branches[].title"
-}
-
-test "an exact sample, a lossy one and one that's held back each have their own mark" {
-  var tester = Tester(samples.parse(`[{"x":[1]}, {"x":[1,1]}, {"x":[1,2]}]`))
-  expect tester.press("l").contains("✓1 ≠2 ✗3")
 }
 
 test "after a loss, no later move is called lossless" {
