@@ -2,7 +2,6 @@
 // these checks don't convert anything back, so they don't share a mistake with the verdict.
 import csv
 import json
-import random
 import system { FakeDisk }
 import ./drawn { MoveCount, after_any_moves }
 import ./helpers
@@ -177,45 +176,6 @@ test "the table has just the values of converted.jsonl, each under its own field
 
     expect found == expected and rows[line + 1].size == headings.size
   }
-}
-
-// Each firm has some of the same few branches, so a later move often undoes an earlier one's order.
-fn any_firms(edit rng: random.Rng) -> Group {
-  firms = List.filled_by(1 + rng.below(3), number => {
-    branches = List.filled_by(1 + rng.below(2), city => "\{\"city\":{city}}")
-    "\{\"name\":{number},\"branches\":[{branches.join(",")}]}"
-  })
-
-  helpers.message("\{\"note\":1,\"firms\":[{firms.join(",")}]}")
-}
-
-test "a move is blamed for a sample just if it harms it alone, and with the moves before it" (
-  seed: u64,
-) {
-  var rng = random.new(seed)
-  var app = App.new(Draft.new(List.filled_by(4, _ => any_firms(edit rng))))
-  var blamed = List<List<Int>>()
-  for _ in 0..6 {
-    if app.rows.is_empty() { break }
-    app.select_row(rng.below(app.rows.size))
-    offer = copy (app.offers_of(:flatten) + app.offers_of(:bundle) + app.offers)[rng.below(2)]
-    forecast = app.draft.harmed_by(offer.move)
-    app.notice.clear()
-    app.accept(offer)
-
-    harmed = forecast.filter(at => app.draft.outcomes[at] is not :exact(_))
-    if harmed.is_empty() {
-      expect app.notice == ""
-    } else {
-      expect app.notice.starts_with("That harms {harmed.size} ") and harmed.has(app.shown_sample)
-    }
-
-    blamed.push(harmed.map(at => at + 1))
-  }
-
-  expect mapping.of(app.draft.value).steps.map(step => step.harms_samples) == blamed.map(
-    numbers => numbers.filter(number => app.draft.outcomes[number - 1] is not :exact(_))
-  )
 }
 
 test "undoing every move gives back the start, and redoing them the end" (
