@@ -80,3 +80,27 @@ pub fn after_any_moves(seed: u64, count: Int) -> App {
   for _ in 0..count { make_any_move(edit app, edit rng) }
   app
 }
+
+// Returns the value with some of its fields left out, and some made blank. The others may change
+// their order, and a group may gain a field, z, that no move names.
+pub fn thinned(edit rng: random.Rng, value: Value) -> Value {
+  match value {
+    :list(items) if rng.below(4) > 0 => :list(items.map(item => thinned(edit rng, item)))
+    :list(_) => :list([])
+    :group(group) => {
+      var order = group.keys(), kept = Map<Text, Value>()
+      rng.shuffle(edit order)
+      for name in order {
+        match rng.below(6) {
+          0 | 1 => {}
+          2 => kept[name] = :null
+          else => kept[name] = thinned(edit rng, group[name])
+        }
+      }
+
+      if rng.below(6) == 0 { kept["z"] = :null }
+      :group(kept)
+    }
+    else => value
+  }
+}

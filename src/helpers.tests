@@ -1,7 +1,11 @@
 // The samples, drafts and moves that several modules' tests start from.
 import ./draft { Draft }
 import ./explain
+import ./layout { Field }
+import ./mapping
 import ./moves { Bundling, Move, Nesting, Renaming, SharedField, Target, Transfer }
+import ./outline
+import ./resume
 import ./round_trip
 import ./samples
 import ./value { Group }
@@ -16,6 +20,13 @@ pub fn with_branches(branches: List<Text>) -> List<Group> {
 pub fn draft_of(source: Str, made: List<Move> = []) -> Draft {
   Draft.new(samples.parse(source)).with_moves(made)
 }
+
+// Makes the moves on the first samples, and carries on from their mapping with the second.
+pub fn resumed(first: Str, made: List<Move>, second: Str) -> Draft {
+  resume.draft(samples.parse(second), mapping.of(draft_of(first, made)))
+}
+
+pub fn paths(fields: [Field]) -> List<Text> { outline.rows(fields, []).map(row => row.path) }
 
 // Returns the lines that say what the moves do to one sample.
 pub fn account_of(json: Str, made: [Move]) -> List<Text> {

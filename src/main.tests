@@ -9,8 +9,6 @@ import ./drawn { MoveCount }
 import ./helpers { draft_of }
 import ./keys { ctrl_c, down, erase_line, left, right }
 import ./layout
-import ./mapping
-import ./resume
 import ./value { Value }
 import ./written
 
@@ -185,30 +183,6 @@ test "a mapping that the first version wrote carries on, even into a group that 
   expect written.text("mapping.txt").contains("  g[]\n  x    →  g[].x\n  y\n")
 }
 
-// Returns the value with some of its fields left out, and some made blank. The others may change
-// their order, and a group may gain a field, z, that no move names.
-fn thinned(edit rng: random.Rng, value: Value) -> Value {
-  match value {
-    :list(items) if rng.below(4) > 0 => :list(items.map(item => thinned(edit rng, item)))
-    :list(_) => :list([])
-    :group(group) => {
-      var names = group.keys(), kept = Map<Text, Value>()
-      rng.shuffle(edit names)
-      for name in names {
-        match rng.below(6) {
-          0 | 1 => {}
-          2 => kept[name] = :null
-          else => kept[name] = thinned(edit rng, group[name])
-        }
-      }
-
-      if rng.below(6) == 0 { kept["z"] = :null }
-      :group(kept)
-    }
-    else => value
-  }
-}
-
 // `==` on these ignores only the order of their fields.
 fn written_samples(current: Draft) -> List<Value> {
   current.converted().map(sample => layout.in_order(:group(sample), current.fields))
@@ -226,7 +200,7 @@ test "carrying on keeps every move and field, and converts as the samples alone 
   for _week in 0..3 {
     before = written.decoded_mapping()
     source = agreed.samples.first_items(1 + rng.below(6))
-      .map(sample => thinned(edit rng, :group(sample)).json())
+      .map(sample => drawn.thinned(edit rng, :group(sample)).json())
       .join("\n")
     give_samples(source)
     alone = draft_of(source)
@@ -257,32 +231,6 @@ test "carrying on keeps every move and field, and converts as the samples alone 
     plain = alone.with_moves(agreed.moves) catch _ { continue }
     expect resumed.outcomes == plain.outcomes
     expect written_samples(resumed.value) == written_samples(plain)
-  }
-}
-
-test "carrying on keeps the order of a mapping's fields, whichever version wrote it" (
-  seed: u64,
-  count: MoveCount,
-) {
-  var rng = random.new(seed)
-  agreed = drawn.after_any_moves(seed, count).draft
-  if agreed.moves.is_empty() or agreed.original_fields.is_empty() { return }
-  var before = mapping.of(agreed.value)
-  if each(false, true) { before.original_fields.clear() }
-  for _week in 0..3 {
-    source = agreed.samples.map(sample => thinned(edit rng, :group(sample)).json())
-      + ["\{\"{agreed.original_fields[0].name}\":null}"]
-    var app = App.new(resume.draft(samples.parse(source.join("\n")), before))
-    for _ in agreed.moves { app.undo() }
-    for _ in agreed.moves { app.redo() }
-
-    after = mapping.of(app.draft.value)
-    paths = before.fields.filter_map(pair => pair.to)
-    expect after.fields.filter_map(pair => pair.to).filter(path => paths.has(path)) == paths
-    expect app.rows.map(row => row.path).filter(path => paths.has(path)) == paths
-    expect after.original_fields.filter(path => before.original_fields.has(path))
-      == before.original_fields
-    before = after
   }
 }
 
