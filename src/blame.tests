@@ -14,6 +14,12 @@ import ./written
 
 with Fs, Disk, FileInfo, FileControl = FakeDisk.new()
 
+fn firms_in_two_cities() -> List<Group> {
+  branches = `"branches":[{"city":"Tartu"},{"city":"Võru"}]`
+  sample = `{"note":"x","firms":[{"name":"A",LIST},{"name":"B",LIST}]}`
+  samples.parse(sample.replace("LIST", branches))
+}
+
 // Each firm has some of the same few branches, so a later move often undoes an earlier one's order.
 fn any_firms(edit rng: random.Rng) -> Group {
   firms = List.filled_by(1 + rng.below(3), number => {
@@ -25,14 +31,23 @@ fn any_firms(edit rng: random.Rng) -> Group {
 }
 
 test "a bundle isn't blamed for a sample that comes back exactly from it and the flatten before" {
-  branches = `"branches":[{"city":"Tartu"},{"city":"Võru"}]`
-  sample = `{"note":"x","firms":[{"name":"A",LIST},{"name":"B",LIST}]}`.replace("LIST", branches)
-  var tester = Tester(samples.parse(sample))
+  var tester = Tester(firms_in_two_cities())
   expect forecast_in(tester.press(down.repeat(3) + "f" + down + down), "b").ends_with("✗ harms 1")
   expect tester.press("bcities\r").contains("✓ Lossless on 1 sample") and tester.app.notice == ""
 
   tester.press(home + "xw")
   expect written.decoded_mapping().steps.map(step => step.harms_samples) == [[], [], [1]]
+}
+
+test "once the sample has lost something, that bundle is blamed, though it adds no difference" {
+  var tester = Tester(firms_in_two_cities())
+  screen = tester.press("x" + down + down + "f" + down + down + "bcities\r")
+  expect screen.contains("That harms 1 sample")
+
+  tester.press("w")
+  saved = written.decoded_mapping()
+  expect saved.steps.map(step => step.harms_samples) == [[1], [], [1]]
+  expect saved.harmed_samples[0].details == [`note was "x", and comes back missing`]
 }
 
 test "a move is blamed for a sample just if it harms it alone, and with the moves before it" (

@@ -36,6 +36,13 @@ fn members_and_shares(count: Size) -> List<Group> {
 // Each copy of this text counts as over 10,000 values, and yet is quick to make.
 fn with_long_text(others: Str) -> Text { "\{\"x\":\"{"x".repeat(1_000_000)}\",{others}}" }
 
+// Each copy of its x counts as exactly 1,000 values.
+fn text_beside_list(list_name: Str, count: Size) -> Text {
+  "\{\"x\":\"{"a".repeat(99_899)}\",\"{list_name}\":{numbered(count, `{}`)}}"
+}
+
+const refusal = "That move is too large to make: it would add over 10,000,000 values to a sample."
+
 test "each copy after the first counts, with all that's in it, in the sample that gains most" {
   expect growth_of(`{"x":[1,2],"g":{}}`, sink_x()) == 0
   expect growth_of(`[{"x":1,"g":[{},{}]}, {"x":[1,2],"g":[{},null,[{},{}]]}]`, sink_x()) == 6
@@ -94,4 +101,31 @@ test "a move that wasn't tried can be made, and then says what it harms" {
   app.request(:sink)
   expect app.notice.starts_with("That harms 1 sample.") and app.shown_sample == 1
   expect app.draft.outcomes[0] is :exact(_)
+}
+
+test "a move is tried if it adds exactly 1,000,000 values, and not if it adds more" {
+  (count, said) = each((1001, "✓ lossless"), (1002, "not tried"))
+  var tester = Tester(samples.parse(text_beside_list("g", count)))
+  expect forecast_in(tester.press(""), "→") == "→ move into g[] {said}"
+}
+
+test "a move that's just too large to try is made, and then judged" {
+  var app = App.new(draft_of(text_beside_list("g", 1002)))
+  app.request(:sink)
+  expect app.draft.moves.size == 1 and app.draft.verdict() == "Lossless on 1 sample"
+}
+
+test "a move that adds just over 10,000,000 values is refused" {
+  var tester = Tester(samples.parse(text_beside_list("g", 10_002)))
+  tester.press(right)
+  expect tester.app.notice == refusal and tester.app.draft.moves.is_empty()
+}
+
+test "a flatten that's too large is refused too, and leaves nothing unwritten" {
+  var tester = Tester(samples.parse(`{"c":[` + text_beside_list("b", 10_002) + "]}"))
+  expect forecast_in(tester.press(down + down), "f") == "f flatten out of c[] not tried"
+  tester.press("f")
+  expect tester.app.notice == refusal
+  tester.press("q")
+  expect tester.session.has_quit()
 }

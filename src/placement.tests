@@ -1,14 +1,22 @@
 // The order of fields, on a fresh start and when carrying on.
+import io
+import json
 import random
+import system { FakeDisk }
 import ./app { App }
 import ./drawn { MoveCount }
 import ./helpers { delete, paths, resumed, sink_x }
 import ./layout { Field }
 import ./mapping
 import ./moves { Move, Ordering }
+import ./output
 import ./resume
 import ./samples
+import ./testers { Tester }
 import ./value { Group, Value }
+import ./written
+
+with Fs, Disk, FileInfo, FileControl = FakeDisk.new()
 
 // Returns a group with some of these fields, in this order. A few hold more groups of that kind.
 fn some_of(edit rng: random.Rng, names: [Text], depth: Int) -> Group {
@@ -115,4 +123,39 @@ test "carrying on keeps the order of a mapping's fields, whichever version wrote
       == before.original_fields
     before = after
   }
+}
+
+test "a new field is placed in the original layout, and doesn't go along with its neighbor" {
+  var tester = Tester(samples.parse(`{"code":1,"email":"a","phone":"b"}`))
+  tester.press("JJw")
+  tester = Tester.carrying_on(samples.parse(`{"code":3,"fax":"f","email":"a","phone":"b"}`))
+  tester.press("w")
+  expect written.decoded_mapping().original_fields == ["code", "fax", "email", "phone"]
+  expect written.table_rows() == ["#,fax,email,phone,code", "1,f,a,b,3"]
+}
+
+test "undoing a mapping's move gives back the original order, unless the mapping lacks it" {
+  (is_older, undone) = each((false, "#,a,b,c"), (true, "#,b,c,a"))
+  start = samples.parse(`{"a":1,"b":2,"c":3}`)
+  var tester = Tester(start)
+  tester.press("JJw")
+  if is_older {
+    older = json.encode(written.decoded_mapping()).replace(`"original_fields":["a","b","c"],`, "")
+    io.save(output.File.mapping.path(written.folder), older)
+  }
+
+  tester = Tester.carrying_on(start)
+  tester.press("w")
+  expect written.table_rows()[0] == "#,b,c,a"
+  tester.press("uw")
+  expect written.table_rows()[0] == undone
+}
+
+test "a converted sample takes the mapping's order, and one that's held back keeps its own" {
+  var tester = Tester(samples.parse(`{"a":[1],"b":2}`))
+  tester.press("lw")
+  tester = Tester.carrying_on(samples.parse(`[{"b":5,"a":[1]}, {"b":6,"a":[1,2]}]`))
+  tester.press("w")
+  expect written.converted_lines() == [`{"a":1,"b":5}`]
+  expect written.text("held-back.jsonl") == `{"b":6,"a":[1,2]}` + "\n"
 }
