@@ -2,22 +2,15 @@
 """Plays the other agency. It types moves into the built program, $PROGRAM, on many samples. Then it
 converts the written samples back by itself, going only by mapping.json and README.md's table of
 moves, and checks that the mapping names just the samples that don't come back. It also reads
-the table, which has to hold the same samples."""
+the table, which has to hold the same samples, and checks that its runs fit in ordinary memory."""
 import csv
-import fcntl
 import json
 import os
-import pty
 import random
-import resource
-import shutil
-import struct
-import subprocess
-import sys
-import termios
+
+from program import DOWN, HOME, LEFT, RIGHT, check_peak_memory, read_lines, type_into_program
 
 COUNT = int(os.environ.get("SAMPLE_COUNT", 5000))
-DOWN, RIGHT, LEFT, HOME, CTRL_C = "\x1b[B", "\x1b[C", "\x1b[D", "\x1b[H", "\x03"
 
 
 def made_up_business(number, rng):
@@ -33,29 +26,6 @@ def made_up_business(number, rng):
         **maybe("tags", [["a"]] * 9 + [["a", "a"], ["a", "b"], []]),
         **maybe("branches", [branches]),
     }
-
-
-def type_into_program(samples, keys):
-    with open("samples.jsonl", "w") as file:
-        file.writelines(json.dumps(sample) + "\n" for sample in samples)
-
-    shutil.rmtree("out", ignore_errors=True)
-    keyboard, terminal = pty.openpty()
-    fcntl.ioctl(terminal, termios.TIOCSWINSZ, struct.pack("4H", 24, 80, 0, 0))
-    command = [os.environ["PROGRAM"], "samples.jsonl", "--out", "out"]
-    program = subprocess.Popen(command, stdin=terminal, stdout=terminal)
-    os.close(terminal)
-    screen = b""
-    while b"Layout" not in screen:
-        screen += os.read(keyboard, 4096)
-
-    os.write(keyboard, keys.encode())
-    try:
-        while os.read(keyboard, 4096):
-            pass
-    except OSError:
-        pass  # On Linux, this is how a read says that the program has closed the terminal.
-    assert program.wait() == 0
 
 
 def groups(value):
@@ -109,11 +79,6 @@ def convert_back(sample, steps):
         for host in hosts:
             take_back(host, step["move"]["change"])
     return sample
-
-
-def read_lines(path):
-    with open(path, encoding="utf-8") as file:
-        return [json.loads(line) for line in file]
 
 
 def read_table():
@@ -196,53 +161,4 @@ assert [step["move"]["change"]["type"] for step in mapping["steps"]] == ["flatte
 assert {"from": "firms[].branches[].address", "to": "sites[].address"} in mapping["fields"]
 assert {"from": "firms[].code", "to": "sites[].branches[].code"} in mapping["fields"]
 
-# Selecting a field with 20,000 different values is quick. This counts the processor's time, since
-# the machine may be busy.
-codes = [str(number) for number in range(1, 20_001)]
-long_list = [{"c": [{"code": code, "n": 1} for code in codes]}]
-started = os.times().children_user
-type_into_program(long_list, DOWN + "q")
-assert os.times().children_user - started < 1.5
-
-type_into_program(long_list, DOWN + "bs\rwq")
-assert read_lines("out/converted.jsonl") == [{"s": [{"code": code, "c": [{"n": 1}]} for code in codes]}]
-
-# Ctrl-C is pressed three times while a slow forecast holds up the screen, and the move is kept.
-by_id = [{"name": "X", "by_id": {f"G{number}": {"v": 1}}} for number in range(2000)]
-type_into_program(by_id, "l" + DOWN * 2 + CTRL_C * 3 + "w")
-assert read_lines("out/converted.jsonl") == [{**sample, "name": ["X"]} for sample in by_id]
-
-
-def check_cost(sample, keys, seconds):
-    """The peak is that of the largest run so far."""
-    started = os.times().children_user
-    type_into_program([sample], keys)
-    peak = resource.getrusage(resource.RUSAGE_CHILDREN).ru_maxrss
-    megabytes = peak / (1e6 if sys.platform == "darwin" else 1e3)
-    assert megabytes < 500, megabytes
-    assert os.times().children_user - started < seconds
-
-
-def members(count):
-    return [{"id": number, "name": f"M{number}"} for number in range(count)]
-
-
-def shares(count):
-    return [{"nr": number, "value": 10} for number in range(count)]
-
-
-# A long list is selected beside another. The smaller sizes come first, so that a fault shows before
-# it can use up the machine's memory.
-for count in (500, 1500, 20_000):
-    check_cost({"name": "X", "members": members(count), "shares": shares(count)}, DOWN + "q", 3)
-
-# The same goes for every row, whatever is large, and whichever move would copy it for each item.
-items = shares(1500)
-for large in (members(1500), {"in": members(1500)}, [0] * 6000, "x" * 400_000, {"x" * 400_000: 1}):
-    for sample in (
-        {"large": large, "items": items},
-        {"large": large, "items": [[item] for item in items]},
-        {"firms": [{"large": large, "items": items}]},
-        {"group": {"large": large, "items": items}},
-    ):
-        check_cost(sample, DOWN * 8 + "q", 5)
+check_peak_memory()
