@@ -1,6 +1,6 @@
 // What a list of moves does to a sample, for claims. This goes by rules.stet alone, and calls none
 // of the code that converts samples.
-import ./field_order { moves_end_alike, moves_start_alike }
+import ./sameness_proof { moves_end_alike, moves_start_alike }
 import ./moves { Move }
 import ./rules
 import ./sameness { is_reflexive, is_symmetric, is_transitive, same_message }

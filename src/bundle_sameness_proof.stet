@@ -1,4 +1,4 @@
-// The part of field_order.stet's proof that's about bundling and flattening.
+// The part of sameness_proof.stet that's about bundling and flattening.
 import ./bundle_facts { same_shared, sameness_spreads, values_tell }
 import ./bundle_rules {
   are_bundles_of, are_members_of, can_bundle, can_flatten, field_in, first_of_each, is_bundle,

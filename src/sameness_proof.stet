@@ -1,6 +1,7 @@
-// Proves that the order of a sample's fields makes no difference to a move. That matters because a
-// sample may come back from one move in another order, and then has to go back through the others.
-import ./bundle_order
+// Proves that a move treats two samples alike if they're exactly the same, which leaves the order
+// of their fields free. That matters because a sample may come back from one move in another order,
+// and then has to go back through the others.
+import ./bundle_sameness_proof
 import ./moves { Change, Transfer }
 import ./rules {
   can_move, column, column_of, inner_values, is_moved, keeps_group, keeps_items, keeps_others,
@@ -86,7 +87,10 @@ proof fn changes_start_alike(a: Group, b: Group, change: Change) {
   }
 
   if change is :nest(nesting) { transfers_start_alike(a, b, nesting.transfer()) }
-  if change is :bundle(bundling) | :flatten(bundling) { bundle_order.start_alike(a, b, bundling) }
+  if change is :bundle(bundling) | :flatten(bundling) {
+    bundle_sameness_proof.start_alike(a, b, bundling)
+  }
+
   if change is :make_single(target)
       and a.get(target.field) is some(:list(items))
       and b.get(target.field) is some(:list(others)) {
@@ -141,9 +145,12 @@ proof fn changes_end_alike(a: Group, b: Group, new_a: Group, new_b: Group, chang
     repetitions_end_alike(a, b, new_a, new_b, target.field)
   }
 
-  if change is :bundle(bundling) { bundle_order.bundles_end_alike(a, b, new_a, new_b, bundling) }
+  if change is :bundle(bundling) {
+    bundle_sameness_proof.bundles_end_alike(a, b, new_a, new_b, bundling)
+  }
+
   if change is :flatten(bundling) {
-    bundle_order.flattens_end_alike(a, b, new_a, new_b, bundling)
+    bundle_sameness_proof.flattens_end_alike(a, b, new_a, new_b, bundling)
   }
 
   if change is :delete(target) { others_end_alike(a, b, new_a, new_b, [target.field]) }
