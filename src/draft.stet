@@ -1,6 +1,7 @@
 // The new layout so far: the moves that lead to it, and what they do to each sample.
 import ./layout { Field }
 import ./moves { Move }
+import ./placement
 import ./rearrange
 import ./round_trip { Outcome, is_outcome_of, judge }
 import ./route { survives }
@@ -61,7 +62,9 @@ pub fn Draft.with_moves(self, take new_moves: List<Move>) -> Draft {
   var fields = @original_fields
   for at, move in new_moves {
     rearrange.apply(edit fields, move)
-    if new_moves[..=at] == @agreed.moves { fields = layout.in_agreed_order(fields, @agreed.fields) }
+    if new_moves[..=at] == @agreed.moves {
+      placement.put_in_known_order(edit fields, @agreed.fields)
+    }
   }
 
   outcomes = judge_all(@samples, new_moves)

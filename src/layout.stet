@@ -1,5 +1,5 @@
 // The shape that a set of messages share: which fields there are, in what order, and which of them
-// are groups or repeat.
+// are groups or repeat. The order comes from placement.stet.
 import json
 import unicode
 import ./placement
@@ -58,18 +58,6 @@ fn list_depth_of(value: Value) -> Size {
   var deepest: Size = 0
   for item in items { deepest = max(deepest, list_depth_of(item)) }
   deepest + 1
-}
-
-// Returns the fields in the order of their namesakes in `agreed`, at every depth. Each of the
-// others stays after the one that it follows.
-pub fn in_agreed_order(fields: [Field], agreed: [Field]) -> List<Field> {
-  by_name = Map.of(fields, field => (field.name, field))
-  agreed_inside = Map.of(agreed, field => (field.name, field.fields))
-  groups: List<read Map<Text, Field>> = [by_name]
-  placement.order(agreed_inside.keys(), groups).filter_map(name => {
-    field = try by_name.get(name)
-    some(Field { ..field, fields: in_agreed_order(field.fields, agreed_inside.get(name) else []) })
-  })
 }
 
 pub fn position(fields: [Field], name: Str) -> Size? {

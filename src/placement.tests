@@ -5,7 +5,7 @@ import random
 import system { FakeDisk }
 import ./app { App }
 import ./drawn { MoveCount }
-import ./helpers { delete, paths, resumed, sink_x }
+import ./helpers { delete, draft_of, paths, resumed, sink_x }
 import ./layout { Field }
 import ./mapping
 import ./moves { Move, Ordering }
@@ -60,6 +60,12 @@ test "where the samples contradict each other, the field that appears first stay
 
   // That doesn't upset the fields that they agree on.
   expect names_from(`[{"a":1,"b":1,"x":1}, {"b":1,"a":1,"y":1}, {"x":1,"y":1}]`) == "a b x y"
+}
+
+test "when a layout is put in a known order, each other field stays after the one that it follows" {
+  var fields = draft_of(`{"n":1,"a":{"p":1,"m":1,"q":1},"z":1,"y":1,"b":1}`).fields
+  put_in_known_order(edit fields, draft_of(`{"b":1,"gone":1,"a":{"q":1,"p":1}}`).fields)
+  expect paths(fields) == ["n", "b", "a", "a.q", "a.p", "a.m", "z", "y"]
 }
 
 test "a field in no sample keeps its place, so the others are written in the agreed order" {
