@@ -1,15 +1,13 @@
 // The new layout so far: the moves that lead to it, and what they do to each sample.
 import ./layout { Field }
 import ./moves { Move }
-import ./placement
 import ./rearrange
 import ./round_trip { Outcome, is_outcome_of, judge }
 import ./route { survives }
 import ./value { Group }
 
-// The moves of a mapping that's being carried on, and the new layout that it lists. An older
-// mapping lacks the original layout's order, so making its moves again may not give that layout's.
-pub data Agreement { moves: List<Move> = [], fields: List<Field> = [] }
+// The moves that a run starts with, and the layout that they lead to. A fresh start has no moves.
+pub data Baseline { moves: List<Move>, fields: List<Field> }
 
 pub type Draft {
   pub readonly samples: Frozen<List<Group>>,
@@ -17,7 +15,7 @@ pub type Draft {
   pub readonly moves: List<Move>,
   pub readonly fields: List<Field>,
   pub readonly outcomes: List<Outcome>,
-  agreed: Agreement,
+  baseline: Frozen<Baseline>,
 }
   // Every sample has an outcome, and it's never that of an earlier list of moves.
   claim @outcomes.size == @samples.size
@@ -30,25 +28,25 @@ pub fn Draft.new(take samples: List<Group>) -> Draft {
   claim identical(result.samples.value, samples) and result.moves.is_empty()
 
   fields = layout.infer(samples)
-  Draft.with_layout(samples, fields)
+  Draft.starting_at(samples, fields, Baseline { moves: [], fields })
 }
 
-// `fields` has every field of the samples, and may have more.
-pub fn Draft.with_layout(
+// `original_fields` has every field of the samples, and may have more.
+pub fn Draft.starting_at(
   take samples: List<Group>,
-  take fields: List<Field>,
-  take agreed: Agreement = Agreement {},
+  take original_fields: List<Field>,
+  take baseline: Baseline,
 ) -> Draft {
-  claim identical(result.samples.value, samples) and result.moves.is_empty()
+  claim identical(result.samples.value, samples) and result.moves == baseline.moves
 
-  outcomes = judge_all(samples, [])
+  outcomes = judge_all(samples, baseline.moves)
   Draft {
     samples: Frozen.of(samples),
-    original_fields: fields,
-    moves: [],
-    fields,
+    original_fields,
+    moves: baseline.moves,
+    fields: baseline.fields,
     outcomes,
-    agreed,
+    baseline: Frozen.of(baseline),
   }
 }
 
@@ -59,14 +57,7 @@ pub fn Draft.with_moves(self, take new_moves: List<Move>) -> Draft {
     identical(result.samples, @samples) and result.moves == new_moves
   }
 
-  var fields = @original_fields
-  for at, move in new_moves {
-    rearrange.apply(edit fields, move)
-    if new_moves[..=at] == @agreed.moves {
-      placement.put_in_known_order(edit fields, @agreed.fields)
-    }
-  }
-
+  fields = @layout_after(new_moves)
   outcomes = judge_all(@samples, new_moves)
   Draft {
     samples: @samples,
@@ -74,7 +65,17 @@ pub fn Draft.with_moves(self, take new_moves: List<Move>) -> Draft {
     moves: new_moves,
     fields,
     outcomes,
-    agreed: @agreed,
+    baseline: @baseline,
+  }
+}
+
+// The baseline's layout stands until one of its moves is undone.
+fn Draft.layout_after(self, made: [Move]) -> List<Field> {
+  count = @baseline.moves.size
+  if made.first_items(count) == @baseline.moves {
+    rearrange.after(@baseline.fields, made[count..])
+  } else {
+    rearrange.after(@original_fields, made)
   }
 }
 

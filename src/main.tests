@@ -194,12 +194,12 @@ test "carrying on keeps every move and field, and converts as the samples alone 
 ) {
   run_as_written()
   var rng = random.new(seed)
-  agreed = drawn.after_any_moves(seed, count).draft
-  if agreed.moves.is_empty() { return }
-  output.write("reshaped", agreed.value)
+  earlier = drawn.after_any_moves(seed, count).draft
+  if earlier.moves.is_empty() { return }
+  output.write("reshaped", earlier.value)
   for _week in 0..3 {
     before = written.decoded_mapping()
-    source = agreed.samples.first_items(1 + rng.below(6))
+    source = earlier.samples.first_items(1 + rng.below(6))
       .map(sample => drawn.thinned(edit rng, :group(sample)).json())
       .join("\n")
     give_samples(source)
@@ -213,7 +213,7 @@ test "carrying on keeps every move and field, and converts as the samples alone 
     var app = start(options, "reshaped")
     output.write("reshaped", app.draft.value)
     after = written.decoded_mapping()
-    expect after.steps.map(step => step.move) == agreed.moves
+    expect after.steps.map(step => step.move) == earlier.moves
     for pair in before.fields {
       expect after.fields.has(pair)
       if pair.to is some(path) { expect app.rows.any(row => row.path == path) }
@@ -228,7 +228,7 @@ test "carrying on keeps every move and field, and converts as the samples alone 
     resumed = copy app.draft
     for _ in 0..3 { drawn.make_any_move(edit app, edit rng) }
 
-    plain = alone.with_moves(agreed.moves) catch _ { continue }
+    plain = alone.with_moves(earlier.moves) catch _ { continue }
     expect resumed.outcomes == plain.outcomes
     expect written_samples(resumed.value) == written_samples(plain)
   }

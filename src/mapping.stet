@@ -139,6 +139,8 @@ fn steps(current: Draft) -> List<Step> {
 
 pub fn Mapping.moves(self) -> List<Move> { @steps.map(step => step.move) }
 
+pub fn Mapping.new_paths(self) -> List<Text> { @fields.filter_map(pair => pair.to) }
+
 // An older mapping has these paths only in the new layout's order.
 pub fn Mapping.original_paths(self) -> List<Text> {
   if @original_fields.is_empty() { @fields.filter_map(pair => pair.from) } else { @original_fields }

@@ -43,8 +43,8 @@ test "if one order agrees with every sample, the layout changes no sample's orde
   }
 }
 
-fn names_from(source: Str, agreed: [Str] = []) -> Text {
-  known = agreed.map(name => Field { name })
+fn names_from(source: Str, known_names: [Str] = []) -> Text {
+  known = known_names.map(name => Field { name })
   layout.infer(samples.parse(source), known).map(field => field.name).join(" ")
 }
 
@@ -110,16 +110,16 @@ test "carrying on keeps the order of a mapping's fields, whichever version wrote
   count: MoveCount,
 ) {
   var rng = random.new(seed)
-  agreed = drawn.after_any_moves(seed, count).draft
-  if agreed.moves.is_empty() or agreed.original_fields.is_empty() { return }
-  var before = mapping.of(agreed.value)
+  earlier = drawn.after_any_moves(seed, count).draft
+  if earlier.moves.is_empty() or earlier.original_fields.is_empty() { return }
+  var before = mapping.of(earlier.value)
   if each(false, true) { before.original_fields.clear() }
   for _week in 0..3 {
-    source = agreed.samples.map(sample => drawn.thinned(edit rng, :group(sample)).json())
-      + ["\{\"{agreed.original_fields[0].name}\":null}"]
+    source = earlier.samples.map(sample => drawn.thinned(edit rng, :group(sample)).json())
+      + ["\{\"{earlier.original_fields[0].name}\":null}"]
     var app = App.new(resume.draft(samples.parse(source.join("\n")), before))
-    for _ in agreed.moves { app.undo() }
-    for _ in agreed.moves { app.redo() }
+    for _ in earlier.moves { app.undo() }
+    for _ in earlier.moves { app.redo() }
 
     after = mapping.of(app.draft.value)
     listed = before.fields.filter_map(pair => pair.to)

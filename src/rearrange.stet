@@ -5,6 +5,12 @@ import ./moves { Bundling, Change, Move, Transfer }
 // Why a move doesn't fit a layout.
 pub data Misfit { reason: Text }
 
+// Returns the layout that the moves lead to.
+pub fn after(take fields: List<Field>, made: [Move]) -> List<Field> {
+  for move in made { apply(edit fields, move) }
+  fields
+}
+
 // After a failure the layout is only partly changed, so pass a copy.
 pub fn apply(edit fields: List<Field>, move: Move) {
   apply_within(edit fields, move.within, move.change)

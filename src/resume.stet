@@ -1,9 +1,10 @@
 // Carries on from a written mapping, on samples that may lack any of its fields.
 import json
-import ./draft { Agreement, Draft }
+import ./draft { Baseline, Draft }
 import ./layout { Field }
 import ./mapping { Mapping }
 import ./moves { Move }
+import ./placement
 import ./rearrange { Misfit }
 import ./value { Group }
 
@@ -14,19 +15,24 @@ pub fn draft(take samples: List<Group>, saved: Mapping) -> Draft {
     identical(result.samples.value, samples) and result.moves == saved.steps.map(step => step.move)
   }
 
-  listed = layout_of(saved.original_paths())
-  if not samples.any(sample => listed.any(field => sample.has(field.name))) {
+  known = layout_of(saved.original_paths())
+  if not samples.any(sample => known.any(field => sample.has(field.name))) {
     fail Misfit { reason: "they have none of its top-level fields" }
   }
 
-  var fields = layout.infer(samples, listed)
-  mark_groups(edit fields, saved.moves())
-  agreed = Agreement {
-    moves: saved.moves(),
-    fields: layout_of(saved.fields.filter_map(pair => pair.to)),
-  }
+  var original = layout.infer(samples, known)
+  mark_groups(edit original, saved.moves())
+  baseline = Baseline { moves: saved.moves(), fields: new_layout(original, saved) }
+  Draft.starting_at(samples, original, baseline)
+}
 
-  Draft.with_layout(samples, fields, agreed).with_moves(saved.moves())
+// Making the moves again may not give the order that the mapping lists. That's because an older
+// mapping lacks the original layout's order, and so does any that was carried on from it.
+fn new_layout(original: List<Field>, saved: Mapping) -> List<Field> {
+  known = layout_of(saved.new_paths())
+  var fields = rearrange.after(original, saved.moves())
+  placement.put_in_known_order(edit fields, known)
+  fields
 }
 
 fn layout_of(paths: [Text]) -> List<Field> {
