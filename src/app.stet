@@ -83,24 +83,28 @@ pub fn App.request(edit self, kind: Kind) {
   }
 }
 
-// Makes the move, and turns to a sample that it harms. The forecast judged the move alone, so it
-// may have counted samples that come back exactly from all of the moves together.
 pub fn App.accept(edit self, offer: Offer) {
-  // Running out of memory would lose the unwritten moves.
-  if offer.harmed is none and growth.of(@draft.value, offer.move) > growth.most_to_make {
-    limit = growth.most_to_make.with_commas()
-    @notice = "That move is too large to make: it would add over {limit} values to a sample."
-    @mode = :outline
-    return
+  match offer.forecast {
+    :tried(harmed) => @make_and_warn(offer.move, harmed)
+    :too_large_to_try => @make_and_warn(offer.move, @draft.harmed_by(offer.move))
+    :too_large_to_make => @refuse_as_too_large()
   }
+}
 
-  forecast = offer.harmed else @draft.harmed_by(offer.move)
-  @make(offer.move)
-  harmed = forecast.filter(at => @draft.outcomes[at] is not :exact(_))
-  if harmed.first() is some(first) {
-    if not harmed.has(@shown_sample) { @shown_sample = first }
-    @notice = "That harms {harmed.size.with_noun("sample", "samples")}. Press u to undo it."
-  }
+// Makes the move, and turns to a sample that it harms. `harmed_alone` goes by this move alone, so
+// it may have samples that come back exactly from all of the moves together.
+fn App.make_and_warn(edit self, move: Move, harmed_alone: [Size]) {
+  @make(move)
+  harmed = harmed_alone.filter(at => @draft.outcomes[at] is not :exact(_))
+  first = harmed.first() else return
+  if not harmed.has(@shown_sample) { @shown_sample = first }
+  @notice = "That harms {harmed.size.with_noun("sample", "samples")}. Press u to undo it."
+}
+
+fn App.refuse_as_too_large(edit self) {
+  limit = Int(growth.most_to_make).with_commas()
+  @notice = "That move is too large to make: it would add over {limit} values to a sample."
+  @mode = :outline
 }
 
 pub fn App.ask_name(edit self, naming: Naming) {

@@ -56,7 +56,7 @@ pub fn make_any_move(edit app: App, edit rng: random.Rng) {
   }
 
   offer = copy app.offers[rng.below(app.offers.size)]
-  harmed = offer.harmed else panic("the drawn samples are small enough to try")
+  :tried(harmed) = offer.forecast else panic("the drawn samples are small enough to try")
   before = copy app.draft
   app.accept(offer)
 

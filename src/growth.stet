@@ -1,44 +1,38 @@
 // How much a move would add to a sample, worked out without making it. A move that gives each item
 // of a list a copy of a field can make a small sample too large for memory.
 import ./draft { Draft }
-import ./moves { Change, Move }
-import ./value { Group, Value }
+import ./moves { Bundling, Move }
+import ./value { Group, Value, groups_within }
 
-// These count values. Trying a move at its limit takes about 250 MB, and making one at its limit
-// and showing the sample takes several gigabytes.
-pub const most_to_try = 1_000_000
-pub const most_to_make = 10_000_000
+// The limits are in values. Sizes are added up in bytes, so that short texts aren't rounded away.
+pub type ValueCount = distinct Int
+type ByteCount = distinct Int
+
+// Trying a move at its limit takes about 250 MB, and making one at its limit and showing the sample
+// takes several gigabytes.
+pub const most_to_try: ValueCount = 1_000_000
+pub const most_to_make: ValueCount = 10_000_000
 
 // This many bytes of names and texts count as one more value, since they take about as much memory.
-const value_bytes = 100
+const value_bytes: ByteCount = 100
 
-// Returns the most values that the move's copies add to any one of the samples.
-pub fn of(current: Draft, move: Move) -> Int {
-  var most = 0
+// Returns the most that the move's copies add to any one of the samples.
+pub fn of(current: Draft, move: Move) -> ValueCount {
+  var most: ByteCount = 0
   for outcome in current.outcomes {
     sample = outcome.converted() else continue
-    most = max(most, added_within(sample, move.within, move.change))
+    most = max(most, added_to(sample, move))
   }
 
-  most / value_bytes
+  ValueCount(most / value_bytes)
 }
 
-// This and the functions below it count bytes.
-fn added_within(fields: Group, within: [Text], change: Change) -> Int {
-  [name, ..] = within else return added_here(fields, change)
-  value = fields.get(name) else return 0
-  value.groups().sum(group => added_within(group, within[1..], change))
-}
-
-fn added_here(fields: Group, change: Change) -> Int {
-  match change {
-    :sink(transfer) => copies(fields, transfer.outer, fields.get(transfer.group))
-    :flatten(bundling) => {
-      outer = fields.get(bundling.outer) else return 0
-      outer.groups().sum(item => {
-        bundling.fields.sum(field => copies(item, field.outer, item.get(bundling.inner)))
-      })
-    }
+fn added_to(sample: Group, move: Move) -> ByteCount {
+  match move.change {
+    :sink(transfer) => groups_within(sample, move.within)
+      .sum(host => { copies(host, transfer.outer, transfer.group) })
+    :flatten(bundling) =>
+      groups_within(sample, move.within).sum(host => { added_by_flatten(host, bundling) })
 
     // These copy nothing, and their ways back only the copies that the sample had.
     :lift(_) | :collect(_) | :deal(_) | :repeat(_) | :make_single(_) | :delete(_) => 0
@@ -46,19 +40,28 @@ fn added_here(fields: Group, change: Change) -> Int {
   }
 }
 
-// The first of the list's objects gets the field itself, and each of the others a copy.
-fn copies(fields: Group, name: Text, list: Value?) -> Int {
-  some(:list(items)) = list else return 0
-  value = fields.get(name) else return 0
-  max(items.sum(item => item.groups().size) - 1, 0) * (name.size + size_of(value))
+fn added_by_flatten(fields: Group, bundling: Bundling) -> ByteCount {
+  outer = fields.get(bundling.outer) else return 0
+  outer.groups().sum(item => {
+    bundling.fields.sum(field => copies(item, field.outer, bundling.inner))
+  })
 }
 
-fn size_of(value: Value) -> Int {
+// The first of the list's objects gets the field itself, and each of the others a copy.
+fn copies(fields: Group, name: Text, list_name: Text) -> ByteCount {
+  some(:list(items)) = fields.get(list_name) else return 0
+  value = fields.get(name) else return 0
+  max(items.sum(item => item.groups().size) - 1, 0) * size_of_field(name, value)
+}
+
+fn size_of_field(name: Str, value: Value) -> ByteCount { ByteCount(name.size) + size_of(value) }
+
+fn size_of(value: Value) -> ByteCount {
   value_bytes + match value {
-    :null | :bool(_) => 0
-    :number(digits) => digits.size
-    :text(text) => text.size
+    :null | :bool(_) => ByteCount(0)
+    :number(digits) => ByteCount(digits.size)
+    :text(text) => ByteCount(text.size)
     :list(items) => items.sum(item => size_of(item))
-    :group(fields) => fields.map((name, inner) => name.size + size_of(inner)).sum()
+    :group(fields) => fields.map((name, inner) => size_of_field(name, inner)).sum()
   }
 }

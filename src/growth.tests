@@ -11,7 +11,7 @@ import ./testers { Tester }
 
 with Fs, Disk, FileInfo, FileControl = FakeDisk.new()
 
-fn growth_of(source: Str, move: Move) -> Int { of(draft_of(source), move) }
+fn growth_of(source: Str, move: Move) -> ValueCount { of(draft_of(source), move) }
 
 // Counts the values that aren't lists or groups, since a move may add a list or a group of its own.
 fn count_leaves(value: Value) -> Int {
@@ -53,7 +53,7 @@ test "each copy after the first counts, with all that's in it, in the sample tha
 test "no move that's offered adds more values than were counted" (seed: u64, count: MoveCount) {
   app = after_any_moves(seed, count)
   for offer in app.rows.flat_map(row => offers.for_row(app.draft.value, row)) {
-    counted = of(app.draft.value, offer.move)
+    counted = Int(of(app.draft.value, offer.move))
     for sample in app.draft.converted() {
       :arrived(moved) = round_trip.forward(sample, [offer.move]) else continue
       expect count_leaves(:group(moved)) - count_leaves(:group(sample)) <= counted
@@ -97,7 +97,7 @@ test "a move that isn't tried is never counted as safe among several" {
 test "a move that wasn't tried can be made, and then says what it harms" {
   source = with_long_text("\"a\":{numbered(101, `{}`)}") + "\n" + `{"x":1,"a":[]}`
   var app = App.new(draft_of(source))
-  expect app.offers_of(:sink)[0].harmed is none
+  expect app.offers_of(:sink)[0].forecast is :too_large_to_try
   app.request(:sink)
   expect app.notice.starts_with("That harms 1 sample.") and app.shown_sample == 1
   expect app.draft.outcomes[0] is :exact(_)

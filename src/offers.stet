@@ -4,7 +4,7 @@ import ./growth
 import ./layout { Field }
 import ./moves { Bundling, Change, Move, SharedField, Target, Transfer }
 import ./outline { Row }
-import ./value { Group }
+import ./value { Group, groups_within }
 
 pub table Kind | verb: Str | when_impossible: Str {
   lift         | "lift"    | "This field isn't in a group."
@@ -17,18 +17,22 @@ pub table Kind | verb: Str | when_impossible: Str {
   delete       | "delete"  | "There's no field."
 }
 
-// `harmed` has the positions of the samples that wouldn't survive the move, or is none if the move
-// is too large to try.
-pub data Offer { kind: Kind, title: Text, move: Move, harmed: List<Size>? }
+// What's known of a move before it's made.
+pub type Forecast =
+  | tried(harmed: List<Size>)  // The positions of the samples that wouldn't survive it.
+  | too_large_to_try
+  | too_large_to_make  // It isn't tried either. Running out of memory would lose unwritten moves.
+
+pub data Offer { kind: Kind, title: Text, move: Move, forecast: Forecast }
 
 pub spec fn are_for(current: Draft, offered: [Offer]) -> Bool {
   every found in offered {
-    if found.harmed is some(harmed) { current.is_forecast(found.move, harmed) }
+    if found.forecast is :tried(harmed) { current.is_forecast(found.move, harmed) }
   }
 }
 
 // A move that wasn't tried isn't safe.
-pub fn Offer.is_safe(self) -> Bool { @harmed is some([]) }
+pub fn Offer.is_safe(self) -> Bool { @forecast is :tried([]) }
 
 pub fn for_row(current: Draft, row: Row) -> List<Offer> {
   claim are_for(current, result)
@@ -38,11 +42,14 @@ pub fn for_row(current: Draft, row: Row) -> List<Offer> {
 
 fn offer(current: Draft, kind: Kind, title: Str, within: [Text], change: Change) -> Offer {
   move = Move { within, change }
-  if growth.of(current, move) > growth.most_to_try {
-    return Offer { kind, title, move, harmed: none }
-  }
+  Offer { kind, title, move, forecast: forecast_of(current, move) }
+}
 
-  Offer { kind, title, move, harmed: current.harmed_by(move) }
+fn forecast_of(current: Draft, move: Move) -> Forecast {
+  added = growth.of(current, move)
+  if added > growth.most_to_make { return :too_large_to_make }
+  if added > growth.most_to_try { return :too_large_to_try }
+  :tried(current.harmed_by(move))
 }
 
 fn outward(current: Draft, row: Row) -> List<Offer> {
@@ -165,12 +172,6 @@ fn lacks_group(current: Draft, row: Row, group: Str) -> Bool {
   current.converted().any(sample => {
     groups_within(sample, row.within).any(host => host.has(row.name) and not host.has(group))
   })
-}
-
-fn groups_within(fields: Group, within: [Text]) -> List<read Group> {
-  [name, ..] = within else return [fields]
-  value = fields.get(name) else return []
-  value.groups().flat_map(group => groups_within(group, within[1..]))
 }
 
 // A field keeps its name if that's free where it's going, so that two fields are never merged.

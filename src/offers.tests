@@ -6,9 +6,10 @@ fn offered(json: Str, path: Str, kind: Kind) -> List<Text> {
   start = draft_of(json)
   rows = outline.rows(start.fields, start.converted())
   row = rows.first_where(each_row => each_row.path == path) else panic("no such field")
-  for_row(start, row)
-    .filter(each_offer => each_offer.kind == kind)
-    .map(found => "{found.move.describe()} {found.harmed else panic("it's small enough to try")}")
+  for_row(start, row).filter(each_offer => each_offer.kind == kind).map(found => {
+    :tried(harmed) = found.forecast else panic("it's small enough to try")
+    "{found.move.describe()} {harmed}"
+  })
 }
 
 test "a field can go into each group beside it, and not into itself" {

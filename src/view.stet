@@ -214,21 +214,21 @@ fn offer_row(key: Str, title: Str, result: Run) {
 
 // Once an earlier move has lost something, no later one is called lossless.
 fn forecast(app: App, offer: Offer) -> Run {
-  proved require if offer.harmed is some(harmed) { app.draft.is_forecast(offer.move, harmed) }
+  proved require if offer.forecast is :tried(harmed) { app.draft.is_forecast(offer.move, harmed) }
   claim result.text.contains("lossless")
-    == (offer.harmed is not none
+    == (offer.forecast is :tried(_)
       and app.draft.is_lossless()
       and every at in 0..app.draft.samples.size { not app.draft.would_harm(offer.move, at) })
 
-  claim if offer.harmed is some(harmed) and harmed.size > 0 {
+  claim if offer.forecast is :tried(harmed) and harmed.size > 0 {
     result.text == "✗ harms {harmed.size}"
   }
 
-  claim if offer.harmed is none { result.text == "not tried" }
+  claim if offer.forecast is not :tried(_) { result.text == "not tried" }
 
   // Green means that the move was tried on every sample, and harms none.
   claim (result.style.color == :green)
-    == (offer.harmed is some([])
+    == (offer.forecast is :tried([])
       and every outcome in app.draft.outcomes { outcome is not :held_back(_) })
 
   // If it says "lossless", the verdict will too, once the move is made.
@@ -236,7 +236,7 @@ fn forecast(app: App, offer: Offer) -> Run {
     every sample in app.draft.samples.value { survives(sample, app.draft.moves + [offer.move]) }
   }
 
-  harmed = offer.harmed else return not_tried()
+  :tried(harmed) = offer.forecast else return not_tried()
   proof draft.forecast_comes_true(app.draft.value, offer.move, harmed)
   if not harmed.is_empty() {
     prove harmed.has(harmed[0]) and app.draft.would_harm(offer.move, harmed[0])
@@ -250,7 +250,7 @@ fn forecast(app: App, offer: Offer) -> Run {
 fn not_tried() -> Run { Run { text: "not tried", style: styles.lossy } }
 
 fn forecast_of_several(app: App, several: [Offer]) -> Run {
-  if several.all(offer => offer.harmed is none) { return not_tried() }
+  if several.all(offer => offer.forecast is not :tried(_)) { return not_tried() }
   safe = several.count(offer => offer.is_safe())
   style = if safe == several.size {
     harmless_style(app)

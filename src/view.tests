@@ -218,7 +218,7 @@ test "after any moves, no forecast or mapping passes over a sample in silence" (
     for offer in tester.app.offers { expect screen.contains("│{key_for(offer.kind).1} ") }
     is_any_harmless = Kind.all.any(kind => {
       offered = tester.app.offers_of(kind)
-      not offered.is_empty() and offered.all(offer => offer.harmed is some([]))
+      not offered.is_empty() and offered.all(offer => offer.forecast is :tried([]))
     })
 
     expect tester.green_forecasts().is_empty() == (held > 0 or not is_any_harmless)
