@@ -3,11 +3,10 @@ import unicode
 import extra/term_ui as ui
 import extra/tui { Event, Key, Run, Style }
 import ./app { App, Naming }
-import ./draft
+import ./forecasts
 import ./offers { Kind, Offer }
 import ./outline { Row }
 import ./output
-import ./route { survives }
 import ./sample_view
 import ./styles
 
@@ -25,7 +24,7 @@ const help: Str = embed "help.txt"
 const min_choice_columns = 50
 const choice_margin = 22
 
-table key_for(kind: Kind) -> (Key, Str) {
+pub table key_for(kind: Kind) -> (Key, Str) {
   :lift       => (:left, "←")
   :collect    => (:char('c'), "c")
   :sink       => (:right, "→")
@@ -177,7 +176,8 @@ fn outline_row(row: Row, columns: Size) {
 
 // Shows what each key would do to the samples, before it's pressed.
 fn offers_panel(app: App) {
-  warning = untried_warning(app)
+  current = app.draft.value
+  warning = forecasts.held_back_warning(current)
   kinds = Kind.all.count(kind => app.offers.any(offer => offer.kind == kind))
   height = max(kinds, min_offer_rows) + border_rows + if warning is none { 0 } else { 1 }
   ui.panel("If you move {app.row()?.label else "a field"}", height: :fixed(height), () => {
@@ -186,22 +186,11 @@ fn offers_panel(app: App) {
       key = key_for(kind).1
       match app.offers_of(kind) {
         [] => {}
-        [only] => offer_row(key, only.title, forecast(app, only))
-        several => offer_row(key, "{kind.verb} into…", forecast_of_several(app, several))
+        [only] => offer_row(key, only.title, forecasts.label(current, only))
+        several => offer_row(key, "{kind.verb} into…", forecasts.label_of_several(current, several))
       }
     }
   })
-}
-
-fn untried_warning(app: App) -> Text? {
-  count = app.draft.held_back_count()
-  if count == 0 { return none }
-  "{count.with_noun("sample wasn't", "samples weren't")} tried (held back)"
-}
-
-// A move that harms none of the samples that it was tried on may still harm one that's held back.
-fn harmless_style(app: App) -> Style {
-  if app.draft.held_back_count() == 0 { styles.good } else { styles.lossy }
 }
 
 fn offer_row(key: Str, title: Str, result: Run) {
@@ -212,70 +201,20 @@ fn offer_row(key: Str, title: Str, result: Run) {
   })
 }
 
-// Once an earlier move has lost something, no later one is called lossless.
-fn forecast(app: App, offer: Offer) -> Run {
-  proved require if offer.forecast is :tried(harmed) { app.draft.is_forecast(offer.move, harmed) }
-  claim result.text.contains("lossless")
-    == (offer.forecast is :tried(_)
-      and app.draft.is_lossless()
-      and every at in 0..app.draft.samples.size { not app.draft.would_harm(offer.move, at) })
-
-  claim if offer.forecast is :tried(harmed) and harmed.size > 0 {
-    result.text == "✗ harms {harmed.size}"
-  }
-
-  claim if offer.forecast is not :tried(_) { result.text == "not tried" }
-
-  // Green means that the move was tried on every sample, and harms none.
-  claim (result.style.color == :green)
-    == (offer.forecast is :tried([])
-      and every outcome in app.draft.outcomes { outcome is not :held_back(_) })
-
-  // If it says "lossless", the verdict will too, once the move is made.
-  claim if result.text.contains("lossless") {
-    every sample in app.draft.samples.value { survives(sample, app.draft.moves + [offer.move]) }
-  }
-
-  :tried(harmed) = offer.forecast else return not_tried()
-  proof draft.forecast_comes_true(app.draft.value, offer.move, harmed)
-  if not harmed.is_empty() {
-    prove harmed.has(harmed[0]) and app.draft.would_harm(offer.move, harmed[0])
-    return Run { text: "✗ harms {harmed.size}", style: styles.bad }
-  }
-
-  if app.draft.is_lossless() { return Run { text: "✓ lossless", style: styles.good } }
-  Run { text: "no new harm", style: harmless_style(app) }
-}
-
-fn not_tried() -> Run { Run { text: "not tried", style: styles.lossy } }
-
-fn forecast_of_several(app: App, several: [Offer]) -> Run {
-  if several.all(offer => offer.forecast is not :tried(_)) { return not_tried() }
-  safe = several.count(offer => offer.is_safe())
-  style = if safe == several.size {
-    harmless_style(app)
-  } else if safe == 0 {
-    styles.bad
-  } else {
-    styles.lossy
-  }
-
-  Run { text: "{safe} of {several.size} safe", style }
-}
-
 fn choice_dialog(edit app: App, kind: Kind) {
   choices = app.offers_of(kind)
-  forecasts = choices.map(choice => forecast(app, choice))
+  labels = choices.map(choice => forecasts.label(app.draft.value, choice))
+  warning = forecasts.held_back_warning(app.draft.value)
   widest = choices.map(choice => unicode.display_width(choice.title)).max() else 0
   width = max(widest + choice_margin, min_choice_columns)
   ui.dialog("choice", "Into which group?", width: :fixed(width), () => {
-    if untried_warning(app) is some(text) { ui.label(text, style: styles.lossy) }
+    if warning is some(text) { ui.label(text, style: styles.lossy) }
     app.choice = ui.list(
       "groups",
       choices.size,
       app.choice,
       height: :fixed(min(choices.size, 12)),
-      at => { offer_row("", choices[at].title, forecasts[at]) },
+      at => { offer_row("", choices[at].title, labels[at]) },
     )
     if ui.is_pressed(:enter, help: "move") or ui.is_pressed(key_for(kind).0) {
       app.accept(choices[app.choice])
