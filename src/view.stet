@@ -5,14 +5,10 @@ import extra/tui { Event, Key, Run, Style }
 import ./app { App, Naming }
 import ./forecasts
 import ./offers { Kind, Offer }
-import ./outline { Row }
+import ./outline_view
 import ./output
 import ./sample_view
 import ./styles
-
-// The outline widens to fit its rows, with this margin for its border and a scroll bar.
-const min_outline_columns = 40
-const outline_margin = 3
 
 // Few fields have more kinds of move than this, so the panel seldom changes its height.
 const min_offer_rows = 6
@@ -45,8 +41,8 @@ pub fn show(edit app: App, folder: Path) {
 
   header(app)
   ui.with_size((columns, _) => ui.row(height: :fill, () => {
-    ui.column(width: :fixed(outline_width(app.rows, columns)), () => {
-      outline_panel(edit app)
+    ui.column(width: :fixed(outline_view.width(app.rows, columns)), () => {
+      outline_view.show(edit app)
       offers_panel(app)
     })
 
@@ -141,39 +137,6 @@ fn footer(app: App) {
   ui.text(app.notice, style: Style { bold: true })
 }
 
-fn outline_width(rows: [Row], screen_columns: Size) -> Size {
-  most = screen_columns / 2
-  if most <= min_outline_columns { return min_outline_columns }
-  widest = rows.map(row => tui.display_width("{title_of(row)} {row.summary()}")).max() else 0
-  (widest + outline_margin).clamp(min_outline_columns, most)
-}
-
-fn outline_panel(edit app: App) {
-  ui.panel("Layout", height: :fill, () => {
-    row = ui.list("outline", app.rows.size, app.selected_row, at => {
-      ui.with_size(height: :fixed(1), (columns, _) => outline_row(app.rows[at], columns))
-    })
-
-    app.select_row(row)
-  })
-}
-
-fn title_of(row: Row) -> Text { (row.indented_name() + row.marks()).pad_end(18) }
-
-// A row that's too wide loses its summary first, and then the end of its name, but not its marks.
-fn outline_row(row: Row, columns: Size) {
-  name = row.indented_name()
-  marks = row.marks()
-  room = max(columns - marks.size, 0)
-
-  // If the name only just fits, the summary's ellipsis would take the place of the last mark.
-  if tui.display_width(name) >= room { return ui.label(tui.truncate(name, room) + marks) }
-  ui.styled_text(
-    [Run { text: title_of(row) }, Run { text: " {row.summary()}", style: styles.muted }],
-    wraps: false,
-  )
-}
-
 // Shows what each key would do to the samples, before it's pressed.
 fn offers_panel(app: App) {
   current = app.draft.value
@@ -205,9 +168,7 @@ fn choice_dialog(edit app: App, kind: Kind) {
   choices = app.offers_of(kind)
   labels = choices.map(choice => forecasts.label(app.draft.value, choice))
   warning = forecasts.held_back_warning(app.draft.value)
-  widest = choices.map(choice => unicode.display_width(choice.title)).max() else 0
-  width = max(widest + choice_margin, min_choice_columns)
-  ui.dialog("choice", "Into which group?", width: :fixed(width), () => {
+  ui.dialog("choice", "Into which group?", width: :fixed(choice_width(choices)), () => {
     if warning is some(text) { ui.label(text, style: styles.lossy) }
     app.choice = ui.list(
       "groups",
@@ -223,6 +184,14 @@ fn choice_dialog(edit app: App, kind: Kind) {
     if ui.is_pressed(:escape, help: "cancel") { app.mode = :outline }
     ui.key_help()
   })
+}
+
+// The outline needs `tui.display_width`, since it cuts names at an exact column. This measure is
+// the same, except that it leaves out the ? that's drawn for a control character. So changing to
+// that one would widen the dialog for a name that has any.
+fn choice_width(choices: [Offer]) -> Size {
+  widest = choices.map(choice => unicode.display_width(choice.title)).max() else 0
+  max(widest + choice_margin, min_choice_columns)
 }
 
 fn name_dialog(edit app: App, naming: Naming) {
