@@ -116,25 +116,50 @@ pub fn App.ask_name(edit self, naming: Naming) {
 // Makes the move that the typed name is for. If the name won't do, the question stays open.
 pub fn App.accept_name(edit self, naming: Naming) {
   row = @row() else panic("a name is asked for only when a field is selected")
-  name = Text(@typed_name.trim())
-
-  // The list of bundles goes beside the field's list, and not in it.
-  within = if naming is :bundles { row.within[..row.within.size - 1] } else { row.within[..] }
-  if naming is :field and @typed_name == row.name {
-    @mode = :outline
-  } else if name.is_empty() {
-    @notice = "The name can't be blank."
-  } else if layout.position(layout.fields_within(@draft.fields, within), name) is not none {
-    @notice = "There's already a field called {layout.spelled(name)}."
-  } else {
-    change: Change = match naming {
-      :field => :rename(Renaming { from: row.name, to: name })
-      :new_group => :nest(Nesting { field: row.name, group: name })
-      :bundles => return @accept(@offers_of(:bundle)[0].with_list_name(name))
-    }
-
-    @make(Move { within: row.within, change })
+  match naming {
+    :field => @rename(row)
+    :new_group => @nest(row)
+    :bundles => @bundle()
   }
+}
+
+fn App.rename(edit self, row: Row) {
+  if @typed_name == row.name {
+    @mode = :outline
+    return
+  }
+
+  name = @check_name(row.within) else return
+  @make(Move { within: row.within, change: :rename(Renaming { from: row.name, to: name }) })
+}
+
+fn App.nest(edit self, row: Row) {
+  name = @check_name(row.within) else return
+  @make(Move { within: row.within, change: :nest(Nesting { field: row.name, group: name }) })
+}
+
+// The list of bundles goes where the move is made, which is beside the field's list.
+fn App.bundle(edit self) {
+  offer = @offers_of(:bundle)[0]
+  name = @check_name(offer.move.within) else return
+  @accept(offer.with_list_name(name))
+}
+
+// Returns the typed name if a new field can have it in the group that `within` leads to. Otherwise
+// the notice says why not.
+fn App.check_name(edit self, within: [Text]) -> Text? {
+  name = Text(@typed_name.trim())
+  if name.is_empty() {
+    @notice = "The name can't be blank."
+    return none
+  }
+
+  if layout.position(layout.fields_within(@draft.fields, within), name) is not none {
+    @notice = "There's already a field called {layout.spelled(name)}."
+    return none
+  }
+
+  name
 }
 
 // Moves the selected field one place up or down in its group. Several steps in a row are one move.
