@@ -182,7 +182,7 @@ test "any account is whole or says that there's more, shows its conflict, and ca
   var tester = Tester([sample], (columns, rows))
   screen = tester.press(keys)
   before = copy tester.app.draft
-  account = explain.outcome(before.samples[0], before.outcomes[0])
+  account = explain.account(before.samples[0], before.outcomes[0])
   lines = [account.summary] + account.details
   if lines.sum(line => tui.wrap([Run { text: line }], columns - outline_width_in(screen) - 2).size)
       <= 10 {

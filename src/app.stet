@@ -33,15 +33,15 @@ pub type App {
   undone: List<Move> = [],
   is_sliding: Bool = false,  // The last move is a reorder, and no other key has come since.
 
-  // The moves that this run last read from the folder or wrote there, and then those of each write
-  // that has failed since, which may have left them there too.
-  pub readonly saved_moves: List<List<Move>>,
+  // Each list of moves that this run may have left in the folder: the one that it last read or
+  // wrote there, and then that of each write that has failed since.
+  pub readonly possibly_saved: List<List<Move>>,
 }
   // No forecast is left over from an earlier draft.
   claim offers.are_for(@draft.value, @offers)
 
 pub fn App.new(take start: Draft) -> App {
-  var app = App { saved_moves: [start.moves], draft: Frozen.of(start) }
+  var app = App { possibly_saved: [start.moves], draft: Frozen.of(start) }
   app.refresh([])
   app
 }
@@ -246,16 +246,16 @@ pub fn App.show_next_harmed(edit self) {
 
 // Says what happened to the shown sample.
 pub fn App.account(self) -> Explanation {
-  explain.outcome(@draft.samples[@shown_sample], @draft.outcomes[@shown_sample])
+  explain.account(@draft.samples[@shown_sample], @draft.outcomes[@shown_sample])
 }
 
 pub fn App.show_mapping(edit self) {
   @mode = :reading("Field mapping", Frozen.of(mapping.of(@draft.value).report()))
 }
 
-pub fn App.has_unwritten_moves(self) -> Bool { @saved_moves != [@draft.moves] }
+pub fn App.has_unwritten_moves(self) -> Bool { @possibly_saved != [@draft.moves] }
 
-pub fn App.mark_written(edit self) { @saved_moves = [@draft.moves] }
+pub fn App.mark_written(edit self) { @possibly_saved = [@draft.moves] }
 
 // A write that fails may have removed or replaced any of the folder's files.
-pub fn App.mark_write_failed(edit self) { @saved_moves.push(@draft.moves) }
+pub fn App.mark_write_failed(edit self) { @possibly_saved.push(@draft.moves) }

@@ -2,7 +2,7 @@
 // returns every problem that stops it there, in the sample's order. If it's stopped, it changes
 // nothing.
 import ./bundle_facts
-import ./bundle_rules as rules { field_in, first_of_each, is_bundle_of, items_like, items_of }
+import ./bundle_rules { field_in, first_of_each, is_bundle_of, items_like, items_of }
 import ./canonical { Form }
 import ./layout { spelled }
 import ./moves { Bundling }
@@ -11,9 +11,9 @@ import ./sameness
 import ./value { Group, Value }
 
 pub fn bundle(edit fields: Group, bundling: Bundling) -> List<Problem> {
-  claim result.is_empty() == rules.can_bundle(old fields, bundling)
-  claim result.size == rules.count_bundle_stops(old fields, bundling)
-  claim if result.is_empty() { rules.is_bundled(old fields, fields, bundling) }
+  claim result.is_empty() == bundle_rules.can_bundle(old fields, bundling)
+  claim result.size == bundle_rules.count_bundle_stops(old fields, bundling)
+  claim if result.is_empty() { bundle_rules.is_bundled(old fields, fields, bundling) }
 
   // No item is dropped or duplicated, and no value has two bundles.
   claim if result.is_empty() {
@@ -35,9 +35,9 @@ pub fn bundle(edit fields: Group, bundling: Bundling) -> List<Problem> {
 }
 
 pub fn flatten(edit fields: Group, bundling: Bundling) -> List<Problem> {
-  claim result.is_empty() == rules.can_flatten(old fields, bundling)
-  claim result.size == rules.count_flatten_stops(old fields, bundling)
-  claim if result.is_empty() { rules.is_flattened(old fields, fields, bundling) }
+  claim result.is_empty() == bundle_rules.can_flatten(old fields, bundling)
+  claim result.size == bundle_rules.count_flatten_stops(old fields, bundling)
+  claim if result.is_empty() { bundle_rules.is_flattened(old fields, fields, bundling) }
 
   // No item is dropped or duplicated.
   claim if result.is_empty() {
@@ -70,7 +70,7 @@ fn list_problems(fields: Group, name: Str, role: Role, bundling: Bundling) -> Li
     == (fields.get(name) is none | some(:null) | some(:list(_))
       and every item in items_of(fields.get(name)) { suits(item, role, bundling) })
   claim result.size
-    == rules.count_misshapen(fields.get(name))
+    == bundle_rules.count_misshapen(fields.get(name))
       + count_inside(items_of(fields.get(name)), role, bundling)
 
   found = fields.get(name) else return []
@@ -106,8 +106,8 @@ fn item_problems(item: Value, role: Role, bundling: Bundling) -> List<Problem> {
 }
 
 fn outer_item_problems(item: Group, bundling: Bundling) -> List<Problem> {
-  claim result.is_empty() == rules.is_bundle(:group(item), bundling)
-  claim result.size == rules.count_in_outer_item(:group(item), bundling)
+  claim result.is_empty() == bundle_rules.is_bundle(:group(item), bundling)
+  claim result.size == bundle_rules.count_in_outer_item(:group(item), bundling)
 
   var problems = List<Problem>()
   if not item.has(bundling.inner) {
@@ -118,7 +118,7 @@ fn outer_item_problems(item: Group, bundling: Bundling) -> List<Problem> {
   spec names = item.keys()
   for at in 0..item.size {
     invariant problems.size
-      == missing + names[..at].sum(name => rules.count_in_outer_field(item, name, bundling))
+      == missing + names[..at].sum(name => bundle_rules.count_in_outer_field(item, name, bundling))
     invariant problems.is_empty()
       == (missing == 0 and every i in 0..at { has_a_place(item, names[i], bundling) })
 
@@ -131,7 +131,7 @@ fn outer_item_problems(item: Group, bundling: Bundling) -> List<Problem> {
 fn outer_field_problems(item: Group, name: Text, bundling: Bundling) -> List<Problem> {
   require item.has(name)
   claim result.is_empty() == has_a_place(item, name, bundling)
-  claim result.size == rules.count_in_outer_field(item, name, bundling)
+  claim result.size == bundle_rules.count_in_outer_field(item, name, bundling)
 
   if name != bundling.inner {
     return if bundling.copies(name) { [] } else { [Problem { cause: :not_copied(name) }] }
@@ -142,8 +142,8 @@ fn outer_field_problems(item: Group, name: Text, bundling: Bundling) -> List<Pro
 }
 
 fn inner_item_problems(item: Group, bundling: Bundling) -> List<Problem> {
-  claim result.is_empty() == rules.is_inner_item(:group(item), bundling)
-  claim result.size == rules.count_in_inner_item(:group(item), bundling)
+  claim result.is_empty() == bundle_rules.is_inner_item(:group(item), bundling)
+  claim result.size == bundle_rules.count_in_inner_item(:group(item), bundling)
 
   bundling.fields
     .filter(field => item.has(field.flat))
@@ -151,7 +151,7 @@ fn inner_item_problems(item: Group, bundling: Bundling) -> List<Problem> {
 }
 
 fn bundled(take items: List<Value>, bundling: Bundling) -> List<Value> {
-  claim rules.are_bundles_of(result, items, bundling)
+  claim bundle_rules.are_bundles_of(result, items, bundling)
   claim bundle_facts.count_inner_items(result, bundling) == items.size by {
     bundle_facts.bundling_keeps_count(result, items, bundling)
   }
@@ -180,7 +180,7 @@ fn sort_into_piles(take items: List<Value>, bundling: Bundling) -> List<List<Val
 
     key = shared_values(item, bundling)
     prove every i in 0..piles.size {
-      identical(positions.key_at(i), key) == rules.share_values(piles[i][0], item, bundling)
+      identical(positions.key_at(i), key) == bundle_rules.share_values(piles[i][0], item, bundling)
     } by {
       keys_tell(piles[i][0], item, positions.key_at(i), key, bundling)
     }
@@ -206,7 +206,7 @@ fn shared_values(item: Value, bundling: Bundling) -> List<Form?> {
 
 // The members all have the same values in the shared fields.
 fn bundle_of(take members: List<Value>, bundling: Bundling) -> Value {
-  proved require every member in members { rules.share_values(members[0], member, bundling) }
+  proved require every member in members { bundle_rules.share_values(members[0], member, bundling) }
   claim is_bundle_of(result, members, bundling)
 
   [:group(first), ..] = members else panic("a pile has at least one object")
@@ -218,7 +218,7 @@ fn bundle_of(take members: List<Value>, bundling: Bundling) -> Value {
 
 fn shared_fields(item: Group, bundling: Bundling) -> Group {
   claim every field in bundling.fields { identical(result.get(field.outer), item.get(field.flat)) }
-  claim every name, _ in result { rules.is_outer_name(name, bundling) }
+  claim every name, _ in result { bundle_rules.is_outer_name(name, bundling) }
 
   var shared = Map<Text, Value>()
   for at, field in bundling.fields {
@@ -237,16 +237,16 @@ fn shared_fields(item: Group, bundling: Bundling) -> Group {
 }
 
 fn remove_shared(edit item: Value, bundling: Bundling) {
-  claim (old item) is :group(_) and rules.is_inner_item(item, bundling)
-  claim rules.has_own_fields(old item, item, bundling)
+  claim (old item) is :group(_) and bundle_rules.is_inner_item(item, bundling)
+  claim bundle_rules.has_own_fields(old item, item, bundling)
 
   :group(fields) = edit item else panic("each item was checked")
   for field in bundling.fields { fields.swap_remove(field.flat) }
 }
 
 fn flattened(take bundles: List<Value>, bundling: Bundling) -> List<Value> {
-  proved require every item in bundles { rules.is_bundle(item, bundling) }
-  claim rules.are_members_of(result, bundles, bundling)
+  proved require every item in bundles { bundle_rules.is_bundle(item, bundling) }
+  claim bundle_rules.are_members_of(result, bundles, bundling)
   claim bundle_facts.count_inner_items(bundles, bundling) == result.size
 
   var items = List<Value>()
@@ -255,7 +255,7 @@ fn flattened(take bundles: List<Value>, bundling: Bundling) -> List<Value> {
 }
 
 fn members_of(take outer_item: Value, bundling: Bundling) -> List<Value> {
-  proved require rules.is_bundle(outer_item, bundling)
+  proved require bundle_rules.is_bundle(outer_item, bundling)
   claim is_bundle_of(outer_item, result, bundling)
 
   :group(fields) = edit outer_item else panic("each item was checked")
@@ -267,8 +267,8 @@ fn members_of(take outer_item: Value, bundling: Bundling) -> List<Value> {
 }
 
 fn add_shared(edit item: Value, shared: Group, bundling: Bundling) {
-  proved require rules.is_inner_item(item, bundling)
-  claim item is :group(_) and rules.has_own_fields(item, old item, bundling)
+  proved require bundle_rules.is_inner_item(item, bundling)
+  claim item is :group(_) and bundle_rules.has_own_fields(item, old item, bundling)
   claim every field in bundling.fields {
     identical(field_in(item, field.flat), shared.get(field.outer))
   }
@@ -290,21 +290,21 @@ fn add_shared(edit item: Value, shared: Group, bundling: Bundling) {
 spec fn suits(item: Value, role: Role, bundling: Bundling) -> Bool {
   match role {
     :flat => item is :group(_)
-    :outer => rules.is_bundle(item, bundling)
-    :inner => rules.is_inner_item(item, bundling)
+    :outer => bundle_rules.is_bundle(item, bundling)
+    :inner => bundle_rules.is_inner_item(item, bundling)
   }
 }
 
 spec fn has_a_place(item: Group, name: Text, bundling: Bundling) -> Bool {
-  if name == bundling.inner { return rules.is_inner_list(item.get(name), bundling) }
-  rules.is_outer_name(name, bundling)
+  if name == bundling.inner { return bundle_rules.is_inner_list(item.get(name), bundling) }
+  bundle_rules.is_outer_name(name, bundling)
 }
 
 spec fn count_inside(items: [Value], role: Role, bundling: Bundling) -> Int {
   match role {
     :flat => 0
-    :outer => items.sum(item => rules.count_in_outer_item(item, bundling))
-    :inner => items.sum(item => rules.count_in_inner_item(item, bundling))
+    :outer => items.sum(item => bundle_rules.count_in_outer_item(item, bundling))
+    :inner => items.sum(item => bundle_rules.count_in_inner_item(item, bundling))
   }
 }
 
@@ -329,7 +329,7 @@ spec fn is_key_of(key: [Form?], item: Value, bundling: Bundling) -> Bool {
 
 proof fn keys_tell(a: Value, b: Value, key_a: [Form?], key_b: [Form?], bundling: Bundling) {
   require is_key_of(key_a, a, bundling), is_key_of(key_b, b, bundling)
-  claim identical(key_a, key_b) == rules.share_values(a, b, bundling)
+  claim identical(key_a, key_b) == bundle_rules.share_values(a, b, bundling)
 
   prove every at, field in bundling.fields {
     identical(key_a[at], key_b[at])

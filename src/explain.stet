@@ -17,8 +17,8 @@ pub fn Explanation.lines(self) -> List<Text> { [@summary] + @details }
 // Returns the positions in `lines` of the summary and the evidence.
 pub fn Explanation.essential_lines(self) -> List<Size> { [0] + @evidence.map(at => at + 1) }
 
-pub fn mark(fate: Outcome) -> Str {
-  match fate {
+pub fn mark(outcome: Outcome) -> Str {
+  match outcome {
     :exact(_) => "✓"
     :lossy(_, _) => "≠"
     :held_back(_) => "✗"
@@ -26,15 +26,15 @@ pub fn mark(fate: Outcome) -> Str {
 }
 
 // Values and names that differ look different too, since what can't be seen is escaped.
-pub fn outcome(sample: Group, fate: Outcome) -> Explanation {
-  Explanation { summary, details, evidence } = take unescaped(sample, fate)
+pub fn account(sample: Group, outcome: Outcome) -> Explanation {
+  Explanation { summary, details, evidence } = take unescaped(sample, outcome)
   var lines = List<Text>()
   for detail in take details { lines.push(unseen.escaped(detail)) }
   Explanation { summary: unseen.escaped(summary), details: lines, evidence }
 }
 
-fn unescaped(sample: Group, fate: Outcome) -> Explanation {
-  match fate {
+fn unescaped(sample: Group, outcome: Outcome) -> Explanation {
+  match outcome {
     :exact(_) => Explanation { summary: "Converts back exactly" }
     :held_back(obstacle) => stopped("Held back at", obstacle)
     :lossy(_, :stopped(obstacle)) => stopped("Can't be converted back through", obstacle)

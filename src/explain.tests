@@ -71,7 +71,7 @@ test "every other letter, digit, symbol and mark of punctuation stays as it is" 
 }
 
 fn differences(before: Str, after: Str) -> List<Text> {
-  outcome(message(before), :lossy(Map(), :arrived(message(after)))).details
+  account(message(before), :lossy(Map(), :arrived(message(after)))).details
 }
 
 test "a list that comes back in another order is one difference, at any depth" {

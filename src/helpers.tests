@@ -31,7 +31,7 @@ pub fn paths(fields: [Field]) -> List<Text> { outline.rows(fields, []).map(row =
 // Returns the lines that say what the moves do to one sample.
 pub fn account_of(json: Str, made: [Move]) -> List<Text> {
   sample = message(json)
-  explain.outcome(sample, round_trip.judge(sample, made)).lines()
+  explain.account(sample, round_trip.judge(sample, made)).lines()
 }
 
 // The field x, into or out of the group g.

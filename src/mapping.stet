@@ -53,7 +53,7 @@ pub fn of(current: Draft) -> Mapping {
     is_held_back = outcome is :held_back(_)
     if not is_held_back { converted_samples.push(at + 1) }
     if outcome is not :exact(_) {
-      explanation = explain.outcome(current.samples[at], outcome)
+      explanation = explain.account(current.samples[at], outcome)
       harmed_samples.push(Harm {
         sample: at + 1,
         is_held_back,

@@ -113,7 +113,7 @@ fn outline_keys(edit app: App, folder: Path) {
 
 // Returns whether all of the files were written.
 fn write(edit app: App, folder: Path) -> Bool {
-  output.write(folder, app.draft.value, app.saved_moves) catch e {
+  output.write(folder, app.draft.value, app.possibly_saved) catch e {
     app.mark_write_failed()
     app.notice = "Not written: {e}"
     return false
