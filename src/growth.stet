@@ -1,8 +1,8 @@
 // How much a move would add to a sample, worked out without making it. A move that gives each item
 // of a list a copy of a field can make a small sample too large for memory.
 import ./draft { Draft }
-import ./moves { Bundling, Move }
-import ./value { Group, Value, groups_within }
+import ./moves { Change, Move }
+import ./value { Group, Value, each_group_within }
 
 // The limits are in values. Sizes are added up in bytes, so that short texts aren't rounded away.
 pub type ValueCount = distinct Int
@@ -21,30 +21,28 @@ pub fn of(current: Draft, move: Move) -> ValueCount {
   var most: ByteCount = 0
   for outcome in current.outcomes {
     sample = outcome.converted() else continue
-    most = max(most, added_to(sample, move))
+    var added: ByteCount = 0
+    each_group_within(sample, move.within, host => { added += added_to(host, move.change) })
+    most = max(most, added)
   }
 
   ValueCount(most / value_bytes)
 }
 
-fn added_to(sample: Group, move: Move) -> ByteCount {
-  match move.change {
-    :sink(transfer) => groups_within(sample, move.within)
-      .sum(host => { copies(host, transfer.outer, transfer.group) })
-    :flatten(bundling) =>
-      groups_within(sample, move.within).sum(host => { added_by_flatten(host, bundling) })
+fn added_to(fields: Group, change: Change) -> ByteCount {
+  match change {
+    :sink(transfer) => copies(fields, transfer.outer, transfer.group)
+    :flatten(bundling) => {
+      outer = fields.get(bundling.outer) else return 0
+      outer.groups().sum(item => {
+        bundling.fields.sum(field => copies(item, field.outer, bundling.inner))
+      })
+    }
 
     // These copy nothing, and their ways back only the copies that the sample had.
     :lift(_) | :collect(_) | :deal(_) | :repeat(_) | :make_single(_) | :delete(_) => 0
     :nest(_) | :rename(_) | :reorder(_) | :bundle(_) => 0
   }
-}
-
-fn added_by_flatten(fields: Group, bundling: Bundling) -> ByteCount {
-  outer = fields.get(bundling.outer) else return 0
-  outer.groups().sum(item => {
-    bundling.fields.sum(field => copies(item, field.outer, bundling.inner))
-  })
 }
 
 // The first of the list's objects gets the field itself, and each of the others a copy.

@@ -4,7 +4,7 @@ import ./growth
 import ./layout { Field }
 import ./moves { Bundling, Change, Move, SharedField, Target, Transfer }
 import ./outline { Row }
-import ./value { Group, groups_within }
+import ./value { each_group_within }
 
 pub table Kind | verb: Str | when_impossible: Str {
   lift         | "lift"    | "This field isn't in a group."
@@ -170,7 +170,12 @@ fn in_place(current: Draft, row: Row) -> List<Offer> {
 // made on demand, since that costs the difference between a missing group and an empty one.
 fn lacks_group(current: Draft, row: Row, group: Str) -> Bool {
   current.converted().any(sample => {
-    groups_within(sample, row.within).any(host => host.has(row.name) and not host.has(group))
+    var is_lacking = false
+    each_group_within(sample, row.within, host => {
+      is_lacking = is_lacking or (host.has(row.name) and not host.has(group))
+    })
+
+    is_lacking
   })
 }
 

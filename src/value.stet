@@ -53,13 +53,6 @@ pub fn Value.groups(self) -> List<read Group> {
   }
 }
 
-// Returns the groups that the names lead to, with each item of any list on the way.
-pub fn groups_within(fields: Group, within: [Text]) -> List<read Group> {
-  [name, ..] = within else return [fields]
-  value = fields.get(name) else return []
-  value.groups().flat_map(group => groups_within(group, within[1..]))
-}
-
 // Returns where each of its `groups` is, such as [2], or [1][3] in a list of lists.
 pub fn Value.group_places(self) -> List<Text> {
   match self {
@@ -74,4 +67,12 @@ pub fn Value.group_places(self) -> List<Text> {
     }
     else => []
   }
+}
+
+// Visits the groups that the names lead to, through each item of any list on the way. It doesn't
+// return a list of them, since forecasts call it for every sample and every move.
+pub fn each_group_within(fields: Group, within: [Text], visit: fn(Group)) {
+  [name, ..] = within else return visit(fields)
+  value = fields.get(name) else return
+  for group in value.groups() { each_group_within(group, within[1..], visit) }
 }
