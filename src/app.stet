@@ -5,7 +5,7 @@ import ./explain { Explanation }
 import ./growth
 import ./layout
 import ./mapping
-import ./moves { Change, Move, Nesting, Ordering, Renaming }
+import ./moves { Move, Nesting, Ordering, Renaming }
 import ./offers { Kind, Offer }
 import ./outline { Row }
 

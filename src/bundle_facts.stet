@@ -1,7 +1,6 @@
 // What follows from the rules of bundling and flattening.
 import ./bundle_rules {
-  are_bundles_of, are_members_of, field_in, first_of_each, has_values_of, items_like, items_of,
-  share_values,
+  are_bundles_of, field_in, first_of_each, has_values_of, items_like, items_of, share_values,
 }
 import ./moves { Bundling, SharedField }
 import ./sameness { is_reflexive, is_symmetric, is_transitive, same_field }

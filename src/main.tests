@@ -38,6 +38,22 @@ fn run_on(source: Str, typed: Str = "") -> u8 {
   if typed.is_empty() { run_typing([]) } else { run_typing([typed]) }
 }
 
+fn write_telefax() {
+  expect run_on(`[{"name":"A","fax":"1"}, {"name":"B"}]`, down + "r" + erase_line + "telefax\rwq")
+    == 0
+}
+
+const with_gaps =
+  `[{"code":1,"email":"a"}, {"code":2,"phone":"b"}, {"code":3,"email":"a","phone":"b"}]`
+
+// `==` on these ignores only the order of their fields.
+fn written_samples(current: Draft) -> List<Value> {
+  current.converted().map(sample => layout.in_order(:group(sample), current.fields))
+}
+
+// The drawn names have one letter each.
+fn top_name(path: Text?) -> Text { path?.first_bytes(1) else "" }
+
 test "q quits, and the terminal is put back" {
   expect run_typing(["n", "q"]) == 0 and Terminal.mode is :normal
   expect Stdout.out.contains("Sample")
@@ -107,14 +123,6 @@ test "a second run carries on from the mapping, and judges it on the samples tha
     and Log.lines.any(line => line.contains("none of its top-level fields"))
 }
 
-fn write_telefax() {
-  expect run_on(`[{"name":"A","fax":"1"}, {"name":"B"}]`, down + "r" + erase_line + "telefax\rwq")
-    == 0
-}
-
-const with_gaps =
-  `[{"code":1,"email":"a"}, {"code":2,"phone":"b"}, {"code":3,"email":"a","phone":"b"}]`
-
 test "carrying on keeps the agreed order, and puts a new field after the one that it follows" {
   expect run_on(`{"code":1,"email":"a","phone":"b"}`, "r2\rwq") == 0
   expect run_on(with_gaps, "wq") == 0
@@ -183,11 +191,6 @@ test "a mapping that the first version wrote carries on, even into a group that 
   expect written.text("mapping.txt").contains("  g[]\n  x    →  g[].x\n  y\n")
 }
 
-// `==` on these ignores only the order of their fields.
-fn written_samples(current: Draft) -> List<Value> {
-  current.converted().map(sample => layout.in_order(:group(sample), current.fields))
-}
-
 test "carrying on keeps every move and field, and converts as the samples alone would" (
   seed: u64,
   count: MoveCount,
@@ -233,9 +236,6 @@ test "carrying on keeps every move and field, and converts as the samples alone 
     expect written_samples(resumed.value) == written_samples(plain)
   }
 }
-
-// The drawn names have one letter each.
-fn top_name(path: Text?) -> Text { path?.first_bytes(1) else "" }
 
 test "w refuses a mapping.json that's a link and changes nothing, and works once it's a file again" {
   expect run_on(`{"a":1,"b":2}`, "lwq") == 0

@@ -1,14 +1,8 @@
-// The keys, dialogs and pages. A rule that has a file of its own, such as quitting, is tested
-// there.
+// The keys, dialogs and pages. AGENTS.md says where the other rules are tested.
 import system { FakeDisk }
-import ./keys {
-  ctrl_c, down, erase_line, escape, home, left, page_down, page_up, right, to_address, to_email,
-}
+import ./keys { down, erase_line, escape, left, page_down, right, to_address, to_email }
 import ./samples
-import ./screens {
-  Columns, account_in, account_rows, first_row_of_choice, forecast_in, outline_row_in,
-  outline_width_in, page_rows, unspaced,
-}
+import ./screens { Columns, unspaced }
 import ./testers { Tester, screen_after }
 import ./written
 
